@@ -13,3 +13,26 @@ test "only the admin adds accounts" {
     expect admin().post("/accounts", `{"name":"cy","role":"boss"}`).status() == 400
   })
 }
+
+test "only the admin lists accounts" {
+  with_server(() => {
+    expect hire("ann", :sales).get("/accounts").status() == 403
+    expect admin().get("/accounts").json_at("items.1") == `{"id":2,"name":"ann","role":"sales"}`
+  })
+}
+
+test "a token stops working once it's replaced or revoked" {
+  with_server(() => {
+    ann = hire("ann", :sales)
+    expect ann.post("/accounts/2/token", "").status() == 403
+    expect ann.delete("/accounts/2/token").status() == 403
+
+    renewed = with_token("ann", admin().post("/accounts/2/token", "").text_at("token"))
+    expect ann.get("/accounts").status() == 401
+    expect renewed.get("/accounts").status() == 403
+
+    expect admin().delete("/accounts/2/token").status() == 204
+    expect renewed.get("/accounts").status() == 401
+    expect admin().delete("/accounts/9/token").status() == 404
+  })
+}
