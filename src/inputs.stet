@@ -1,0 +1,70 @@
+// What people enter: an escalator's duty, the parts' ratings and the load coefficients. Each range
+// is far wider than any real escalator needs. It catches a wrong unit, and keeps the arithmetic
+// exact.
+import json { Json }
+
+pub type Meters = Decimal(3)
+pub type MetersPerSecond = Decimal(3)
+pub type NewtonMeters = Decimal(1)
+pub type Hundredths = Decimal(2)
+pub type Thousandths = Decimal(3)
+
+// ## An escalator
+
+pub type Height = Meters where 0.001 <= it <= 100
+pub type Width = Meters where 0.001 <= it <= 5
+pub type Speed = MetersPerSecond where 0.001 <= it <= 5
+pub type Traffic = light | medium | heavy
+
+pub data Duty is Json { height_m: Height, width_m: Width, speed_m_s: Speed, traffic: Traffic }
+
+// ## Parts
+
+pub type Mount = Text where 1 <= it.char_count() <= 40
+pub type Torque = NewtonMeters where 0.1 <= it <= 1_000_000
+pub type Rpm = Int where 1 <= it <= 10_000
+pub type Inertia = Thousandths where 0.001 <= it <= 1_000
+pub type Ratio = Hundredths where 1 <= it <= 1_000
+pub type Efficiency = Thousandths where 0.001 <= it <= 1
+
+// The gearbox bolts to one end of the motor, and the brake to the other.
+pub data Motor {
+  torque_nm: Torque,
+  speed_rpm: Rpm,
+  inertia_kg_m2: Inertia,  // Of all that turns on its shaft, including any flywheel.
+  gearbox_mount: Mount,
+  brake_mount: Mount,
+}
+
+pub data Gearbox {
+  ratio: Ratio,
+  efficiency: Efficiency,
+  max_output_torque_nm: Torque,
+  motor_mount: Mount,
+}
+
+// ## Coefficients
+
+pub type Radius = Meters where 0.01 <= it <= 2
+pub type Density = Int where 1 <= it <= 10_000  // Kilograms for each meter of height and of width.
+pub type Share = Thousandths where 0 <= it <= 0.5
+pub type Factor = Hundredths where 1 <= it <= 5
+
+pub data TrafficFactors { light: Factor, medium: Factor, heavy: Factor }
+
+pub data Coefficients is Json {
+  sprocket_radius_m: Radius,
+  steps_kg_per_m2: Density,
+  passengers_kg_per_m2: Density,
+  friction: Share,  // Of the weight that moves.
+  traffic_factors: TrafficFactors,
+  speed_tolerance: Share,  // Of the ordered speed, either way.
+}
+
+pub fn TrafficFactors.at(self, traffic: Traffic) -> Factor {
+  match traffic {
+    :light => @light
+    :medium => @medium
+    :heavy => @heavy
+  }
+}

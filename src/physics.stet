@@ -1,0 +1,54 @@
+// The formulas, for an escalator on a 30° incline. They work at the main shaft, which turns the
+// step band's sprocket. The arithmetic is exact, and only a finished figure is rounded.
+must not panic
+
+import ./inputs { Coefficients, Duty, Gearbox, MetersPerSecond, Motor, NewtonMeters, Radius }
+
+const gravity = 981  // In cm/s².
+const incline = 500  // The sine of 30°, in thousandths.
+
+// Milligrams, times thousandths, times cm/s², times millimeters, are torques in units of 10⁻¹⁴ N·m.
+// This many of those make 0.1 N·m, which is the unit of a NewtonMeters.
+const fine_per_torque_unit = 10_000_000_000_000
+
+type Milligrams = Int where 0 <= it <= 5_000_000_000_000
+
+fn steps_mass(duty: Duty, coefficients: Coefficients) -> Milligrams {
+  coefficients.steps_kg_per_m2 * duty.height_m.units * duty.width_m.units
+}
+
+fn passengers_mass(duty: Duty, coefficients: Coefficients) -> Milligrams {
+  coefficients.passengers_kg_per_m2 * duty.height_m.units * duty.width_m.units
+}
+
+// The turning force that carries a full load up, with the margin for the traffic. It's rounded up.
+pub fn needed_torque(duty: Duty, coefficients: Coefficients) -> NewtonMeters {
+  passengers = passengers_mass(duty, coefficients)
+  moving = steps_mass(duty, coefficients) + passengers
+  resisting = passengers * incline + moving * coefficients.friction.units
+  torque = i128(resisting) * gravity * coefficients.sprocket_radius_m.units
+  factor = coefficients.traffic_factors.at(duty.traffic)
+  NewtonMeters.units(Int(divide_up(torque * factor.units, fine_per_torque_unit * 100)))
+}
+
+// The turning force that a motor delivers through a gearbox. It's rounded down.
+pub fn delivered_torque(motor: Motor, gearbox: Gearbox) -> NewtonMeters {
+  NewtonMeters.units(
+    motor.torque_nm.units * gearbox.ratio.units * gearbox.efficiency.units / 100_000
+  )
+}
+
+pub type RunningSpeed = MetersPerSecond where 0 <= it <= 2_100
+
+// How fast the steps move, to the nearest mm/s. π is taken as 355/113.
+pub fn running_speed(radius: Radius, motor: Motor, gearbox: Gearbox) -> RunningSpeed {
+  numerator = motor.speed_rpm * 2 * 355 * radius.units * 100
+  denominator = 60 * 113 * gearbox.ratio.units
+  MetersPerSecond.units((numerator + denominator / 2) / denominator)
+}
+
+fn divide_up(numerator: i128, denominator: i128) -> i128 {
+  require numerator >= 0, denominator > 0
+
+  if numerator == 0 { 0 } else { (numerator - 1) / denominator + 1 }
+}
