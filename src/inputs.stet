@@ -43,6 +43,8 @@ pub data Gearbox {
   motor_mount: Mount,
 }
 
+pub data Brake { torque_nm: Torque, motor_mount: Mount }
+
 // ## Coefficients
 
 pub type Radius = Meters where 0.01 <= it <= 2
@@ -52,6 +54,17 @@ pub type Factor = Hundredths where 1 <= it <= 5
 
 pub data TrafficFactors { light: Factor, medium: Factor, heavy: Factor }
 
+pub type StopLimit = Meters where 0.001 <= it <= 100
+
+// The allowed stopping distances, for ordered speeds above the range before it and up to its own.
+pub data StopRange { up_to_speed_m_s: Speed, min_m: StopLimit, max_m: StopLimit }
+  where min_m <= max_m, "can't have a min_m above its max_m"
+
+pub type StopRanges = List<StopRange>
+  where 1 <= it.size <= 50
+      and (every i in 1..it.size { it[i - 1].up_to_speed_m_s < it[i].up_to_speed_m_s }),
+    "must have 1 to 50 ranges, in order of rising speed"
+
 pub data Coefficients is Json {
   sprocket_radius_m: Radius,
   steps_kg_per_m2: Density,
@@ -59,6 +72,7 @@ pub data Coefficients is Json {
   friction: Share,  // Of the weight that moves.
   traffic_factors: TrafficFactors,
   speed_tolerance: Share,  // Of the ordered speed, either way.
+  stop_ranges: StopRanges,
 }
 
 pub fn TrafficFactors.at(self, traffic: Traffic) -> Factor {
@@ -67,4 +81,9 @@ pub fn TrafficFactors.at(self, traffic: Traffic) -> Factor {
     :medium => @medium
     :heavy => @heavy
   }
+}
+
+// There's none for a speed above the last range, and then no brake passes.
+pub fn Coefficients.stop_range_at(self, speed: Speed) -> StopRange? {
+  @stop_ranges.first_where(range => speed <= range.up_to_speed_m_s)
 }

@@ -2,7 +2,9 @@
 // step band's sprocket. The arithmetic is exact, and only a finished figure is rounded.
 must not panic
 
-import ./inputs { Coefficients, Duty, Gearbox, MetersPerSecond, Motor, NewtonMeters, Radius }
+import ./inputs {
+  Brake, Coefficients, Duty, Gearbox, Meters, MetersPerSecond, Motor, NewtonMeters, Radius,
+}
 
 const gravity = 981  // In cm/s².
 const incline = 500  // The sine of 30°, in thousandths.
@@ -45,6 +47,63 @@ pub fn running_speed(radius: Radius, motor: Motor, gearbox: Gearbox) -> RunningS
   numerator = motor.speed_rpm * 2 * 355 * radius.units * 100
   denominator = 60 * 113 * gearbox.ratio.units
   MetersPerSecond.units((numerator + denominator / 2) / denominator)
+}
+
+// ## Stopping
+
+// An escalator that's running down, at the moment when its power is cut. Its stopping distance is
+// its kinetic energy, divided by the force that holds it back. The units make that millimeters.
+pub type Motion { energy: Energy, drag: Drag, leverage: Leverage }
+
+type Energy = i128 where 0 <= it <= 1 << 118
+
+// Friction less the passengers' pull, so it's negative if they would speed the escalator up.
+type Drag = i128 where -(1 << 90) <= it <= 1 << 90
+
+// The force from each unit of a brake's torque.
+type Leverage = i128 where 1 <= it <= 1 << 70
+
+pub type Load = empty | full
+
+pub fn motion(
+  load: Load,
+  duty: Duty,
+  coefficients: Coefficients,
+  motor: Motor,
+  gearbox: Gearbox,
+) -> Motion {
+  passengers = if load is :full { passengers_mass(duty, coefficients) } else { 0 }
+  moving = steps_mass(duty, coefficients) + passengers
+  radius = i128(coefficients.sprocket_radius_m.units)
+  ratio = i128(gearbox.ratio.units)
+  speed = i128(running_speed(coefficients.sprocket_radius_m, motor, gearbox).units)
+
+  // In units of 10⁻¹² kg·m². The motor's counts by the square of the ratio.
+  inertia = radius * radius * moving + ratio * ratio * motor.inertia_kg_m2.units * 100_000
+  resisting = moving * coefficients.friction.units - passengers * incline
+
+  // The distance is speed² × inertia / (2 × radius × torque).
+  Motion {
+    energy: 50 * speed * speed * inertia,
+    drag: radius * radius * resisting * gravity,
+    leverage: radius * ratio * (fine_per_torque_unit / 100),
+  }
+}
+
+// An escalator that's still moving after a kilometer counts as one that doesn't stop.
+const runaway_mm = 1_000_000
+
+pub type Rounding = down | up
+
+// Returns none if the brake can't stop it.
+pub fn Motion.stopping_distance(self, brake: Brake, rounding: Rounding) -> Meters? {
+  force = @leverage * brake.torque_nm.units + @drag
+  if force <= 0 or @energy > force * runaway_mm { return none }
+
+  Meters.units(Int(match rounding {
+    :down => @energy / force
+    :up => divide_up(@energy, force)
+  }))
 }
 
 fn divide_up(numerator: i128, denominator: i128) -> i128 {

@@ -1,5 +1,5 @@
 // An escalator and the parts that suit it, for tests to vary. They're README.md's example.
-import ./inputs { Coefficients, Duty, Gearbox, Motor, TrafficFactors }
+import ./inputs { Brake, Coefficients, Duty, Gearbox, Motor, StopRange, TrafficFactors }
 
 pub const duty = Duty { height_m: 4.5, width_m: 1, speed_m_s: 0.5, traffic: :medium }
 
@@ -10,6 +10,11 @@ pub const coefficients = Coefficients {
   friction: 0.02,
   traffic_factors: TrafficFactors { light: 1, medium: 1.2, heavy: 1.5 },
   speed_tolerance: 0.05,
+  stop_ranges: [
+    StopRange { up_to_speed_m_s: 0.5, min_m: 0.2, max_m: 1 },
+    StopRange { up_to_speed_m_s: 0.65, min_m: 0.3, max_m: 1.3 },
+    StopRange { up_to_speed_m_s: 0.75, min_m: 0.4, max_m: 1.5 },
+  ],
 }
 
 pub const motor = Motor {
@@ -26,3 +31,5 @@ pub const gearbox = Gearbox {
   max_output_torque_nm: 9_000,
   motor_mount: "F265",
 }
+
+pub const brake = Brake { torque_nm: 105, motor_mount: "B20" }
