@@ -1,0 +1,75 @@
+import ./inputs { StopRange }
+import ./samples { brake, gearbox, motor }
+
+const demand = Demand { duty: samples.duty, coefficients: samples.coefficients }
+
+fn faults_of_brake(torque_nm: inputs.Torque) -> List<Fault> {
+  demand.faults(motor, gearbox, Brake { ..brake, torque_nm })
+}
+
+fn faults_in_range(min_m: inputs.StopLimit, max_m: inputs.StopLimit) -> List<Fault> {
+  stop_ranges: inputs.StopRanges = [StopRange { up_to_speed_m_s: 0.5, min_m, max_m }]
+  Demand { ..demand, coefficients: Coefficients { ..samples.coefficients, stop_ranges } }.faults(
+    motor, gearbox, brake,
+  )
+}
+
+fn faults_at_speed(speed_m_s: inputs.Speed) -> List<Fault> {
+  Demand { ..demand, duty: Duty { ..samples.duty, speed_m_s } }.faults(motor, gearbox, brake)
+}
+
+test "the sample passes, with these figures" {
+  expect demand.passes(motor, gearbox, brake)
+  expect demand.figures(motor, gearbox, brake) == Figures {
+    needed_torque_nm: 5_933.1,
+    delivered_torque_nm: 6_930,
+    running_speed_m_s: 0.503,
+    empty_stop_m: 0.223,
+    loaded_stop_m: 0.594,
+    min_stop_m: 0.2,
+    max_stop_m: 1,
+  }
+}
+
+test "an oversized brake fails, and so does a weak one" {
+  expect faults_of_brake(117.7) == []
+  expect faults_of_brake(117.8) == [:brake_too_strong]
+  expect faults_of_brake(87.5) == []
+  expect faults_of_brake(87.4) == [:brake_too_weak]
+  expect faults_of_brake(10) == [:brake_too_weak]  // It never stops a full load.
+}
+
+// The exact distances are 0.2239 m and 0.5930 m.
+test "a stop that's a fraction of a millimeter outside the range fails" {
+  expect faults_in_range(0.223, 0.594) == []
+  expect faults_in_range(0.224, 0.594) == [:brake_too_strong]
+  expect faults_in_range(0.223, 0.593) == [:brake_too_weak]
+  expect faults_in_range(0.3, 0.4) == [:brake_too_strong, :brake_too_weak]
+}
+
+test "mounting codes have to match exactly" {
+  code = each("f265", "F265 ", "F26", "F2650", "B20")
+  expect demand.faults(motor, Gearbox { ..gearbox, motor_mount: code }, brake)
+    == [:gearbox_mount_differs]
+  expect demand.faults(motor, gearbox, Brake { ..brake, motor_mount: "b20" })
+    == [:brake_mount_differs]
+}
+
+test "the motor and the gearbox each have to carry the load" {
+  expect demand.faults(Motor { ..motor, torque_nm: 94.2 }, gearbox, brake) == []
+  expect demand.faults(Motor { ..motor, torque_nm: 94.1 }, gearbox, brake) == [:motor_too_weak]
+  expect demand.faults(motor, Gearbox { ..gearbox, max_output_torque_nm: 5_933.1 }, brake) == []
+  expect demand.faults(motor, Gearbox { ..gearbox, max_output_torque_nm: 5_933 }, brake)
+    == [:gearbox_too_weak]
+}
+
+test "the steps have to run near the ordered speed" {
+  expect faults_at_speed(0.48) == []
+  expect faults_at_speed(0.479) == [:wrong_speed]
+  expect not faults_at_speed(0.529).has(:wrong_speed)
+  expect faults_at_speed(0.53).has(:wrong_speed)
+}
+
+test "nothing passes at a speed that has no stop range" {
+  expect faults_at_speed(0.751) == [:wrong_speed, :no_stop_range]
+}
