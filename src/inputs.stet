@@ -85,5 +85,14 @@ pub fn TrafficFactors.at(self, traffic: Traffic) -> Factor {
 
 // There's none for a speed above the last range, and then no brake passes.
 pub fn Coefficients.stop_range_at(self, speed: Speed) -> StopRange? {
+  claim (result is none) == every range in @stop_ranges { range.up_to_speed_m_s < speed }
+  claim if result is some(found) {
+    any i in 0..@stop_ranges.size {
+      @stop_ranges[i] == found
+        and speed <= found.up_to_speed_m_s
+        and (i == 0 or @stop_ranges[i - 1].up_to_speed_m_s < speed)
+    }
+  }
+
   @stop_ranges.first_where(range => speed <= range.up_to_speed_m_s)
 }

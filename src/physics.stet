@@ -53,9 +53,9 @@ pub fn running_speed(radius: Radius, motor: Motor, gearbox: Gearbox) -> RunningS
 
 // An escalator that's running down, at the moment when its power is cut. Its stopping distance is
 // its kinetic energy, divided by the force that holds it back. The units make that millimeters.
-pub type Motion { energy: Energy, drag: Drag, leverage: Leverage }
+pub type Motion { pub readonly energy: Energy, drag: Drag, leverage: Leverage }
 
-type Energy = i128 where 0 <= it <= 1 << 118
+pub type Energy = i128 where 0 <= it <= 1 << 118
 
 // Friction less the passengers' pull, so it's negative if they would speed the escalator up.
 type Drag = i128 where -(1 << 90) <= it <= 1 << 90
@@ -95,9 +95,22 @@ const runaway_mm = 1_000_000
 
 pub type Rounding = down | up
 
+pub fn Motion.braking_force(self, brake: Brake) -> i128 {
+  @leverage * brake.torque_nm.units + @drag
+}
+
 // Returns none if the brake can't stop it.
 pub fn Motion.stopping_distance(self, brake: Brake, rounding: Rounding) -> Meters? {
-  force = @leverage * brake.torque_nm.units + @drag
+  spec holding = @braking_force(brake)
+  claim (result is none) == (holding <= 0 or @energy > holding * runaway_mm)
+  claim if result is some(distance) {
+    match rounding {
+      :down => holding * distance.units <= @energy < holding * (distance.units + 1)
+      :up => holding * (distance.units - 1) < @energy <= holding * distance.units
+    }
+  }
+
+  force = @braking_force(brake)
   if force <= 0 or @energy > force * runaway_mm { return none }
 
   Meters.units(Int(match rounding {

@@ -1,6 +1,8 @@
 // Judges one combination of a motor, a gearbox and a brake for one escalator.
 must not panic
 
+part sizing_safety
+
 import json { Json }
 import ./inputs { Brake, Coefficients, Duty, Gearbox, Meters, MetersPerSecond, Motor, NewtonMeters }
 import ./physics
@@ -79,6 +81,9 @@ pub fn Demand.faults(self, motor: Motor, gearbox: Gearbox, brake: Brake) -> List
 }
 
 pub fn Demand.passes(self, motor: Motor, gearbox: Gearbox, brake: Brake) -> Bool {
+  // The verdict is the one that an engineer would reach from the figures.
+  claim result == looks_right(self, motor, gearbox, brake, @figures(motor, gearbox, brake))
+
   @drive_passes(motor, gearbox) and @brake_passes(motor, gearbox, brake)
 }
 

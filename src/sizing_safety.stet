@@ -1,0 +1,181 @@
+// What it means for a combination to pass. The lemmas work from the inputs, without the code's
+// helpers or its rounding, so keep their formulas apart from those in physics.stet.
+part of sizing
+
+spec fn looks_right(
+  demand: Demand,
+  motor: Motor,
+  gearbox: Gearbox,
+  brake: Brake,
+  shown: Figures,
+) -> Bool {
+  ordered = demand.duty.speed_m_s.units
+  tolerance = demand.coefficients.speed_tolerance.units
+  motor.gearbox_mount == gearbox.motor_mount
+    and motor.brake_mount == brake.motor_mount
+    and ordered * (1_000 - tolerance)
+      <= shown.running_speed_m_s.units * 1_000
+      <= ordered * (1_000 + tolerance)
+    and shown.needed_torque_nm <= shown.delivered_torque_nm
+    and shown.needed_torque_nm <= gearbox.max_output_torque_nm
+    and shown.min_stop_m is some(shortest)
+    and shown.max_stop_m is some(longest)
+    and shown.empty_stop_m is some(empty)
+    and shown.loaded_stop_m is some(loaded)
+    and shortest <= empty
+    and loaded <= longest
+}
+
+// Masses are in milligrams.
+spec fn mass(demand: Demand, kg_per_m2: Int) -> Int {
+  kg_per_m2 * demand.duty.height_m.units * demand.duty.width_m.units
+}
+
+spec fn full_load(demand: Demand) -> Int { mass(demand, demand.coefficients.passengers_kg_per_m2) }
+
+// Torques are at the main shaft, in units of 10⁻¹⁴ N·m.
+spec fn friction_torque(demand: Demand, passengers: Int) -> Int {
+  given = demand.coefficients
+  (mass(demand, given.steps_kg_per_m2) + passengers) * given.friction.units * 981
+    * given.sprocket_radius_m.units
+}
+
+spec fn gravity_torque(demand: Demand, passengers: Int) -> Int {
+  passengers * 500 * 981 * demand.coefficients.sprocket_radius_m.units
+}
+
+// Energy and work share a unit.
+spec fn kinetic_energy(demand: Demand, motor: Motor, gearbox: Gearbox, passengers: Int) -> Int {
+  radius = demand.coefficients.sprocket_radius_m
+  speed = physics.running_speed(radius, motor, gearbox).units
+  band =
+    (mass(demand, demand.coefficients.steps_kg_per_m2) + passengers) * radius.units * radius.units
+  rotor = motor.inertia_kg_m2.units * gearbox.ratio.units * gearbox.ratio.units * 100_000
+  50 * speed * speed * (band + rotor)
+}
+
+// The energy that the brake and friction take from an escalator that's running down, less what
+// gravity adds, over a distance.
+spec fn braking_work(
+  demand: Demand,
+  gearbox: Gearbox,
+  brake: Brake,
+  passengers: Int,
+  distance: Meters,
+) -> Int {
+  braking = brake.torque_nm.units * gearbox.ratio.units * 100_000_000_000
+  torque = braking + friction_torque(demand, passengers) - gravity_torque(demand, passengers)
+  torque * demand.coefficients.sprocket_radius_m.units * distance.units
+}
+
+// Nobody is thrown by a sudden stop, or carried on by a slow one. That holds for an empty
+// escalator, a full one, and every load in between.
+pub proof fn every_load_stops_in_range(
+  demand: Demand,
+  motor: Motor,
+  gearbox: Gearbox,
+  brake: Brake,
+  passengers: Int,
+) {
+  require demand.passes(motor, gearbox, brake), 0 <= passengers <= full_load(demand)
+  claim demand.coefficients.stop_range_at(demand.duty.speed_m_s) is some(allowed)
+    and braking_work(demand, gearbox, brake, passengers, allowed.min_m)
+      <= kinetic_energy(demand, motor, gearbox, passengers)
+      <= braking_work(demand, gearbox, brake, passengers, allowed.max_m)
+
+  if demand.coefficients.stop_range_at(demand.duty.speed_m_s) is some(allowed) {
+    empty_stop_is_long_enough(demand, allowed, motor, gearbox, brake)
+    loaded_stop_is_short_enough(demand, allowed, motor, gearbox, brake)
+    passengers_lengthen_a_stop(demand, motor, gearbox, brake, 0, passengers, allowed.min_m)
+    passengers_lengthen_a_stop(
+      demand,
+      motor,
+      gearbox,
+      brake,
+      passengers,
+      full_load(demand),
+      allowed.max_m,
+    )
+  }
+}
+
+proof fn empty_stop_is_long_enough(
+  demand: Demand,
+  allowed: inputs.StopRange,
+  motor: Motor,
+  gearbox: Gearbox,
+  brake: Brake,
+) {
+  require demand.empty_stop(motor, gearbox, brake) is some(distance) and allowed.min_m <= distance
+  claim braking_work(demand, gearbox, brake, 0, allowed.min_m)
+    <= kinetic_energy(demand, motor, gearbox, 0)
+
+  motion = physics.motion(:empty, demand.duty, demand.coefficients, motor, gearbox)
+  prove motion.energy == kinetic_energy(demand, motor, gearbox, 0)
+  prove motion.braking_force(brake) * allowed.min_m.units
+    == braking_work(demand, gearbox, brake, 0, allowed.min_m)
+  prove motion.braking_force(brake) * allowed.min_m.units <= motion.energy
+}
+
+proof fn loaded_stop_is_short_enough(
+  demand: Demand,
+  allowed: inputs.StopRange,
+  motor: Motor,
+  gearbox: Gearbox,
+  brake: Brake,
+) {
+  require demand.loaded_stop(motor, gearbox, brake) is some(distance) and distance <= allowed.max_m
+  claim kinetic_energy(demand, motor, gearbox, full_load(demand))
+    <= braking_work(demand, gearbox, brake, full_load(demand), allowed.max_m)
+
+  motion = physics.motion(:full, demand.duty, demand.coefficients, motor, gearbox)
+  prove motion.energy == kinetic_energy(demand, motor, gearbox, full_load(demand))
+  prove motion.braking_force(brake) * allowed.max_m.units
+    == braking_work(demand, gearbox, brake, full_load(demand), allowed.max_m)
+  if motion.stopping_distance(brake, :up) is some(distance) {
+    longer_takes_more(motion.braking_force(brake), distance.units, allowed.max_m.units)
+  }
+}
+
+proof fn longer_takes_more(force: Int, shorter: Int, longer: Int) {
+  require force > 0, shorter <= longer
+  claim force * shorter <= force * longer
+}
+
+proof fn passengers_lengthen_a_stop(
+  demand: Demand,
+  motor: Motor,
+  gearbox: Gearbox,
+  brake: Brake,
+  fewer: Int,
+  more: Int,
+  distance: Meters,
+) {
+  require fewer <= more, distance >= 0
+  claim kinetic_energy(demand, motor, gearbox, fewer)
+    <= kinetic_energy(demand, motor, gearbox, more)
+  claim braking_work(demand, gearbox, brake, more, distance)
+    <= braking_work(demand, gearbox, brake, fewer, distance)
+}
+
+// A full escalator neither stalls its motor nor overloads its gearbox, even with the traffic's
+// margin.
+pub proof fn a_full_load_is_carried(demand: Demand, motor: Motor, gearbox: Gearbox, brake: Brake) {
+  require demand.passes(motor, gearbox, brake)
+  claim load_with_margin(demand)
+    <= motor.torque_nm.units * gearbox.ratio.units * gearbox.efficiency.units * 10_000_000_000
+  claim load_with_margin(demand) <= gearbox.max_output_torque_nm.units * 1_000_000_000_000_000
+}
+
+// In units of 10⁻¹⁶ N·m.
+spec fn load_with_margin(demand: Demand) -> Int {
+  factors = demand.coefficients.traffic_factors
+  factor = match demand.duty.traffic {
+    :light => factors.light
+    :medium => factors.medium
+    :heavy => factors.heavy
+  }
+
+  (gravity_torque(demand, full_load(demand)) + friction_torque(demand, full_load(demand)))
+    * factor.units
+}
