@@ -20,6 +20,7 @@ pub data Duty is Json { height_m: Height, width_m: Width, speed_m_s: Speed, traf
 
 // ## Parts
 
+pub type Price = Hundredths where 0 <= it <= 100_000_000
 pub type Mount = Text where 1 <= it.char_count() <= 40
 pub type Torque = NewtonMeters where 0.1 <= it <= 1_000_000
 pub type Rpm = Int where 1 <= it <= 10_000

@@ -1,0 +1,125 @@
+// Searches the catalog for an escalator's options, which are the combinations that pass.
+must not panic
+
+import ./inputs { Brake, Gearbox, Hundredths, Motor, Price }
+import ./sizing { Demand }
+
+// A part that's in production, at its latest revision.
+pub data Listed<R> { number: Text, revision: Int, price: Price, rating: R }
+
+// Each list is in order of part number.
+pub data Catalog {
+  motors: List<Listed<Motor>> = [],
+  gearboxes: List<Listed<Gearbox>> = [],
+  brakes: List<Listed<Brake>> = [],
+}
+
+// Three parts, by their positions in a Catalog, and their total price.
+pub data Choice { motor: Size, gearbox: Size, brake: Size, price: Hundredths }
+
+pub spec fn is_option(demand: Demand, catalog: Catalog, choice: Choice) -> Bool {
+  motor = catalog.motors.get(choice.motor) else return false
+  gearbox = catalog.gearboxes.get(choice.gearbox) else return false
+  brake = catalog.brakes.get(choice.brake) else return false
+  demand.passes(motor.rating, gearbox.rating, brake.rating)
+    and choice.price == motor.price + gearbox.price + brake.price
+}
+
+// ## Ranking
+
+pub type Limit = Int where 1 <= it <= 1_000
+
+// The cheapest of the choices that it's been offered. A large catalog can have millions of options,
+// so it doesn't keep the rest.
+pub type Shortlist {
+  pub readonly best: List<Choice> = [],
+  pub readonly limit: Limit,
+  pub readonly has_more: Bool = false,
+}
+  claim @best.size <= @limit
+  claim every i in 0..@best.size {
+    every j in i..@best.size { @best[i].price <= @best[j].price }
+  }
+
+// Whether a choice is listed, or was left out of a full list in which nothing is dearer.
+pub spec fn Shortlist.accounts_for(self, choice: Choice) -> Bool {
+  @best.has(choice)
+    or (@has_more
+      and @best.size == @limit
+      and (every listed in @best { listed.price <= choice.price }))
+}
+
+// A tie goes to the choice that was offered first.
+fn Shortlist.offer(edit self, choice: Choice) {
+  claim @limit == old @limit
+  claim @accounts_for(choice)
+  claim every other: Choice {
+    if (old self).accounts_for(other) { @accounts_for(other) }
+  }
+
+  claim every listed in @best { listed == choice or (old @best).has(listed) }
+
+  at = @best.partition_point(listed => listed.price <= choice.price)
+  if @best.size == @limit {
+    @has_more = true
+    if at == @limit { return }
+    _ = @best.pop()
+  }
+
+  @best.insert(at, choice)
+}
+
+// Returns the cheapest options, with ties in the catalog's order.
+pub fn rank(demand: Demand, catalog: Catalog, limit: Limit) -> Shortlist {
+  claim result.limit == limit
+  claim every choice in result.best { is_option(demand, catalog, choice) }
+  claim every choice: Choice {
+    if is_option(demand, catalog, choice) { result.accounts_for(choice) }
+  }
+
+  var list = Shortlist { limit }
+  for m, motor in catalog.motors {
+    invariant has_ranked(list, demand, catalog, m, 0, 0) and list.limit == limit
+
+    for g, gearbox in catalog.gearboxes {
+      invariant has_ranked(list, demand, catalog, m, g, 0) and list.limit == limit
+
+      if not demand.drive_passes(motor.rating, gearbox.rating) { continue }
+
+      for b, brake in catalog.brakes {
+        invariant has_ranked(list, demand, catalog, m, g, b) and list.limit == limit
+
+        if demand.brake_passes(motor.rating, gearbox.rating, brake.rating) {
+          list.offer(Choice {
+            motor: m,
+            gearbox: g,
+            brake: b,
+            price: motor.price + gearbox.price + brake.price,
+          })
+        }
+      }
+    }
+  }
+
+  list
+}
+
+// Whether a search has been past a choice, when it has got to these three positions.
+spec fn Choice.comes_before(self, m: Int, g: Int, b: Int) -> Bool {
+  @motor < m or (@motor == m and (@gearbox < g or (@gearbox == g and @brake < b)))
+}
+
+spec fn has_ranked(
+  list: Shortlist,
+  demand: Demand,
+  catalog: Catalog,
+  m: Int,
+  g: Int,
+  b: Int,
+) -> Bool {
+  (every choice in list.best { is_option(demand, catalog, choice) }) and every choice: Choice {
+    if is_option(demand, catalog, choice) and choice.comes_before(m, g, b) {
+      list.accounts_for(choice)
+    }
+  }
+}

@@ -1,0 +1,90 @@
+import ./samples
+
+const demand = Demand { duty: samples.duty, coefficients: samples.coefficients }
+
+// Few values, so that parts often fit, often don't, and often tie on price.
+type Size3 = small | right | large
+type Code = usual | other
+type Cost = Int where 1 <= it <= 3
+data Sketch { size: Size3, mount: Code, cost: Cost }
+type Sketches = List<Sketch> where it.size <= 6
+
+fn listed<R: Copy>(prefix: Str, sketches: [Sketch], rating: fn(Sketch) -> R) -> List<Listed<R>> {
+  List.filled_by(sketches.size, i => Listed {
+    number: "{prefix}{i}",
+    revision: 1,
+    price: Price(sketches[i].cost),
+    rating: rating(sketches[i]),
+  })
+}
+
+fn Sketch.torque(
+  self,
+  small: inputs.Torque,
+  right: inputs.Torque,
+  large: inputs.Torque,
+) -> inputs.Torque {
+  [small, right, large][Int(@size)]
+}
+
+fn catalog_of(motors: [Sketch], gearboxes: [Sketch], brakes: [Sketch]) -> Catalog {
+  Catalog {
+    motors: listed("M", motors, it => Motor {
+      ..samples.motor,
+      torque_nm: it.torque(50, 110, 200),
+      gearbox_mount: "{it.mount}",
+      brake_mount: "{it.mount}",
+    }),
+    gearboxes: listed("G", gearboxes, it => Gearbox {
+      ..samples.gearbox,
+      max_output_torque_nm: it.torque(4_000, 9_000, 20_000),
+      motor_mount: "{it.mount}",
+    }),
+    brakes: listed("B", brakes, it => Brake {
+      torque_nm: it.torque(60, 105, 200),
+      motor_mount: "{it.mount}",
+    }),
+  }
+}
+
+// The plain model: judge every combination, and sort them all.
+fn all_options(catalog: Catalog) -> List<Choice> {
+  var options = List<Choice>()
+  for m, motor in catalog.motors {
+    for g, gearbox in catalog.gearboxes {
+      for b, brake in catalog.brakes {
+        price = motor.price + gearbox.price + brake.price
+        if demand.faults(motor.rating, gearbox.rating, brake.rating).is_empty() {
+          options.push(Choice { motor: m, gearbox: g, brake: b, price })
+        }
+      }
+    }
+  }
+
+  options.sorted_by(it => (it.price, it.motor, it.gearbox, it.brake))
+}
+
+fn good(cost: Cost) -> Sketch { Sketch { size: :right, mount: :usual, cost } }
+
+test "the cheapest comes first, and a tie goes by part number" {
+  catalog = catalog_of([good(2), good(1)], [good(1)], [good(2), good(1)])
+  order = rank(demand, catalog, 10).best.map(it => "M{it.motor} B{it.brake} {it.price}")
+  expect order == ["M1 B1 3.00", "M0 B1 4.00", "M1 B0 4.00", "M0 B0 5.00"]
+  expect rank(demand, catalog, 3).has_more and not rank(demand, catalog, 4).has_more
+}
+
+expect rank(demand, Catalog {}, 10).best.is_empty()
+
+test "ranking agrees with the plain model" (
+  motors: Sketches,
+  gearboxes: Sketches,
+  brakes: Sketches,
+) {
+  catalog = catalog_of(motors, gearboxes, brakes)
+  options = all_options(catalog)
+  for limit in [1, 2, 5, 1_000] {
+    ranked = rank(demand, catalog, limit)
+    expect ranked.best == options.first_items(limit)
+    expect ranked.has_more == (options.size > limit)
+  }
+}
