@@ -1,6 +1,7 @@
 // Searches the catalog for an escalator's options, which are the combinations that pass.
 must not panic
 
+import json { Json }
 import ./inputs { Brake, Gearbox, Hundredths, Motor, Price }
 import ./sizing { Demand }
 
@@ -121,5 +122,116 @@ spec fn has_ranked(
     if is_option(demand, catalog, choice) and choice.comes_before(m, g, b) {
       list.accounts_for(choice)
     }
+  }
+}
+
+// ## Parts that have no alternative
+
+spec fn has_part(catalog: Catalog, choice: Choice, number: Str) -> Bool {
+  (catalog.motors.get(choice.motor) is some(motor) and motor.number == number)
+    or (catalog.gearboxes.get(choice.gearbox) is some(gearbox) and gearbox.number == number)
+    or (catalog.brakes.get(choice.brake) is some(brake) and brake.number == number)
+}
+
+spec fn is_option_without(demand: Demand, catalog: Catalog, choice: Choice, without: Str?) -> Bool {
+  is_option(demand, catalog, choice)
+    and not (without is some(number) and has_part(catalog, choice, number))
+}
+
+pub spec fn has_option(demand: Demand, catalog: Catalog, without: Str?) -> Bool {
+  any choice: Choice { is_option_without(demand, catalog, choice, without) }
+}
+
+// Returns any one option that does without the part of that number.
+fn find_option(demand: Demand, catalog: Catalog, without: Str?) -> Choice? {
+  claim if result is some(choice) { is_option_without(demand, catalog, choice, without) }
+  claim (result is not none) == has_option(demand, catalog, without)
+
+  for m, motor in catalog.motors {
+    invariant has_none_before(demand, catalog, without, m, 0, 0)
+
+    if motor.number == without { continue }
+
+    for g, gearbox in catalog.gearboxes {
+      invariant has_none_before(demand, catalog, without, m, g, 0)
+
+      if gearbox.number == without or not demand.drive_passes(motor.rating, gearbox.rating) {
+        continue
+      }
+
+      for b, brake in catalog.brakes {
+        invariant has_none_before(demand, catalog, without, m, g, b)
+
+        if brake.number != without
+            and demand.brake_passes(motor.rating, gearbox.rating, brake.rating) {
+          return Choice {
+            motor: m,
+            gearbox: g,
+            brake: b,
+            price: motor.price + gearbox.price + brake.price,
+          }
+        }
+      }
+    }
+  }
+
+  none
+}
+
+spec fn has_none_before(
+  demand: Demand,
+  catalog: Catalog,
+  without: Str?,
+  m: Int,
+  g: Int,
+  b: Int,
+) -> Bool {
+  every choice: Choice {
+    if choice.comes_before(m, g, b) { not is_option_without(demand, catalog, choice, without) }
+  }
+}
+
+// Returns the parts without which an escalator would have no option, or none if it has none
+// already.
+pub fn sole_parts(demand: Demand, catalog: Catalog) -> List<Text>? {
+  claim (result is not none) == has_option(demand, catalog, none)
+  claim if result is some(numbers) {
+    every number: Text {
+      numbers.has(number) == not has_option(demand, catalog, number)
+    }
+  }
+
+  // A part that's in every option is in this one.
+  found = try find_option(demand, catalog, none)
+  suspects: List<Text> = [
+    catalog.motors[found.motor].number,
+    catalog.gearboxes[found.gearbox].number,
+    catalog.brakes[found.brake].number,
+  ]
+  suspects.filter(number => find_option(demand, catalog, number) is none)
+}
+
+pub type Effect = loses_last_option | already_without_option | needs_new_approval
+pub Effect is Json
+
+// Returns what discontinuing a part would do to an order, or none if the order would be fine.
+pub fn effect_of_losing(
+  demand: Demand,
+  catalog: Catalog,
+  number: Str,
+  is_in_approval: Bool,
+) -> Effect? {
+  spec has_now = has_option(demand, catalog, none)
+  spec has_after = has_option(demand, catalog, number)
+  claim (result == :loses_last_option) == (has_now and not has_after)
+  claim (result == :already_without_option) == not has_now
+  claim (result == :needs_new_approval) == (has_after and is_in_approval)
+
+  if find_option(demand, catalog, number) is not none {
+    if is_in_approval { :needs_new_approval } else { none }
+  } else if find_option(demand, catalog, none) is not none {
+    :loses_last_option
+  } else {
+    :already_without_option
   }
 }

@@ -88,3 +88,40 @@ test "ranking agrees with the plain model" (
     expect ranked.has_more == (options.size > limit)
   }
 }
+
+// ## Parts that have no alternative
+
+test "a part that would do, but doesn't bolt on, is no alternative" {
+  other_brake = Sketch { ..good(1), mount: :other }
+  catalog = catalog_of([good(1), good(2)], [good(1)], [good(1), other_brake])
+  expect sole_parts(demand, catalog) is some(numbers) and numbers == ["G0", "B0"]
+  expect effect_of_losing(demand, catalog, "B0", false) == :loses_last_option
+  expect effect_of_losing(demand, catalog, "M0", true) == :needs_new_approval
+  expect effect_of_losing(demand, catalog, "M0", false) is none
+}
+
+expect sole_parts(demand, Catalog {}) is none
+expect effect_of_losing(demand, Catalog {}, "M0", true) == :already_without_option
+
+test "a prediction matches what taking the part out does" (
+  motors: Sketches,
+  gearboxes: Sketches,
+  brakes: Sketches,
+) {
+  catalog = catalog_of(motors, gearboxes, brakes)
+  has_options = not all_options(catalog).is_empty()
+  sole = sole_parts(demand, catalog)
+  expect (sole is not none) == has_options
+
+  for number in ["M0", "M1", "M5", "G0", "G1", "G5", "B0", "B1", "B5"] {
+    rest = Catalog {
+      motors: catalog.motors.filter(it => it.number != number),
+      gearboxes: catalog.gearboxes.filter(it => it.number != number),
+      brakes: catalog.brakes.filter(it => it.number != number),
+    }
+
+    is_stranded = has_options and all_options(rest).is_empty()
+    expect (sole is some(numbers) and numbers.has(number)) == is_stranded
+    expect (effect_of_losing(demand, catalog, number, false) == :loses_last_option) == is_stranded
+  }
+}
