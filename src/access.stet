@@ -1,12 +1,14 @@
 // Who is calling, and which tables they may change. A statement takes each table from one of these
 // functions, so a handler can only write what its caller's type allows.
 
+import error
 import json { Json }
 import keys
 import sql { Row }
 import server/auth
-import server/http { Staff }
+import server/http { SignedIn, Staff }
 import server/tables
+import server/verbs
 
 // ## Callers
 
@@ -37,7 +39,23 @@ pub fn sign_in(request: http.SignInRequest, admin_token: keys.Key) -> auth.SignI
   })
 }
 
+// Returns the caller's account, and fails with 403 unless they have one of these roles.
+fn account_with_role(caller: SignedIn<Text>, allowed: [Role]) -> Int {
+  if not allowed.any(role => Int(role) == caller.role) { fail error.forbidden() }
+  caller.id.to_int() else panic("sign_in names each caller by their account's id")
+}
+
+pub check Engineer { pub readonly account: Int }
+
+pub Engineer is verbs.Caller<Text> {
+  checks = ["engineer"]
+  fn admit(take by: SignedIn<Text>, _given: (), edit _tx: verbs.NoDatabase) -> Engineer {
+    Engineer { account: account_with_role(by, [:engineer]) }
+  }
+}
+
 // ## Tables
+// It's one company's data, so anyone who is signed in may read all of it but the accounts.
 
 pub type Accounts {}
 
@@ -47,3 +65,14 @@ Accounts is tables.Shared {
 }
 
 pub fn accounts_for(_: Staff<Text>) -> sql.Writable<Accounts, sql.Everyone> { Accounts.rows() }
+
+pub type CoefficientRevisions {}
+CoefficientRevisions is tables.Shared { name = "coefficient_revision" }
+
+pub fn coefficient_revisions() -> sql.Rows<CoefficientRevisions> {
+  CoefficientRevisions.rows().read_only()
+}
+
+pub fn coefficient_revisions_for(_: Engineer) -> sql.Writable<CoefficientRevisions, sql.Everyone> {
+  CoefficientRevisions.rows()
+}

@@ -1,5 +1,6 @@
 // The tables, and the rules that the database itself keeps.
 import server/db
+import server/db_rules
 import server/idempotency_sql
 
 pub type Migrations {}
@@ -22,5 +23,17 @@ pub Migrations is db.Schema {
         insert into account (name, role) values ('admin', 'admin')
         """,
     ),
+    db.step(
+      "create_coefficient_revision",
+      """
+        create table coefficient_revision (
+          revision bigint primary key,
+          coefficients jsonb not null,
+          made_by bigint not null references account,
+          made_at timestamptz not null default now())
+        """,
+    ),
+    db_rules.on_update("coefficients_never_change", "coefficient_revision", "false"),
+    db_rules.on_delete("coefficients_are_kept", "coefficient_revision", "false"),
   ]
 }

@@ -66,7 +66,7 @@ pub type StopRanges = List<StopRange>
       and (every i in 1..it.size { it[i - 1].up_to_speed_m_s < it[i].up_to_speed_m_s }),
     "must have 1 to 50 ranges, in order of rising speed"
 
-pub data Coefficients is Json {
+pub data Coefficients {
   sprocket_radius_m: Radius,
   steps_kg_per_m2: Density,
   passengers_kg_per_m2: Density,
@@ -83,6 +83,8 @@ pub fn TrafficFactors.at(self, traffic: Traffic) -> Factor {
     :heavy => @heavy
   }
 }
+
+pub Coefficients is Json { is_saved = true }
 
 // There's none for a speed above the last range, and then no brake passes.
 pub fn Coefficients.stop_range_at(self, speed: Speed) -> StopRange? {

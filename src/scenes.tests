@@ -1,7 +1,9 @@
 // Helpers for the tests that run the real server beside an empty database, on a simulated network
 // and clock.
+import error
 import json
-import server/db { Schema }
+import sql
+import server/db { Db, Schema }
 import server/scenarios { TestClient, as_user }
 import server/test_db
 import ./access { Role }
@@ -23,4 +25,13 @@ pub fn admin() -> TestClient { with_token("admin", admin_token) }
 pub fn hire(name: Str, role: Role) -> TestClient {
   body = json.object().put("name", name).put("role", role).finish()
   with_token(name, admin().post("/accounts", body).text_at("token"))
+}
+
+// Whether the database itself refuses a write that goes around the routes.
+pub fn database_refuses(statement: sql.Statement) -> Bool {
+  with db.Pool = db.new_pool(), Db = test_db.of_scene() {
+    db.transaction(tx => tx.execute(statement)) catch error.Error(_) { return true }
+  }
+
+  false
 }
