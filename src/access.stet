@@ -7,6 +7,7 @@ import keys
 import sql { Row }
 import server/auth
 import server/http { SignedIn, Staff }
+import server/row_ids
 import server/tables
 import server/verbs
 
@@ -75,4 +76,27 @@ pub fn coefficient_revisions() -> sql.Rows<CoefficientRevisions> {
 
 pub fn coefficient_revisions_for(_: Engineer) -> sql.Writable<CoefficientRevisions, sql.Everyone> {
   CoefficientRevisions.rows()
+}
+
+pub type Parts {}
+
+Parts is tables.Shared {
+  name = "part"
+  fixed = ["number"]
+}
+
+pub Parts is row_ids.Table {
+  fn column() -> row_ids.Column { Parts.whole().ids_in("number") }
+}
+
+pub fn parts() -> sql.Rows<Parts> { Parts.rows().read_only() }
+pub fn parts_for(_: Engineer) -> sql.Writable<Parts, sql.Everyone> { Parts.rows() }
+
+pub type PartRevisions {}
+PartRevisions is tables.Shared { name = "part_revision" }
+
+pub fn part_revisions() -> sql.Rows<PartRevisions> { PartRevisions.rows().read_only() }
+
+pub fn part_revisions_for(_: Engineer) -> sql.Writable<PartRevisions, sql.Everyone> {
+  PartRevisions.rows()
 }

@@ -35,5 +35,29 @@ pub Migrations is db.Schema {
     ),
     db_rules.on_update("coefficients_never_change", "coefficient_revision", "false"),
     db_rules.on_delete("coefficients_are_kept", "coefficient_revision", "false"),
+    // A second spelling of a number would look like an alternative to the part itself.
+    db.step(
+      "create_part",
+      """
+        create table part (
+          number text primary key,
+          revision bigint not null,
+          is_discontinued boolean not null default false);
+        create unique index part_number_in_any_case on part (lower(number));
+        create table part_revision (
+          number text not null references part,
+          revision bigint not null,
+          name text not null,
+          price numeric(11, 2) not null,
+          rating jsonb not null,
+          made_by bigint not null references account,
+          made_at timestamptz not null default now(),
+          primary key (number, revision));
+        alter table part add foreign key (number, revision) references part_revision
+          deferrable initially deferred
+        """,
+    ),
+    db_rules.on_update("part_revisions_never_change", "part_revision", "false"),
+    db_rules.on_delete("part_revisions_are_kept", "part_revision", "false"),
   ]
 }

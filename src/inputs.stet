@@ -2,6 +2,7 @@
 // is far wider than any real escalator needs. It catches a wrong unit, and keeps the arithmetic
 // exact.
 import json { Json }
+import sql { Row }
 
 pub type Meters = Decimal(3)
 pub type MetersPerSecond = Decimal(3)
@@ -45,6 +46,24 @@ pub data Gearbox {
 }
 
 pub data Brake { torque_nm: Torque, motor_mount: Mount }
+
+pub type Rating = motor(Motor) | gearbox(Gearbox) | brake(Brake)
+
+pub Rating is Json {
+  tag = :member("kind")
+  is_saved = true
+}
+
+pub type Kind = motor | gearbox | brake
+pub Kind is Row
+
+pub fn Rating.kind(self) -> Kind {
+  match self {
+    :motor(_) => :motor
+    :gearbox(_) => :gearbox
+    :brake(_) => :brake
+  }
+}
 
 // ## Coefficients
 

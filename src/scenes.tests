@@ -4,10 +4,11 @@ import error
 import json
 import sql
 import server/db { Db, Schema }
-import server/scenarios { TestClient, as_user }
+import server/scenarios { Reply, TestClient, as_user }
 import server/test_db
 import ./access { Role }
 import ./database
+import ./inputs { Price, Rating }
 import ./main
 
 const admin_token: Str = "the-admin-token-for-tests"
@@ -25,6 +26,16 @@ pub fn admin() -> TestClient { with_token("admin", admin_token) }
 pub fn hire(name: Str, role: Role) -> TestClient {
   body = json.object().put("name", name).put("role", role).finish()
   with_token(name, admin().post("/accounts", body).text_at("token"))
+}
+
+pub fn add_part(by: TestClient, number: Str, rating: Rating, price: Price = 100) -> Reply {
+  body = json.object().put("number", number).put("name", "Part {number}").put("price", price)
+  by.post("/parts", body.put("rating", rating).finish())
+}
+
+pub fn revise_part(by: TestClient, number: Str, rating: Rating, price: Price = 100) -> Reply {
+  body = json.object().put("name", "Revised {number}").put("price", price).put("rating", rating)
+  by.post("/parts/{number}/revisions", body.finish())
 }
 
 // Whether the database itself refuses a write that goes around the routes.

@@ -1,0 +1,123 @@
+// Engineers maintain the parts. Each change is a new revision, and the old ones stay.
+import error
+import json { Json }
+import sql { Row }
+import server/db { Page, Tx }
+import server/http { Created, SignedIn }
+import server/owned
+import server/row_ids { Id }
+import server/verbs { Verbs }
+import ./access { Engineer, Parts }
+import ./inputs { Kind, Price, Rating }
+
+pub fn add_routes(edit router: http.Router<Text>) {
+  router.read("GET /parts", list_parts)
+  router.change("POST /parts", add_part)
+  router.query("GET /parts/:number", show_part)
+  router.query("GET /parts/:number/revisions", list_revisions)
+  router.change("POST /parts/:number/revisions", revise)
+}
+
+const number_characters = ascii_set_where(c => c.is_letter() or c.is_digit() or c is '-' | '_')
+
+pub type Number = Text
+  where 1 <= it.size <= 40 and it.bytes.all(c => number_characters.has(c)),
+    "must have 1 to 40 letters, digits, - or _"
+
+type Name = Text where 1 <= it.char_count() <= 200
+
+// A part as it was at one revision. Only `is_discontinued` is as it is now.
+pub data Part is Json, Row {
+  number: Id<Parts>,
+  revision: Int,
+  name: Text,
+  price: Price,
+  rating: json.AsText<Rating>,
+  made_by: Int,
+  made_at: Moment,
+  is_discontinued: Bool,
+}
+
+Part is row_ids.Searchable { skip rating }
+
+fn at_every_revision() -> sql.Rows<Part> {
+  """
+    select part_revision.*, part.is_discontinued
+    from {access.parts()} join {access.part_revisions()} on part_revision.number = part.number
+    """
+}
+
+fn at_latest_revision() -> sql.Rows<Part> {
+  """
+    select part_revision.*, part.is_discontinued
+    from {access.parts()} join {access.part_revisions()}
+      on part_revision.number = part.number and part_revision.revision = part.revision
+    """
+}
+
+pub fn find(edit tx: Tx, number: Str) -> Part? {
+  tx.one<Part>("select * from {at_latest_revision().where("number = {number}")}")
+}
+
+data Filter is http.Query { kind: Kind? = none }
+
+fn list_parts(_: SignedIn<Text>, filter: Filter, paging: owned.Wanted<100>) -> Page<Part> {
+  var rows = at_latest_revision()
+  if filter.kind is some(kind) { rows = rows.where("rating ->> 'kind' = {kind}") }
+  db.page<Part>(rows, "number", paging.page())
+}
+
+fn show_part(_: SignedIn<Text>, edit tx: Tx, number: Number) -> Part {
+  error.found(find(edit tx, number))
+}
+
+fn list_revisions(
+  _: SignedIn<Text>,
+  edit tx: Tx,
+  number: Number,
+  paging: owned.Wanted<100>,
+) -> Page<Part> {
+  _ = error.found(find(edit tx, number))
+  tx.page<Part>(at_every_revision().where("number = {number}"), "revision", paging.page())
+}
+
+data NewPart is Json { number: Number, name: Name, price: Price, rating: Rating }
+data NewRevision is Json { name: Name, price: Price, rating: Rating }
+
+fn add_part(engineer: Engineer, edit tx: Tx, new: NewPart) -> Created<Part> {
+  _ = tx.execute_one<Text>("""
+    insert into {access.parts_for(engineer)} (number, revision)
+    values ({new.number}, 1) on conflict do nothing returning number
+    """)
+    else fail error.conflict("Another part has that number.", code: "number_taken")
+
+  first = NewRevision { name: new.name, price: new.price, rating: new.rating }
+  Created(add_revision(engineer, edit tx, new.number, 1, first))
+}
+
+fn revise(engineer: Engineer, edit tx: Tx, number: Number, new: NewRevision) -> Created<Part> {
+  part = error.found(find(edit tx, number))
+  if new.rating.kind() != part.rating.value.kind() {
+    fail error.conflict("A part can't change its kind.", code: "wrong_kind")
+  }
+
+  revision = part.revision + 1
+  tx.must_change(
+    "update {access.parts_for(engineer)} set revision = {revision} where number = {number}"
+  )
+  Created(add_revision(engineer, edit tx, number, revision, new))
+}
+
+fn add_revision(
+  engineer: Engineer,
+  edit tx: Tx,
+  number: Str,
+  revision: Int,
+  new: NewRevision,
+) -> Part {
+  tx.execute("""
+    insert into {access.part_revisions_for(engineer)} (number, revision, name, price, rating, made_by)
+    values ({number}, {revision}, {new.name}, {new.price}, {json.AsText(new.rating)}, {engineer.account})
+    """)
+  find(edit tx, number) else panic("the part was just written")
+}

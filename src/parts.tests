@@ -1,0 +1,91 @@
+import tasks
+import server/scenarios
+import ./inputs { Motor }
+import ./samples { brake, gearbox, motor }
+import ./scenes { admin, database_refuses, hire, revise_part, with_server }
+
+with scenarios
+
+test "an engineer adds parts, and anyone on the staff can list them" {
+  with_server(() => {
+    (eve, sam) = (hire("eve", :engineer), hire("sam", :sales))
+    expect scenes.add_part(eve, "M1", :motor(motor)).status() == 201
+    expect scenes.add_part(eve, "G1", :gearbox(gearbox)).status() == 201
+    expect scenes.add_part(eve, "B1", :brake(brake)).status() == 201
+
+    expect sam.get("/parts").int_at("items.size") == 3
+    expect sam.get("/parts?kind=gearbox").text_at("items.0.number") == "G1"
+    expect sam.get("/parts/B1").json_at("rating")
+      == `{"kind":"brake","torque_nm":105.0,"motor_mount":"B20"}`
+    expect sam.get("/parts/B2").status() == 404
+    expect sam.get("/parts/B2/revisions").status() == 404
+
+    after = sam.get("/parts?limit=2").text_at("next")
+    expect sam.get("/parts?after={after}").text_at("items.0.number") == "M1"
+  })
+}
+
+test "nobody else adds or revises a part" {
+  with_server(() => {
+    _ = scenes.add_part(hire("eve", :engineer), "M1", :motor(motor))
+    for other in [admin(), hire("sam", :sales), hire("pat", :purchasing)] {
+      expect scenes.add_part(other, "M2", :motor(motor)).status() == 403
+      expect revise_part(other, "M1", :motor(motor)).status() == 403
+    }
+  })
+}
+
+test "a part's number is its own, in any case" {
+  with_server(() => {
+    eve = hire("eve", :engineer)
+    _ = scenes.add_part(eve, "M1", :motor(motor))
+    expect scenes.add_part(eve, "M1", :brake(brake)).text_at("code") == "number_taken"
+    expect scenes.add_part(eve, "m1", :motor(motor)).text_at("code") == "number_taken"
+    for bad in ["", "M1 ", "M/1", ".."] {
+      expect scenes.add_part(eve, bad, :motor(motor)).status() == 400
+    }
+  })
+}
+
+test "a rating has to be whole and in range" {
+  with_server(() => {
+    eve = hire("eve", :engineer)
+    for rating in [
+      `{"kind":"brake","torque_nm":0,"motor_mount":"B20"}`,
+      `{"kind":"brake","torque_nm":105,"motor_mount":""}`,
+      `{"kind":"brake","torque_nm":105,"motor_mount":"B\u0000"}`,
+      `{"kind":"brake","torque_nm":105}`,
+      `{"kind":"motor","torque_nm":105,"motor_mount":"B20"}`,
+    ] {
+      body = `{"number":"B1","name":"Brake","price":1,"rating":` + rating + "}"
+      expect eve.post("/parts", body).status() == 400
+    }
+
+    expect eve.get("/parts").int_at("items.size") == 0
+  })
+}
+
+test "a revision leaves the earlier ones as they were" {
+  with_server(() => {
+    eve = hire("eve", :engineer)
+    first = scenes.add_part(eve, "M1", :motor(motor))
+    expect revise_part(eve, "M1", :motor(Motor { ..motor, speed_rpm: 970 })).int_at("revision") == 2
+    expect revise_part(eve, "M1", :brake(brake)).text_at("code") == "wrong_kind"
+    expect revise_part(eve, "M2", :motor(motor)).status() == 404
+
+    expect eve.get("/parts/M1").int_at("rating.speed_rpm") == 970
+    expect eve.get("/parts").int_at("items.size") == 1
+    expect eve.get("/parts/M1/revisions").json_at("items.0") == first.body
+    expect database_refuses("update part_revision set price = 1")
+    expect database_refuses("delete from part_revision where revision = 1")
+  })
+}
+
+test "revisions of a part that arrive together are all kept" {
+  with_server(() => {
+    eve = hire("eve", :engineer)
+    _ = scenes.add_part(eve, "M1", :motor(motor))
+    revisions = tasks.map_index(3, _ => revise_part(eve, "M1", :motor(motor)).int_at("revision"))
+    expect revisions.sorted() == [2, 3, 4]
+  })
+}
