@@ -55,6 +55,19 @@ pub Engineer is verbs.Caller<Text> {
   }
 }
 
+pub check EngineerOrPurchasing { account: Int }
+
+pub EngineerOrPurchasing is verbs.Caller<Text> {
+  checks = ["engineer or purchasing"]
+  fn admit(
+    take by: SignedIn<Text>,
+    _given: (),
+    edit _tx: verbs.NoDatabase,
+  ) -> EngineerOrPurchasing {
+    EngineerOrPurchasing { account: account_with_role(by, [:engineer, :purchasing]) }
+  }
+}
+
 // ## Tables
 // It's one company's data, so anyone who is signed in may read all of it but the accounts.
 
@@ -91,6 +104,15 @@ pub Parts is row_ids.Table {
 
 pub fn parts() -> sql.Rows<Parts> { Parts.rows().read_only() }
 pub fn parts_for(_: Engineer) -> sql.Writable<Parts, sql.Everyone> { Parts.rows() }
+
+// This is the only change that purchasing may make.
+pub fn set_discontinued(
+  _: EngineerOrPurchasing,
+  number: Str,
+  is_discontinued: Bool,
+) -> sql.Statement {
+  "update {Parts.rows()} set is_discontinued = {is_discontinued} where number = {number}"
+}
 
 pub type PartRevisions {}
 PartRevisions is tables.Shared { name = "part_revision" }

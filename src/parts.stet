@@ -5,9 +5,10 @@ import sql { Row }
 import server/db { Page, Tx }
 import server/http { Created, SignedIn }
 import server/owned
+import server/row
 import server/row_ids { Id }
 import server/verbs { Verbs }
-import ./access { Engineer, Parts }
+import ./access { Engineer, EngineerOrPurchasing, Parts }
 import ./inputs { Kind, Price, Rating }
 
 pub fn add_routes(edit router: http.Router<Text>) {
@@ -16,7 +17,13 @@ pub fn add_routes(edit router: http.Router<Text>) {
   router.query("GET /parts/:number", show_part)
   router.query("GET /parts/:number/revisions", list_revisions)
   router.change("POST /parts/:number/revisions", revise)
+  router.change("POST /parts/:number/discontinue", discontinue)
+  router.change("POST /parts/:number/reinstate", reinstate)
 }
+
+// The most parts of one kind that can be in production. A search's work grows with the cube of
+// this.
+const max_in_production = 200
 
 const number_characters = ascii_set_where(c => c.is_letter() or c.is_digit() or c is '-' | '_')
 
@@ -91,6 +98,7 @@ fn add_part(engineer: Engineer, edit tx: Tx, new: NewPart) -> Created<Part> {
     """)
     else fail error.conflict("Another part has that number.", code: "number_taken")
 
+  require_room(edit tx, new.rating.kind())
   first = NewRevision { name: new.name, price: new.price, rating: new.rating }
   Created(add_revision(engineer, edit tx, new.number, 1, first))
 }
@@ -120,4 +128,29 @@ fn add_revision(
     values ({number}, {revision}, {new.name}, {new.price}, {json.AsText(new.rating)}, {engineer.account})
     """)
   find(edit tx, number) else panic("the part was just written")
+}
+
+// The part stays on record, and in the approvals that have it, but is no longer offered.
+fn discontinue(caller: EngineerOrPurchasing, edit tx: Tx, number: Number) -> Part {
+  tx.must_change(access.set_discontinued(caller, number, true))
+  error.found(find(edit tx, number))
+}
+
+fn reinstate(caller: EngineerOrPurchasing, edit tx: Tx, number: Number) -> Part {
+  part = error.found(find(edit tx, number))
+  if part.is_discontinued { require_room(edit tx, part.rating.value.kind()) }
+  tx.must_change(access.set_discontinued(caller, number, false))
+  Part { ..part, is_discontinued: false }
+}
+
+fn in_production() -> sql.Rows<Part> { at_latest_revision().where("not is_discontinued") }
+
+fn require_room(edit tx: Tx, kind: Kind) {
+  rows = in_production().where("rating ->> 'kind' = {kind}")
+  if row.required(tx.one<Int>("select count(*) from {rows}")) >= max_in_production {
+    fail error.conflict(
+      "Only {max_in_production} parts of a kind can be in production.",
+      code: "catalog_full",
+    )
+  }
 }

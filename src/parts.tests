@@ -89,3 +89,39 @@ test "revisions of a part that arrive together are all kept" {
     expect revisions.sorted() == [2, 3, 4]
   })
 }
+
+test "purchasing or an engineer discontinues a part, and can bring it back" {
+  with_server(() => {
+    (eve, pat, sam) = (hire("eve", :engineer), hire("pat", :purchasing), hire("sam", :sales))
+    _ = scenes.add_part(eve, "M1", :motor(motor))
+    expect sam.post("/parts/M1/discontinue", "").status() == 403
+    expect pat.post("/parts/M2/discontinue", "").status() == 404
+    expect pat.post("/parts/M1/discontinue", "").status() == 200
+    expect sam.get("/parts/M1").json_at("is_discontinued") == "true"
+
+    expect sam.post("/parts/M1/reinstate", "").status() == 403
+    expect eve.post("/parts/M1/reinstate", "").status() == 200
+    expect sam.get("/parts/M1").json_at("is_discontinued") == "false"
+  })
+}
+
+test "only 200 parts of a kind are in production, even if several arrive together" {
+  with_server(() => {
+    eve = hire("eve", :engineer)
+    _ = scenes.add_part(eve, "B1", :brake(brake))
+    expect not database_refuses("""
+      with added as (insert into part select 'B' || n, 1 from generate_series(2, 199) n returning number)
+      insert into part_revision (number, revision, name, price, rating, made_by)
+      select added.number, 1, name, price, rating, made_by from added, part_revision
+      """)
+
+    statuses = tasks.map_index(3, i => scenes.add_part(eve, "X{i}", :brake(brake)).status())
+    expect statuses.sorted() == [201, 409, 409]
+    expect scenes.add_part(eve, "M1", :motor(motor)).status() == 201
+    expect eve.post("/parts/B1/reinstate", "").status() == 200  // It's in production already.
+
+    _ = eve.post("/parts/B1/discontinue", "")
+    expect scenes.add_part(eve, "Y", :brake(brake)).status() == 201
+    expect eve.post("/parts/B1/reinstate", "").text_at("code") == "catalog_full"
+  })
+}
