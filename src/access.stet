@@ -55,6 +55,15 @@ pub Engineer is verbs.Caller<Text> {
   }
 }
 
+pub check Sales { pub readonly account: Int }
+
+pub Sales is verbs.Caller<Text> {
+  checks = ["sales"]
+  fn admit(take by: SignedIn<Text>, _given: (), edit _tx: verbs.NoDatabase) -> Sales {
+    Sales { account: account_with_role(by, [:sales]) }
+  }
+}
+
 pub check EngineerOrPurchasing { account: Int }
 
 pub EngineerOrPurchasing is verbs.Caller<Text> {
@@ -122,3 +131,18 @@ pub fn part_revisions() -> sql.Rows<PartRevisions> { PartRevisions.rows().read_o
 pub fn part_revisions_for(_: Engineer) -> sql.Writable<PartRevisions, sql.Everyone> {
   PartRevisions.rows()
 }
+
+pub type Orders {}
+
+Orders is tables.Shared {
+  name = "sales_order"
+  fixed = ["reference"]
+}
+
+pub Orders is row_ids.Table {
+  Key = Int
+  fn column() -> row_ids.Column { Orders.whole().ids_in("id") }
+}
+
+pub fn orders() -> sql.Rows<Orders> { Orders.rows().read_only() }
+pub fn orders_for(_: Sales) -> sql.Writable<Orders, sql.Everyone> { Orders.rows() }

@@ -59,5 +59,23 @@ pub Migrations is db.Schema {
     ),
     db_rules.on_update("part_revisions_never_change", "part_revision", "false"),
     db_rules.on_delete("part_revisions_are_kept", "part_revision", "false"),
+    db.step(
+      "create_sales_order",
+      """
+        create table sales_order (
+          id bigserial primary key,
+          reference text not null unique,
+          status text not null default 'open',
+          revision bigint not null default 1,
+          height_m numeric(6, 3) not null,
+          width_m numeric(4, 3) not null,
+          speed_m_s numeric(4, 3) not null,
+          traffic text not null,
+          made_by bigint not null references account,
+          made_at timestamptz not null default now());
+        create index sales_order_by_status on sales_order (status, id)
+        """,
+    ),
+    db_rules.on_update("closed_orders_never_change", "sales_order", "old.status = 'open'"),
   ]
 }

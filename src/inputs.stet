@@ -16,8 +16,9 @@ pub type Height = Meters where 0.001 <= it <= 100
 pub type Width = Meters where 0.001 <= it <= 5
 pub type Speed = MetersPerSecond where 0.001 <= it <= 5
 pub type Traffic = light | medium | heavy
+pub Traffic is Row
 
-pub data Duty is Json { height_m: Height, width_m: Width, speed_m_s: Speed, traffic: Traffic }
+pub data Duty is Json, Row { height_m: Height, width_m: Width, speed_m_s: Speed, traffic: Traffic }
 
 // ## Parts
 

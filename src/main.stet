@@ -13,12 +13,14 @@ import ./access { Role }
 import ./accounts
 import ./coefficients
 import ./database
+import ./orders
 import ./parts
 
 fn add_routes(edit router: http.Router<Text>) {
   accounts.add_routes(edit router)
   coefficients.add_routes(edit router)
   parts.add_routes(edit router)
+  orders.add_routes(edit router)
   router.health("/healthz", () => true)
 }
 

@@ -8,8 +8,9 @@ import server/scenarios { Reply, TestClient, as_user }
 import server/test_db
 import ./access { Role }
 import ./database
-import ./inputs { Price, Rating }
+import ./inputs { Duty, Price, Rating }
 import ./main
+import ./samples
 
 const admin_token: Str = "the-admin-token-for-tests"
 
@@ -36,6 +37,10 @@ pub fn add_part(by: TestClient, number: Str, rating: Rating, price: Price = 100)
 pub fn revise_part(by: TestClient, number: Str, rating: Rating, price: Price = 100) -> Reply {
   body = json.object().put("name", "Revised {number}").put("price", price).put("rating", rating)
   by.post("/parts/{number}/revisions", body.finish())
+}
+
+pub fn add_order(by: TestClient, reference: Str, duty: Duty = samples.duty) -> Reply {
+  by.post("/orders", json.object().put("reference", reference).put("duty", duty).finish())
 }
 
 // Whether the database itself refuses a write that goes around the routes.

@@ -1,0 +1,85 @@
+// Sales staff enter orders. Each is for one escalator.
+import error
+import json { Json }
+import sql { Row }
+import server/db { Page, Tx }
+import server/http { Created, SignedIn }
+import server/owned
+import server/row_ids { Id }
+import server/verbs { Verbs }
+import ./access { Orders, Sales }
+import ./inputs { Duty }
+
+pub fn add_routes(edit router: http.Router<Text>) {
+  router.read("GET /orders", list_orders)
+  router.change("POST /orders", add_order)
+  router.query("GET /orders/:id", show_order)
+  router.change("PUT /orders/:id/duty", change_duty)
+  router.change("POST /orders/:id/cancel", cancel)
+}
+
+pub type Status = open | canceled
+pub Status is Row
+
+pub data Order is Json, Row {
+  id: Id<Orders>,
+  reference: Text,
+  status: Status,
+  revision: Int,  // It goes up whenever the duty changes.
+  duty: Duty,
+  made_by: Int,
+  made_at: Moment,
+}
+
+pub fn get(edit tx: Tx, id: Int) -> Order { error.found(tx.find<Order>(access.orders(), id)) }
+
+pub fn get_open(edit tx: Tx, id: Int) -> Order {
+  order = get(edit tx, id)
+  if order.status is not :open {
+    fail error.conflict("The order is {order.status}.", code: "order_closed")
+  }
+
+  order
+}
+
+data Filter is http.Query { status: Status? = none, reference: Text? = none }
+
+fn list_orders(_: SignedIn<Text>, filter: Filter, paging: owned.Wanted<100>) -> Page<Order> {
+  var rows = access.orders()
+  if filter.status is some(status) { rows = rows.where("status = {status}") }
+  if filter.reference is some(reference) { rows = rows.where("reference = {reference}") }
+  db.page<Order>(rows, "id", paging.page())
+}
+
+fn show_order(_: SignedIn<Text>, edit tx: Tx, id: Int) -> Order { get(edit tx, id) }
+
+type Reference = Text where 1 <= it.char_count() <= 100
+
+data NewOrder is Json { reference: Reference, duty: Duty }
+
+fn add_order(sales: Sales, edit tx: Tx, new: NewOrder) -> Created<Order> {
+  duty = new.duty
+  added = tx.execute_one<Order>("""
+    insert into {access.orders_for(sales)} (reference, height_m, width_m, speed_m_s, traffic, made_by)
+    values ({new.reference}, {duty.height_m}, {duty.width_m}, {duty.speed_m_s}, {duty.traffic}, {sales.account})
+    on conflict (reference) do nothing returning *
+    """)
+    else fail error.conflict("Another order has that reference.", code: "reference_taken")
+  Created(added)
+}
+
+fn change_duty(sales: Sales, edit tx: Tx, id: Int, duty: Duty) -> Order {
+  order = get_open(edit tx, id)
+  if duty == order.duty { return order }
+
+  changed = Order { ..copy order, duty, revision: order.revision + 1 }
+  tx.save(access.orders_for(sales), order, changed)
+  changed
+}
+
+fn cancel(sales: Sales, edit tx: Tx, id: Int) -> Order {
+  order = get_open(edit tx, id)
+  canceled = Order { ..copy order, status: :canceled }
+  tx.save(access.orders_for(sales), order, canceled)
+  canceled
+}
