@@ -13,6 +13,7 @@ import ./access { Role }
 import ./accounts
 import ./coefficients
 import ./database
+import ./options
 import ./orders
 import ./parts
 
@@ -21,6 +22,7 @@ fn add_routes(edit router: http.Router<Text>) {
   coefficients.add_routes(edit router)
   parts.add_routes(edit router)
   orders.add_routes(edit router)
+  options.add_routes(edit router)
   router.health("/healthz", () => true)
 }
 

@@ -10,6 +10,7 @@ import server/row_ids { Id }
 import server/verbs { Verbs }
 import ./access { Engineer, EngineerOrPurchasing, Parts }
 import ./inputs { Kind, Price, Rating }
+import ./search { Catalog, Listed }
 
 pub fn add_routes(edit router: http.Router<Text>) {
   router.read("GET /parts", list_parts)
@@ -153,4 +154,30 @@ fn require_room(edit tx: Tx, kind: Kind) {
       code: "catalog_full",
     )
   }
+}
+
+// ## The catalog
+
+// The parts that are in production, as a search takes them.
+pub fn catalog(edit tx: Tx) -> Catalog {
+  catalog_of(tx.all<Part>("select * from {in_production()}"))
+}
+
+// Parts are sorted here, so that ties don't depend on the database's collation.
+fn catalog_of(take parts: List<Part>) -> Catalog {
+  parts.sort_by(part => part.number.value[..])
+  var found = Catalog {}
+  for part in parts {
+    match part.rating.value {
+      :motor(motor) => found.motors.push(part.listed(motor))
+      :gearbox(gearbox) => found.gearboxes.push(part.listed(gearbox))
+      :brake(brake) => found.brakes.push(part.listed(brake))
+    }
+  }
+
+  found
+}
+
+pub fn Part.listed<R>(self, take rating: R) -> Listed<R> {
+  Listed { number: @number.value, revision: @revision, price: @price, rating }
 }

@@ -43,6 +43,31 @@ pub fn add_order(by: TestClient, reference: Str, duty: Duty = samples.duty) -> R
   by.post("/orders", json.object().put("reference", reference).put("duty", duty).finish())
 }
 
+pub data Team { engineer: TestClient, sales: TestClient, purchasing: TestClient }
+
+// Starts a server that has the sample coefficients, the sample parts as M1, G1 and B1 at 100 each,
+// and the sample escalator as order 1.
+pub fn with_samples(scene: fn(Team)) {
+  with_server(() => {
+    team = Team {
+      engineer: hire("eve", :engineer),
+      sales: hire("sam", :sales),
+      purchasing: hire("pat", :purchasing),
+    }
+
+    expect revise_coefficients(team.engineer, samples.coefficients).status() == 201
+    expect add_part(team.engineer, "M1", :motor(samples.motor)).status() == 201
+    expect add_part(team.engineer, "G1", :gearbox(samples.gearbox)).status() == 201
+    expect add_part(team.engineer, "B1", :brake(samples.brake)).status() == 201
+    expect add_order(team.sales, "Mall").int_at("id") == 1
+    scene(team)
+  })
+}
+
+pub fn revise_coefficients(by: TestClient, coefficients: inputs.Coefficients) -> Reply {
+  by.post("/coefficients/revisions", json.encode(coefficients))
+}
+
 // Whether the database itself refuses a write that goes around the routes.
 pub fn database_refuses(statement: sql.Statement) -> Bool {
   with db.Pool = db.new_pool(), Db = test_db.of_scene() {

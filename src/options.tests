@@ -1,0 +1,92 @@
+import server/scenarios { Reply }
+import ./samples { brake, motor }
+import ./scenes {
+  add_order, add_part, hire, revise_coefficients, revise_part, with_samples, with_server,
+}
+
+with scenarios
+
+fn summary(reply: Reply) -> List<Text> {
+  json.decode<Ranking>(reply.body).options.map(it => {
+    "{it.selection.motor.number} {it.selection.gearbox.number} {it.selection.brake.number} {it.price}"
+  })
+}
+
+test "an option shows its revisions and figures" {
+  with_samples(team => {
+    reply = team.sales.get("/orders/1/options")
+    expect reply.json_at("needed_torque_nm") == "5933.1"
+    expect reply.json_at("options.0.selection")
+      == `{"order_revision":1,"coefficients_revision":1,"motor":{"number":"M1","revision":1},`
+        + `"gearbox":{"number":"G1","revision":1},"brake":{"number":"B1","revision":1}}`
+    expect reply.json_at("options.0.figures")
+      == `{"needed_torque_nm":5933.1,"delivered_torque_nm":6930.0,"running_speed_m_s":0.503,`
+        + `"empty_stop_m":0.223,"loaded_stop_m":0.594,"min_stop_m":0.200,"max_stop_m":1.000}`
+  })
+}
+
+test "options are ranked by price and then by number, and those that fail are left out" {
+  with_samples(team => {
+    _ = add_part(team.engineer, "M0", :motor(motor), 100)
+    _ = add_part(team.engineer, "B2", :brake(brake), 99.99)
+    _ = add_part(team.engineer, "B-big", :brake(Brake { ..brake, torque_nm: 160 }), 1)
+    _ = add_part(team.engineer, "B-odd", :brake(Brake { ..brake, motor_mount: "b20" }), 1)
+
+    all = team.sales.get("/orders/1/options")
+    expect summary(all)
+      == ["M0 G1 B2 299.99", "M1 G1 B2 299.99", "M0 G1 B1 300.00", "M1 G1 B1 300.00"]
+    expect all.json_at("has_more") == "false"
+
+    first = team.sales.get("/orders/1/options?limit=1")
+    expect summary(first) == ["M0 G1 B2 299.99"] and first.json_at("has_more") == "true"
+    expect team.sales.get("/orders/1/options?limit=0").status() == 400
+  })
+}
+
+test "options follow today's parts, coefficients and duty" {
+  change = each("discontinue", "revise", "coefficients", "duty")
+  with_samples(team => {
+    _ = match change {
+      "discontinue" => team.purchasing.post("/parts/G1/discontinue", "")
+      "revise" => revise_part(team.engineer, "B1", :brake(Brake { ..brake, torque_nm: 160 }))
+      "coefficients" => revise_coefficients(team.engineer, inputs.Coefficients {
+        ..samples.coefficients,
+        friction: 0.2,
+      })
+      else => team.sales.put("/orders/1/duty", json.encode(inputs.Duty {
+        ..samples.duty,
+        traffic: :heavy,
+      }))
+    }
+
+    expect summary(team.sales.get("/orders/1/options")).is_empty()
+  })
+}
+
+test "there are no options until the coefficients have been entered" {
+  with_server(() => {
+    sam = hire("sam", :sales)
+    _ = add_order(sam, "Mall")
+    expect sam.get("/orders/1/options").text_at("code") == "no_coefficients"
+    expect sam.get("/orders/2/options").status() == 404
+  })
+}
+
+test "a check says why a combination fails" {
+  with_samples(team => {
+    _ = add_part(team.engineer, "B2", :brake(Brake { torque_nm: 160, motor_mount: "B25" }))
+    _ = add_part(team.engineer, "B3", :brake(Brake { ..brake, torque_nm: 10 }))
+    path = "/orders/1/check?motor=M1&gearbox=G1&brake="
+
+    expect team.sales.get("{path}B1").body
+      == team.sales.get("/orders/1/options").json_at("options.0")
+    expect team.sales.get("{path}B2").json_at("faults")
+      == `["brake_mount_differs","brake_too_strong"]`
+    expect team.sales.get("{path}B3").json_at("figures.loaded_stop_m") == "null"
+    expect team.sales.get("{path}B4").text_at("code") == "unknown_part"
+    expect team.sales.get("{path}M1").text_at("code") == "unknown_part"
+
+    _ = team.purchasing.post("/parts/B1/discontinue", "")
+    expect team.sales.get("{path}B1").text_at("code") == "part_discontinued"
+  })
+}
