@@ -146,3 +146,14 @@ pub Orders is row_ids.Table {
 
 pub fn orders() -> sql.Rows<Orders> { Orders.rows().read_only() }
 pub fn orders_for(_: Sales) -> sql.Writable<Orders, sql.Everyone> { Orders.rows() }
+
+pub type Approvals {}
+Approvals is tables.Shared { name = "approval" }
+
+pub Approvals is row_ids.Table {
+  Key = Int
+  fn column() -> row_ids.Column { Approvals.whole().ids_in("id") }
+}
+
+pub fn approvals() -> sql.Rows<Approvals> { Approvals.rows().read_only() }
+pub fn approvals_for(_: Engineer) -> sql.Writable<Approvals, sql.Everyone> { Approvals.rows() }

@@ -77,5 +77,77 @@ pub Migrations is db.Schema {
         """,
     ),
     db_rules.on_update("closed_orders_never_change", "sales_order", "old.status = 'open'"),
+    // An approval has its own copy of the duty and the figures, and refers to revisions that never
+    // change. It's in force until it's withdrawn.
+    db.step(
+      "create_approval",
+      """
+        create table approval (
+          id bigserial primary key,
+          order_id bigint not null references sales_order,
+          order_revision bigint not null,
+          coefficients_revision bigint not null references coefficient_revision,
+          motor_number text not null,
+          motor_revision bigint not null,
+          gearbox_number text not null,
+          gearbox_revision bigint not null,
+          brake_number text not null,
+          brake_revision bigint not null,
+          height_m numeric(6, 3) not null,
+          width_m numeric(4, 3) not null,
+          speed_m_s numeric(4, 3) not null,
+          traffic text not null,
+          price numeric(11, 2) not null,
+          needed_torque_nm numeric(12, 1) not null,
+          delivered_torque_nm numeric(12, 1) not null,
+          running_speed_m_s numeric(4, 3) not null,
+          empty_stop_m numeric(6, 3) not null,
+          loaded_stop_m numeric(6, 3) not null,
+          min_stop_m numeric(6, 3) not null,
+          max_stop_m numeric(6, 3) not null,
+          approved_by bigint not null references account,
+          approved_at timestamptz not null default now(),
+          withdrawn_by bigint references account,
+          withdrawn_at timestamptz,
+          foreign key (motor_number, motor_revision) references part_revision,
+          foreign key (gearbox_number, gearbox_revision) references part_revision,
+          foreign key (brake_number, brake_revision) references part_revision,
+          constraint has_enough_torque check (needed_torque_nm <= delivered_torque_nm),
+          constraint stops_in_range check (min_stop_m <= empty_stop_m and loaded_stop_m <= max_stop_m));
+        create index approval_by_order on approval (order_id, id);
+        create unique index one_approval_in_force on approval (order_id) where withdrawn_at is null
+        """,
+    ),
+    db_rules.on_update(
+      "approvals_are_only_withdrawn",
+      "approval",
+      """
+        old.withdrawn_at is null
+        and (new.id, new.order_id, new.order_revision, new.coefficients_revision)
+          = (old.id, old.order_id, old.order_revision, old.coefficients_revision)
+        and (new.motor_number, new.motor_revision, new.gearbox_number, new.gearbox_revision)
+          = (old.motor_number, old.motor_revision, old.gearbox_number, old.gearbox_revision)
+        and (new.brake_number, new.brake_revision, new.price, new.approved_by, new.approved_at)
+          = (old.brake_number, old.brake_revision, old.price, old.approved_by, old.approved_at)
+        and (new.height_m, new.width_m, new.speed_m_s, new.traffic)
+          = (old.height_m, old.width_m, old.speed_m_s, old.traffic)
+        and (new.needed_torque_nm, new.delivered_torque_nm, new.running_speed_m_s)
+          = (old.needed_torque_nm, old.delivered_torque_nm, old.running_speed_m_s)
+        and (new.empty_stop_m, new.loaded_stop_m, new.min_stop_m, new.max_stop_m)
+          = (old.empty_stop_m, old.loaded_stop_m, old.min_stop_m, old.max_stop_m)
+        """,
+    ),
+    db_rules.on_delete("approvals_are_kept", "approval", "false"),
+    db_rules.always(
+      "approval_fits_its_order",
+      "approval",
+      """
+        withdrawn_at is not null or exists (
+          select 1 from sales_order
+          where sales_order.id = approval.order_id
+            and (sales_order.height_m, sales_order.width_m, sales_order.speed_m_s, sales_order.traffic)
+              = (approval.height_m, approval.width_m, approval.speed_m_s, approval.traffic))
+        """,
+    ),
   ]
 }

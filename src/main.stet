@@ -11,6 +11,7 @@ import server/db { Db }
 import server/http
 import ./access { Role }
 import ./accounts
+import ./approvals
 import ./coefficients
 import ./database
 import ./options
@@ -23,6 +24,7 @@ fn add_routes(edit router: http.Router<Text>) {
   parts.add_routes(edit router)
   orders.add_routes(edit router)
   options.add_routes(edit router)
+  approvals.add_routes(edit router)
   router.health("/healthz", () => true)
 }
 

@@ -42,6 +42,11 @@ pub fn get_open(edit tx: Tx, id: Int) -> Order {
   order
 }
 
+pub fn is_approved(edit tx: Tx, id: Int) -> Bool {
+  tx.one<Int>("select id from {access.approvals()} where order_id = {id} and withdrawn_at is null")
+    is not none
+}
+
 data Filter is http.Query { status: Status? = none, reference: Text? = none }
 
 fn list_orders(_: SignedIn<Text>, filter: Filter, paging: owned.Wanted<100>) -> Page<Order> {
@@ -71,6 +76,9 @@ fn add_order(sales: Sales, edit tx: Tx, new: NewOrder) -> Created<Order> {
 fn change_duty(sales: Sales, edit tx: Tx, id: Int, duty: Duty) -> Order {
   order = get_open(edit tx, id)
   if duty == order.duty { return order }
+  if is_approved(edit tx, id) {
+    fail error.conflict("An engineer has to withdraw the approval first.", code: "order_approved")
+  }
 
   changed = Order { ..copy order, duty, revision: order.revision + 1 }
   tx.save(access.orders_for(sales), order, changed)

@@ -68,6 +68,15 @@ pub fn revise_coefficients(by: TestClient, coefficients: inputs.Coefficients) ->
   by.post("/coefficients/revisions", json.encode(coefficients))
 }
 
+// Returns the body that approves an order's best option.
+pub fn best_selection(by: TestClient, order: Int = 1) -> Text {
+  by.get("/orders/{order}/options").json_at("options.0.selection")
+}
+
+pub fn approve_best(by: TestClient, order: Int = 1) -> Reply {
+  by.post("/orders/{order}/approval", best_selection(by, order))
+}
+
 // Whether the database itself refuses a write that goes around the routes.
 pub fn database_refuses(statement: sql.Statement) -> Bool {
   with db.Pool = db.new_pool(), Db = test_db.of_scene() {

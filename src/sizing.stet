@@ -4,6 +4,7 @@ must not panic
 part sizing_safety
 
 import json { Json }
+import sql { Row }
 import ./inputs { Brake, Coefficients, Duty, Gearbox, Meters, MetersPerSecond, Motor, NewtonMeters }
 import ./physics
 
@@ -23,6 +24,7 @@ pub data Figures {
 }
 
 pub Figures is Json { writes_null = true }
+pub Figures is Row
 
 pub fn Demand.figures(self, motor: Motor, gearbox: Gearbox, brake: Brake) -> Figures {
   allowed = @coefficients.stop_range_at(@duty.speed_m_s)

@@ -1,0 +1,131 @@
+import tasks
+import server/scenarios { kill, start }
+import ./inputs { Brake, Coefficients }
+import ./samples { brake, gearbox, motor }
+import ./scenes {
+  add_part, admin, approve_best, best_selection, database_refuses, revise_coefficients, revise_part,
+  with_samples,
+}
+
+with scenarios
+
+const taller: Text = json.encode(Duty { ..samples.duty, height_m: 4.6 })
+
+test "an approval keeps its revisions and figures, whatever changes later" {
+  with_samples(team => {
+    eve = team.engineer
+    for _ in 0..2 { _ = revise_part(eve, "G1", :gearbox(gearbox)) }
+    for _ in 0..3 { _ = revise_part(eve, "B1", :brake(brake), 50) }
+    _ = revise_coefficients(eve, samples.coefficients)
+    figures = eve.get("/orders/1/options").json_at("options.0.figures")
+
+    approved = approve_best(eve)
+    expect approved.status() == 201 and approved.int_at("approved_by") == 2
+    expect approved.json_at("grounds")
+      == `{"order_id":1,"order_revision":1,"coefficients_revision":2,"motor_number":"M1","motor_revision":1,`
+        + `"gearbox_number":"G1","gearbox_revision":3,"brake_number":"B1","brake_revision":4,`
+        + `"duty":`
+        + json.encode(samples.duty)
+        + `,"price":250.00,"figures":`
+        + figures
+        + "}"
+
+    expect revise_part(eve, "B1", :brake(Brake { ..brake, torque_nm: 160 }), 999).status() == 201
+    expect revise_coefficients(eve, Coefficients { ..samples.coefficients, friction: 0.2 }).status()
+      == 201
+    expect team.purchasing.post("/parts/M1/discontinue", "").status() == 200
+    kill()
+    start([])
+    expect team.sales.get("/orders/1/approval").body == approved.body
+  })
+}
+
+test "nobody but an engineer approves or withdraws" {
+  with_samples(team => {
+    for other in [admin(), team.sales, team.purchasing] {
+      expect approve_best(other).status() == 403
+      expect other.delete("/orders/1/approval").status() == 403
+    }
+  })
+}
+
+test "a combination that fails isn't approved" {
+  with_samples(team => {
+    _ = add_part(team.engineer, "B2", :brake(Brake { ..brake, torque_nm: 160 }))
+    refused =
+      team.engineer.post("/orders/1/approval", best_selection(team.engineer).replace("B1", "B2"))
+    expect refused.text_at("code") == "combination_fails" and refused.contains("brake_too_strong")
+    expect team.engineer.get("/orders/1/approval").status() == 404
+  })
+}
+
+test "a selection isn't approved if anything has changed since it was seen" {
+  with_samples(team => {
+    eve = team.engineer
+    for change in 0..6 {
+      seen = best_selection(eve)
+      _ = match change {
+        0 => revise_part(eve, "M1", :motor(motor))
+        1 => revise_part(eve, "G1", :gearbox(gearbox))
+        2 => revise_part(eve, "B1", :brake(brake))
+        3 => revise_coefficients(eve, samples.coefficients)
+        4 => team.sales.put("/orders/1/duty", taller)
+        else => team.purchasing.post("/parts/G1/discontinue", "")
+      }
+
+      code = eve.post("/orders/1/approval", seen).text_at("code")
+      expect code == if change == 5 { "part_discontinued" } else { "stale_selection" }
+    }
+  })
+}
+
+test "an approved order can't change until the approval is withdrawn, and that stays on record" {
+  with_samples(team => {
+    first = approve_best(team.engineer)
+    expect approve_best(team.engineer).text_at("code") == "order_approved"
+    expect team.sales.put("/orders/1/duty", taller).text_at("code") == "order_approved"
+
+    expect team.engineer.delete("/orders/1/approval").status() == 204
+    expect team.engineer.delete("/orders/1/approval").status() == 404
+    expect team.sales.put("/orders/1/duty", taller).status() == 200
+    expect approve_best(team.engineer).json_at("grounds.duty") == taller
+
+    history = team.sales.get("/orders/1/approvals")
+    expect history.int_at("items.size") == 2 and history.int_at("items.0.withdrawn_by") == 2
+    expect history.json_at("items.0.grounds") == first.json_at("grounds")
+  })
+}
+
+test "a canceled order can't be approved" {
+  with_samples(team => {
+    _ = team.sales.post("/orders/1/cancel", "")
+    expect approve_best(team.engineer).text_at("code") == "order_closed"
+  })
+}
+
+test "the database itself keeps an approval as it was" {
+  with_samples(team => {
+    _ = approve_best(team.engineer)
+    expect database_refuses("update approval set loaded_stop_m = 0.5")
+    expect database_refuses("update approval set price = 1, withdrawn_at = now()")
+    expect database_refuses("delete from approval")
+    expect database_refuses("update sales_order set height_m = 9")
+
+    _ = team.engineer.delete("/orders/1/approval")
+    expect database_refuses("update approval set withdrawn_at = null")
+  })
+}
+
+test "of two approvals and a change of duty that arrive together, just one is taken" {
+  with_samples(team => {
+    seen = best_selection(team.engineer)
+    statuses = simulate(only: [], () => tasks.map_index(3, i => {
+      if i == 0 { return team.sales.put("/orders/1/duty", taller).status() }
+      team.engineer.post("/orders/1/approval", seen).status()
+    }))
+
+    expect statuses.count(status => status == 409) == 2
+    expect team.sales.get("/orders/1/approvals").int_at("items.size")
+      == if statuses[0] == 200 { 0 } else { 1 }
+  })
+}
