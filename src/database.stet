@@ -149,5 +149,13 @@ pub Migrations is db.Schema {
               = (approval.height_m, approval.width_m, approval.speed_m_s, approval.traffic))
         """,
     ),
+    db_rules.always(
+      "completed_orders_are_approved",
+      "sales_order",
+      """
+        status <> 'completed'
+        or exists (select 1 from approval where order_id = sales_order.id and withdrawn_at is null)
+        """,
+    ),
   ]
 }

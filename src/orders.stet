@@ -16,9 +16,11 @@ pub fn add_routes(edit router: http.Router<Text>) {
   router.query("GET /orders/:id", show_order)
   router.change("PUT /orders/:id/duty", change_duty)
   router.change("POST /orders/:id/cancel", cancel)
+  router.change("POST /orders/:id/complete", complete)
 }
 
-pub type Status = open | canceled
+// An order is open for as long as it still needs its parts, even once it's approved.
+pub type Status = open | completed | canceled
 pub Status is Row
 
 pub data Order is Json, Row {
@@ -86,8 +88,20 @@ fn change_duty(sales: Sales, edit tx: Tx, id: Int, duty: Duty) -> Order {
 }
 
 fn cancel(sales: Sales, edit tx: Tx, id: Int) -> Order {
+  close(sales, edit tx, get_open(edit tx, id), :canceled)
+}
+
+fn complete(sales: Sales, edit tx: Tx, id: Int) -> Order {
   order = get_open(edit tx, id)
-  canceled = Order { ..copy order, status: :canceled }
-  tx.save(access.orders_for(sales), order, canceled)
-  canceled
+  if not is_approved(edit tx, id) {
+    fail error.conflict("An engineer has to approve a selection first.", code: "not_approved")
+  }
+
+  close(sales, edit tx, order, :completed)
+}
+
+fn close(sales: Sales, edit tx: Tx, order: Order, status: Status) -> Order {
+  closed = Order { ..copy order, status }
+  tx.save(access.orders_for(sales), order, closed)
+  closed
 }

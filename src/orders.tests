@@ -1,6 +1,7 @@
+import tasks
 import server/scenarios
 import ./samples
-import ./scenes { admin, database_refuses, hire, with_server }
+import ./scenes { admin, approve_best, database_refuses, hire, with_samples, with_server }
 
 with scenarios
 
@@ -27,6 +28,7 @@ test "nobody else changes orders" {
       expect scenes.add_order(other, "Station").status() == 403
       expect other.put("/orders/1/duty", taller).status() == 403
       expect other.post("/orders/1/cancel", "").status() == 403
+      expect other.post("/orders/1/complete", "").status() == 403
     }
   })
 }
@@ -64,5 +66,30 @@ test "a retry doesn't enter an order twice, even if a reply is lost" {
     _ = simulate(only: [:lost_reply], () => scenes.add_order(sam, "Mall"))
     expect scenes.add_order(sam, "Mall").status() == 201
     expect sam.get("/orders").int_at("items.size") == 1
+  })
+}
+
+test "only an approved order is completed, and its approval is then final" {
+  with_samples(team => {
+    expect team.sales.post("/orders/1/complete", "").text_at("code") == "not_approved"
+    _ = approve_best(team.engineer)
+    expect team.sales.post("/orders/1/complete", "").text_at("status") == "completed"
+    expect team.sales.post("/orders/1/cancel", "").text_at("code") == "order_closed"
+    expect team.engineer.delete("/orders/1/approval").text_at("code") == "order_closed"
+    expect database_refuses("update approval set withdrawn_at = now()")
+  })
+}
+
+test "an order isn't completed while its approval is being withdrawn" {
+  with_samples(team => {
+    _ = approve_best(team.engineer)
+    statuses = simulate(
+      only: [],
+      () => tasks.all(
+        () => team.sales.post("/orders/1/complete", "").status(),
+        () => team.engineer.delete("/orders/1/approval").status(),
+      ),
+    )
+    expect statuses == (200, 409) or statuses == (409, 204)
   })
 }
