@@ -17,6 +17,7 @@ import ./database
 import ./options
 import ./orders
 import ./parts
+import ./reports
 
 fn add_routes(edit router: http.Router<Text>) {
   accounts.add_routes(edit router)
@@ -25,6 +26,7 @@ fn add_routes(edit router: http.Router<Text>) {
   orders.add_routes(edit router)
   options.add_routes(edit router)
   approvals.add_routes(edit router)
+  reports.add_routes(edit router)
   router.health("/healthz", () => true)
 }
 

@@ -1,0 +1,126 @@
+// Purchasing's questions: which open orders depend on a part that has no alternative, and what
+// would happen to them if a part were discontinued.
+import error
+import json { Json }
+import sql { Row }
+import server/db { Tx }
+import server/http { SignedIn }
+import server/verbs { Verbs }
+import ./access
+import ./coefficients
+import ./inputs { Coefficients, Duty }
+import ./parts
+import ./search { Catalog, Effect }
+import ./sizing { Demand }
+
+pub fn add_routes(edit router: http.Router<Text>) {
+  router.read("GET /reports/sole-parts", report_sole_parts)
+  router.read("GET /reports/discontinuation", report_discontinuation)
+}
+
+data Start is http.Query { after: Int = 0 }
+
+// If `next` isn't null, there are orders that haven't been looked at. It's the `after` for the
+// rest.
+data Report<T> { items: List<T>, next: Int? }
+Report<T: Json> is Json { writes_null = true }
+
+data Dependence is Json { order_id: Int, reference: Text, has_option: Bool, sole_parts: List<Text> }
+
+fn report_sole_parts(_: SignedIn<Text>, request: http.Request, start: Start) -> Report<Dependence> {
+  survey = db.snapshot(tx => survey_after(edit tx, start.after))
+  report_on(
+    survey.orders,
+    usual_budget,
+    order => request.compute(() => survey.dependence_of(order)),
+  )
+}
+
+// An order that has no option at all is listed too, since it's worse off than any of the others.
+fn Survey.dependence_of(self, order: OpenOrder) -> Dependence? {
+  sole_parts = search.sole_parts(@demand_of(order), @catalog)
+  if sole_parts is some(numbers) and numbers.is_empty() { return none }
+  Dependence {
+    order_id: order.id,
+    reference: order.reference,
+    has_option: sole_parts is not none,
+    sole_parts: sole_parts else [],
+  }
+}
+
+data Question is http.Query { part: parts.Number }
+data Impact is Json { order_id: Int, reference: Text, effect: Effect, is_in_approval: Bool }
+
+fn report_discontinuation(
+  _: SignedIn<Text>,
+  request: http.Request,
+  question: Question,
+  start: Start,
+) -> Report<Impact> {
+  survey = db.snapshot(tx => {
+    _ = error.found(parts.find(edit tx, question.part))
+    survey_after(edit tx, start.after)
+  })
+
+  report_on(
+    survey.orders,
+    usual_budget,
+    order => request.compute(() => survey.impact_on(order, question.part)),
+  )
+}
+
+fn Survey.impact_on(self, order: OpenOrder, number: Str) -> Impact? {
+  is_in_approval = order.approved_parts.has(number)
+  effect = try search.effect_of_losing(@demand_of(order), @catalog, number, is_in_approval)
+  Impact { order_id: order.id, reference: order.reference, effect, is_in_approval }
+}
+
+// ## Going through the open orders
+
+// A page ends when it has looked at this many orders, or has taken this long.
+data Budget { orders: Int, time: Duration }
+
+const usual_budget = Budget { orders: 10_000, time: 3s }
+
+data OpenOrder is Row { id: Int, reference: Text, duty: Duty, approved_parts: List<Text> }
+
+// All that a report needs, as it was at one moment.
+data Survey { orders: List<OpenOrder>, coefficients: Coefficients, catalog: Catalog }
+
+fn Survey.demand_of(self, order: OpenOrder) -> Demand {
+  Demand { duty: order.duty, coefficients: @coefficients }
+}
+
+// It reads one order more than a page can have, to tell whether there's another page.
+fn survey_after(edit tx: Tx, after: Int) -> Survey {
+  Survey {
+    coefficients: coefficients.in_force(edit tx).coefficients.value,
+    catalog: parts.catalog(edit tx),
+    orders: tx.all<OpenOrder>("""
+      select sales_order.*,
+        array_remove(array[motor_number, gearbox_number, brake_number], null) as approved_parts
+      from {access.orders()}
+      left join {access.approvals()} on order_id = sales_order.id and withdrawn_at is null
+      where status = 'open' and sales_order.id > {after}
+      order by sales_order.id limit {usual_budget.orders + 1}
+      """),
+  }
+}
+
+// A page always looks at one order, so paging always ends.
+fn report_on<T>(
+  orders: [OpenOrder],
+  budget: Budget,
+  examine: fn(OpenOrder) -> T? fails error.Error,
+) -> Report<T> {
+  deadline = Clock.monotonic() + budget.time
+  var items = List<T>()
+  for at, order in orders {
+    if examine(order) is some(item) { items.push(item) }
+
+    is_spent = at + 1 >= budget.orders or Clock.monotonic() >= deadline
+    if is_spent and at + 1 < orders.size { return Report { items, next: order.id } }
+  }
+
+  Report { items, next: none }
+}
