@@ -1,0 +1,67 @@
+// These tests find the routes by themselves, so they cover any that are added later.
+import server/access_test { Customer }
+import server/request_search
+import server/scenarios
+import server/test_db
+import ./samples
+import ./scenes {
+  add_order, add_part, approve_best, hire, revise_coefficients, revise_part, with_server,
+}
+
+with scenarios
+
+// Takes a team through each route once. Teams share everything, as they work for one company.
+fn set_up_team(name: Str) -> Customer {
+  engineer = hire("{name} the engineer", :engineer)
+  sales = hire("{name} in sales", :sales)
+  purchasing = hire("{name} in purchasing", :purchasing)
+
+  _ = revise_coefficients(engineer, samples.coefficients)
+  _ = add_part(engineer, "M-{name}", :motor(samples.motor))
+  _ = add_part(engineer, "G-{name}", :gearbox(samples.gearbox))
+  _ = add_part(engineer, "B-{name}", :brake(samples.brake))
+  _ = revise_part(engineer, "M-{name}", :motor(samples.motor))
+  _ = revise_part(engineer, "G-{name}", :gearbox(samples.gearbox))
+  _ = revise_part(engineer, "B-{name}", :brake(samples.brake))
+  _ = purchasing.post("/parts/M-{name}/discontinue", "")
+  _ = purchasing.post("/parts/M-{name}/reinstate", "")
+
+  orders =
+    ["waiting", "approved", "done"].map(state => add_order(sales, "{name} {state}").int_at("id"))
+  _ = approve_best(engineer, orders[0])
+  _ = engineer.delete("/orders/{orders[0]}/approval")
+  _ = approve_best(engineer, orders[1])
+  _ = approve_best(engineer, orders[2])
+  _ = sales.post("/orders/{orders[2]}/complete", "")
+  _ = sales.get("/orders/{orders[0]}/check?motor=M-{name}&gearbox=G-{name}&brake=B-{name}")
+  _ = purchasing.get("/reports/discontinuation?part=M-{name}")
+
+  Customer {
+    people: [engineer, sales, purchasing],
+    never_changes: [
+      ([sales, purchasing], "select * from part_revision"),
+      ([sales, purchasing], "select * from coefficient_revision"),
+      ([sales, purchasing], "select * from approval"),
+      ([sales], "select * from part"),
+      ([engineer, purchasing], "select * from sales_order"),
+      ([engineer, sales, purchasing], "select id, name, role, token_hash::text from account"),
+    ],
+  }
+}
+
+test "each role changes only what's its own to change" {
+  set_time_limit(5m)
+  access_test.run(
+    with_server,
+    set_up_team,
+    [:shared("/*"), :untested("/accounts/*")],
+    read_rows: test_db.rows,
+  )
+}
+
+// A search takes most of a minute on Postgres, so this has two seeds and not all of them.
+test "no sequence of requests breaks a rule of the database, or gets a 500" {
+  set_time_limit(10m)
+  admin_only: [Str] = ["POST /accounts", "POST /accounts/:id/token", "DELETE /accounts/:id/token"]
+  request_search.run(with_server, each(1, 2), set_up_team, except: admin_only, requests: 400)
+}
