@@ -13,8 +13,11 @@ import ./physics
 import ./search { Listed }
 import ./sizing { Demand, Fault, Figures }
 
+// A search of a large catalog can outlast a request's CPU limit. It then goes on behind other work.
+pub const searching = http.Options { slow: :finish }
+
 pub fn add_routes(edit router: http.Router<Text>) {
-  router.read("GET /orders/:id/options", list_options)
+  router.with(searching, group => group.read("GET /orders/:id/options", list_options))
   router.query("GET /orders/:id/check", check_combination)
 }
 

@@ -9,13 +9,16 @@ import server/verbs { Verbs }
 import ./access
 import ./coefficients
 import ./inputs { Coefficients, Duty }
+import ./options
 import ./parts
 import ./search { Catalog, Effect }
 import ./sizing { Demand }
 
 pub fn add_routes(edit router: http.Router<Text>) {
-  router.read("GET /reports/sole-parts", report_sole_parts)
-  router.read("GET /reports/discontinuation", report_discontinuation)
+  router.with(options.searching, group => {
+    group.read("GET /reports/sole-parts", report_sole_parts)
+    group.read("GET /reports/discontinuation", report_discontinuation)
+  })
 }
 
 data Start is http.Query { after: Int = 0 }

@@ -1,0 +1,49 @@
+"""Starts the built server for a script, and calls it."""
+import contextlib
+import json
+import os
+import secrets
+import subprocess
+import time
+import urllib.error
+import urllib.request
+
+ADMIN_TOKEN = secrets.token_hex(16)
+
+
+def call(token, method, path, body=None):
+    """Returns the reply's JSON, and raises an error unless its status is 2xx."""
+    request = urllib.request.Request(
+        os.environ["URL"] + path,
+        method=method,
+        data=None if body is None else json.dumps(body).encode(),
+        headers={"authorization": f"Bearer {token}", "content-type": "application/json"},
+    )
+    try:
+        with urllib.request.urlopen(request, timeout=60) as reply:
+            return json.load(reply)
+    except urllib.error.HTTPError as refusal:
+        raise AssertionError(f"{method} {path}: {refusal.code} {refusal.read()}") from None
+
+
+def hire(role):
+    return call(ADMIN_TOKEN, "POST", "/accounts", {"name": role, "role": role})["token"]
+
+
+@contextlib.contextmanager
+def running_server():
+    server = subprocess.Popen([os.environ["PROGRAM"]], env={**os.environ, "ADMIN_TOKEN": ADMIN_TOKEN})
+    try:
+        deadline = time.monotonic() + 60
+        while True:
+            try:
+                urllib.request.urlopen(os.environ["URL"] + "/healthz", timeout=5).close()
+                break
+            except OSError:
+                if server.poll() is not None or time.monotonic() > deadline:
+                    raise
+                time.sleep(0.1)
+        yield server
+    finally:
+        server.terminate()
+        server.wait()
