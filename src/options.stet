@@ -13,8 +13,10 @@ import ./physics
 import ./search { Listed }
 import ./sizing { Demand, Fault, Figures }
 
-// A search of a large catalog can outlast a request's CPU limit. It then goes on behind other work.
-pub const searching = http.Options { slow: :finish }
+// With a time limit of its own, a route's CPU limit is on each stretch between waits, and isn't a
+// total. `slow` won't do instead: it only excuses time inside `compute`, and a report also works
+// between those calls.
+pub const searching = http.Options { time_limit: 30s }
 
 pub fn add_routes(edit router: http.Router<Text>) {
   router.with(searching, group => group.read("GET /orders/:id/options", list_options))

@@ -1,13 +1,18 @@
 #!/usr/bin/env python3
 """Runs the searches and the reports on the largest catalog: first where every motor suits every
-gearbox, which is the most work that a search can have, and then on a full page of orders."""
+gearbox, which is the most work that a search can have, and then on a full page of orders.
+
+The second part keeps 45 parts of each kind, or as many as the argument says. With 45, a report is
+thousands of short searches that add up to more than a request's usual CPU limit."""
 import os
 import subprocess
+import sys
 import time
 
 from harness import call, hire, running_server
 
 PARTS = 200
+KEPT = int(sys.argv[1]) if len(sys.argv) > 1 else 45
 ORDERS = 10_050
 
 
@@ -67,8 +72,12 @@ with running_server():
     assert [item["order_id"] for item in whole_report(sales, "/reports/sole-parts?")] == [2, 3, 4, 5]
     assert len(whole_report(sales, "/reports/discontinuation?part=B000&")) == 4
 
+    for n in range(PARTS - KEPT):
+        for prefix in "MGB":
+            call(engineer, "POST", f"/parts/{prefix}{n:03}/discontinue")
+
     # Now only the last part of each kind bolts to another, so every order depends on all three.
-    for n in range(PARTS - 1):
+    for n in range(PARTS - KEPT, PARTS - 1):
         for prefix in "GB":
             revision = {"name": "odd", "price": 1, "rating": ratings(n, "Y" * 40)[prefix]}
             call(engineer, "POST", f"/parts/{prefix}{n:03}/revisions", revision)
