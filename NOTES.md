@@ -19,3 +19,20 @@ The spec is a short brief. Each of these was decided for now, and is the owner's
 5. An approval keeps the part revisions and figures on which it was approved, whatever changes later.
 6. An engineer approves only what they saw: never a part, a coefficient or an order that has changed since, nor a discontinued part. An order has at most one approval in force, and it's for the escalator that the order describes.
 7. Only engineers change ratings and coefficients or approve, and only sales staff change orders.
+
+## Other rules
+
+- There are no built-in coefficients. Until an engineer enters some, options and reports get 409.
+- An order that's faster than the last stop range is accepted, and has no option.
+- The ends of an allowed range are allowed. Needed torque and the loaded stop are rounded up, delivered torque and the empty stop are rounded down, and the verdict goes by those figures.
+- A stopping distance is null if the escalator never stops, or is still moving after a kilometer.
+- A number with more decimal places than its field has is refused, not rounded.
+- Mounting codes are compared as they were typed, so case and spaces count.
+- A part's number has up to 40 letters, digits, hyphens or underscores, and can't differ from another only by case. A part keeps its number and its kind.
+- Up to 200 parts of each kind can be in production at once. Discontinued ones don't count.
+- Options and reports go by the latest revisions and coefficients, even for an order that was approved on older ones.
+- Revising or discontinuing a part doesn't withdraw an approval that has it, or stop its order from being completed.
+- An approved order's duty can't change until an engineer withdraws the approval. Only an approved order can be completed. A completed or canceled order, and its approval, are final.
+- An order's reference is unique, and never changes.
+- The admin manages accounts and can read everything, but can't do another role's job. An account's role never changes.
+- Nothing is ever deleted.

@@ -1,3 +1,105 @@
 # Escalator Drive Combinations
 
-An HTTP service on Postgres that finds motor, gearbox and brake combinations for escalators.
+An HTTP service on Postgres that ranks the motor, gearbox and brake combinations for an escalator, records which one an engineer approved, and tells purchasing which open orders would have no option if a part were discontinued. The ratings and formulas are invented, and are no substitute for a safety standard's calculation. NOTES.md has the open questions.
+
+## Running it
+
+Build it with `stet build`, which writes tmp/main. It needs Postgres 14 or later, and creates its own tables.
+
+    export ADMIN_TOKEN=$(openssl rand -hex 16)
+    kit/bin/with-database tmp/main &
+
+That serves http://127.0.0.1:8080, on a development database. For your own database, set `DATABASE_URL` and run tmp/main by itself. `HOST` and `PORT` say where it listens, and `HOSTS` lists the names that it answers to.
+
+## An example
+
+This uses curl and jq.
+
+```sh
+api() { token=$1 route=$2; shift 2; curl -s "127.0.0.1:8080$route" -H "Authorization: Bearer $token" "$@"; }
+hire() { api "$ADMIN_TOKEN" /accounts --json "{\"name\": \"$1\", \"role\": \"$2\"}" | jq -r .token; }
+EVE=$(hire Eve engineer) SAM=$(hire Sam sales) PAT=$(hire Pat purchasing)
+
+api "$EVE" /coefficients/revisions --json '{
+  "sprocket_radius_m": 0.35, "steps_kg_per_m2": 400, "passengers_kg_per_m2": 600, "friction": 0.02,
+  "traffic_factors": {"light": 1, "medium": 1.2, "heavy": 1.5}, "speed_tolerance": 0.05,
+  "stop_ranges": [{"up_to_speed_m_s": 0.5, "min_m": 0.2, "max_m": 1},
+                  {"up_to_speed_m_s": 0.65, "min_m": 0.3, "max_m": 1.3},
+                  {"up_to_speed_m_s": 0.75, "min_m": 0.4, "max_m": 1.5}]}'
+api "$EVE" /parts --json '{"number": "M1", "name": "11 kW motor", "price": 1800, "rating": {
+  "kind": "motor", "torque_nm": 110, "speed_rpm": 960, "inertia_kg_m2": 0.9,
+  "gearbox_mount": "F265", "brake_mount": "B20"}}'
+api "$EVE" /parts --json '{"number": "G1", "name": "70:1 gearbox", "price": 2600, "rating": {
+  "kind": "gearbox", "ratio": 70, "efficiency": 0.9, "max_output_torque_nm": 9000, "motor_mount": "F265"}}'
+api "$EVE" /parts --json '{"number": "B1", "name": "Drum brake", "price": 450, "rating": {
+  "kind": "brake", "torque_nm": 105, "motor_mount": "B20"}}'
+api "$EVE" /parts --json '{"number": "B2", "name": "Large drum brake", "price": 520, "rating": {
+  "kind": "brake", "torque_nm": 160, "motor_mount": "B20"}}'
+api "$SAM" /orders --json '{"reference": "Mall", "duty": {
+  "height_m": 4.5, "width_m": 1, "speed_m_s": 0.5, "traffic": "medium"}}'
+
+api "$SAM" /orders/1/options                               # M1, G1 and B1, for 4850.00
+api "$SAM" '/orders/1/check?motor=M1&gearbox=G1&brake=B2'  # brake_too_strong: it stops in 0.147 m
+api "$EVE" /orders/1/approval --json "$(api "$EVE" /orders/1/options | jq '.options[0].selection')"
+api "$PAT" '/reports/discontinuation?part=B1'              # Mall: loses_last_option
+```
+
+## Routes
+
+Every route but `/healthz` takes a bearer token. A route with no role beside it is for anyone who has one.
+
+| Route | Role | What it does |
+|-|-|-|
+| `GET`, `POST /accounts` | admin | Lists accounts, or adds one and shows its token once |
+| `POST`, `DELETE /accounts/:id/token` | admin | Replaces or revokes a token |
+| `GET /coefficients`, `/coefficients/revisions` | | The coefficients in force, or all that there have been |
+| `POST /coefficients/revisions` | engineer | Puts new coefficients in force |
+| `GET /parts?kind=`, `/parts/:number`, `/parts/:number/revisions` | | Parts at their latest revision, or one's history |
+| `POST /parts` | engineer | Adds a part |
+| `POST /parts/:number/revisions` | engineer | Gives it a new `name`, `price` and `rating` |
+| `POST /parts/:number/discontinue`, `/reinstate` | engineer, purchasing | Takes it out of production, or puts it back |
+| `GET /orders?status=&reference=`, `/orders/:id` | | Orders |
+| `POST /orders`, `PUT /orders/:id/duty` | sales | Enters an order, or changes its escalator |
+| `POST /orders/:id/complete`, `/cancel` | sales | Closes it |
+| `GET /orders/:id/options?limit=` | | The combinations that pass, cheapest first: 20, or up to 1,000. `has_more` says if others do |
+| `GET /orders/:id/check?motor=&gearbox=&brake=` | | One combination's figures and `faults` |
+| `POST`, `DELETE /orders/:id/approval` | engineer | Approves an option's `selection`, or withdraws the approval |
+| `GET /orders/:id/approval`, `/approvals` | | The approval in force, or all that there have been |
+| `GET /reports/sole-parts` | | Open orders that can't do without some part, or have no option at all |
+| `GET /reports/discontinuation?part=` | | Open orders that would be affected if that part went |
+
+An `effect` in the last report is `loses_last_option`, `already_without_option`, or `needs_new_approval` if the order has other options but was approved with that part.
+
+**Lists and reports come in pages.** While a reply has a `next` that isn't null, pass it as `after` for the rest. A report's page ends after 10,000 orders or 3 seconds, so it can be empty and still have a `next`.
+
+A refusal is `{"error": …}`, often with a `code` or a `field`. A write can be repeated safely under an `Idempotency-Key` header. src/inputs.stet has each number's range and decimal places.
+
+## The calculation
+
+The incline is 30°, g is 9.81 m/s², and r is the sprocket's radius. The brake is on the motor's shaft.
+
+| Figure | Formula | It passes if |
+|-|-|-|
+| Steps' mass S, passengers' mass P | its kg per m² × height × width | |
+| Needed torque | (P/2 + friction × (S + P)) × g × r × traffic factor | The gearbox's `max_output_torque_nm` is at least this |
+| Delivered torque | motor's torque × ratio × efficiency | It's at least the needed torque |
+| Running speed v | rpm / 60 / ratio × 2πr, to the nearest mm/s | It's within `speed_tolerance` of the ordered speed |
+| Stopping distance, going down | ½v² × (S + P + motor's inertia × (ratio/r)²) / (brake's torque × ratio/r + friction × (S + P) × g − P × g/2) | It's in the first stop range that covers the ordered speed, both with P = 0 and fully loaded |
+
+The motor's `gearbox_mount` and `brake_mount` also have to equal those parts' `motor_mount`.
+
+## What's proved, and what isn't
+
+**Proved,** for any ratings, coefficients and escalator, by the formulas above:
+- A combination that passes has matching mounting codes, carries a full load, and stops within the allowed range when it's empty, full or anywhere between. Rounding a torque or a distance never lets a bad one through.
+- A combination passes exactly when its codes match and the figures that are shown for it are within their limits.
+- A ranking has only combinations that pass, cheapest first. One is left out only if the list is full and has none that's dearer.
+- For one order, a part is found to have no alternative exactly when the order has an option with it, and none without it.
+- The check before an approval accepts a selection exactly when it passes and has the revisions that the check was given, and it records that combination's figures.
+- The calculation and the searches never overflow or crash.
+
+**Checked by the database** at every write: revisions never change, an approval can only be withdrawn, an order has at most one in force and matches it, a completed order has one, and a closed order never changes.
+
+**Only tested:** the running speed's formula, and that the figures are no more cautious than the formulas ask (both against a second version in floats); the order of ties, and that no option is listed twice; loading the current parts, coefficients and open orders; putting reports together and paging them; who may do what; and requests that race.
+
+With the most parts allowed, and all 8,000,000 combinations passing, a ranking takes about a second.
