@@ -111,9 +111,6 @@ proof fn empty_stop_is_long_enough(
     <= kinetic_energy(demand, motor, gearbox, 0)
 
   motion = physics.motion(:empty, demand.duty, demand.coefficients, motor, gearbox)
-  prove motion.energy == kinetic_energy(demand, motor, gearbox, 0)
-  prove motion.braking_force(brake) * allowed.min_m.units
-    == braking_work(demand, gearbox, brake, 0, allowed.min_m)
   prove motion.braking_force(brake) * allowed.min_m.units <= motion.energy
 }
 
@@ -129,7 +126,6 @@ proof fn loaded_stop_is_short_enough(
     <= braking_work(demand, gearbox, brake, full_load(demand), allowed.max_m)
 
   motion = physics.motion(:full, demand.duty, demand.coefficients, motor, gearbox)
-  prove motion.energy == kinetic_energy(demand, motor, gearbox, full_load(demand))
   prove motion.braking_force(brake) * allowed.max_m.units
     == braking_work(demand, gearbox, brake, full_load(demand), allowed.max_m)
   if motion.stopping_distance(brake, :up) is some(distance) {
