@@ -95,11 +95,11 @@ The motor's `gearbox_mount` and `brake_mount` also have to equal those parts' `m
 - A combination passes exactly when its codes match and the figures that are shown for it are within their limits.
 - A ranking has only combinations that pass, cheapest first. One is left out only if the list is full and has none that's dearer.
 - For one order, a part is found to have no alternative exactly when the order has an option with it, and none without it.
-- The check before an approval accepts a selection exactly when it passes and has the revisions that the check was given, and it records that combination's figures.
+- The check before an approval accepts a selection exactly when it passes and has the revisions that the check was given, and it records those revisions and that combination's figures.
 - The calculation and the searches never overflow or crash.
 
-**Checked by the database** at every write: revisions never change, an approval can only be withdrawn, an order has at most one in force and matches it, a completed order has one, and a closed order never changes.
+**Checked by the database** at every write: revisions never change, an approval's delivered torque and stops are within their limits and it can only be withdrawn, an order has at most one in force and matches it, a completed order has one, and a closed order never changes.
 
-**Only tested:** the running speed's formula, and that the figures are no more cautious than the formulas ask (both against a second version in floats); the order of ties, and that no option is listed twice; loading the current parts, coefficients and open orders; putting reports together and paging them; who may do what; and requests that race.
+**Only tested:** the running speed's formula, and that the figures are no more cautious than the formulas ask (both against a second version in floats); the order of ties, and that no option is listed twice; loading the current parts, coefficients and open orders; turning the searches' results into replies, and paging them; who may do what; and requests that race.
 
 With the most parts allowed, and all 8,000,000 combinations passing, a ranking takes about a second.

@@ -107,6 +107,17 @@ fn grounds_for(order_id: Int, basis: Basis, chosen: Combination, seen: Selection
         == basis.demand.figures(chosen.motor.rating, chosen.gearbox.rating, chosen.brake.rating)
   }
 
+  claim if succeeds {
+    (result.order_revision, result.coefficients_revision)
+        == (basis.order_revision, basis.coefficients_revision)
+      and (result.motor_number, result.motor_revision)
+        == (chosen.motor.number, chosen.motor.revision)
+      and (result.gearbox_number, result.gearbox_revision)
+        == (chosen.gearbox.number, chosen.gearbox.revision)
+      and (result.brake_number, result.brake_revision)
+        == (chosen.brake.number, chosen.brake.revision)
+  }
+
   verdict = basis.verdict_on(chosen)
   if verdict.selection != seen {
     fail error.conflict(
