@@ -11,8 +11,8 @@ import ./physics
 // What a combination has to meet.
 pub data Demand { duty: Duty, coefficients: Coefficients }
 
-// Each figure is rounded toward the limit that it could break, so one that's shown inside its limit
-// really is inside it.
+// Each torque and distance is rounded toward the limit that it could break, so one that's shown
+// inside its limit really is inside it. The speed is to the nearest mm/s.
 pub data Figures {
   needed_torque_nm: NewtonMeters,
   delivered_torque_nm: NewtonMeters,

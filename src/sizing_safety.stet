@@ -44,10 +44,42 @@ spec fn gravity_torque(demand: Demand, passengers: Int) -> Int {
   passengers * 500 * 981 * demand.coefficients.sprocket_radius_m.units
 }
 
+// In mm/s, this is the exact speed times `speed_divisor`. The ratio is in hundredths, and π is
+// taken as 355/113.
+spec fn speed_dividend(demand: Demand, motor: Motor) -> Int {
+  motor.speed_rpm * 100 * 2 * 355 * demand.coefficients.sprocket_radius_m.units
+}
+
+spec fn speed_divisor(gearbox: Gearbox) -> Int { 60 * gearbox.ratio.units * 113 }
+
+// To the nearest mm/s, with a half going up.
+spec fn step_speed(demand: Demand, motor: Motor, gearbox: Gearbox) -> Int {
+  (2 * speed_dividend(demand, motor) + speed_divisor(gearbox)) / (2 * speed_divisor(gearbox))
+}
+
+proof fn running_speed_is_right(demand: Demand, motor: Motor, gearbox: Gearbox) {
+  claim physics.running_speed(demand.coefficients.sprocket_radius_m, motor, gearbox).units
+    == step_speed(demand, motor, gearbox)
+}
+
+// The steps move at the ordered speed, within the tolerance.
+pub proof fn the_speed_is_as_ordered(demand: Demand, motor: Motor, gearbox: Gearbox, brake: Brake) {
+  require demand.passes(motor, gearbox, brake)
+  claim is_near_ordered_speed(demand, step_speed(demand, motor, gearbox))
+
+  running_speed_is_right(demand, motor, gearbox)
+}
+
+spec fn is_near_ordered_speed(demand: Demand, speed: Int) -> Bool {
+  ordered = demand.duty.speed_m_s.units
+  tolerance = demand.coefficients.speed_tolerance.units
+  ordered * (1_000 - tolerance) <= speed * 1_000 <= ordered * (1_000 + tolerance)
+}
+
 // Energy and work share a unit.
 spec fn kinetic_energy(demand: Demand, motor: Motor, gearbox: Gearbox, passengers: Int) -> Int {
   radius = demand.coefficients.sprocket_radius_m
-  speed = physics.running_speed(radius, motor, gearbox).units
+  speed = step_speed(demand, motor, gearbox)
   band =
     (mass(demand, demand.coefficients.steps_kg_per_m2) + passengers) * radius.units * radius.units
   rotor = motor.inertia_kg_m2.units * gearbox.ratio.units * gearbox.ratio.units * 100_000
@@ -110,6 +142,7 @@ proof fn empty_stop_is_long_enough(
   claim braking_work(demand, gearbox, brake, 0, allowed.min_m)
     <= kinetic_energy(demand, motor, gearbox, 0)
 
+  running_speed_is_right(demand, motor, gearbox)
   motion = physics.motion(:empty, demand.duty, demand.coefficients, motor, gearbox)
   prove motion.braking_force(brake) * allowed.min_m.units <= motion.energy
 }
@@ -125,6 +158,7 @@ proof fn loaded_stop_is_short_enough(
   claim kinetic_energy(demand, motor, gearbox, full_load(demand))
     <= braking_work(demand, gearbox, brake, full_load(demand), allowed.max_m)
 
+  running_speed_is_right(demand, motor, gearbox)
   motion = physics.motion(:full, demand.duty, demand.coefficients, motor, gearbox)
   prove motion.braking_force(brake) * allowed.max_m.units
     == braking_work(demand, gearbox, brake, full_load(demand), allowed.max_m)
