@@ -24,7 +24,7 @@ The spec is a short brief. Each of these was decided for now, and is the owner's
 
 - There are no built-in coefficients. Until an engineer enters some, options and reports get 409.
 - An order that's faster than the last stop range is accepted, and has no option.
-- The ends of an allowed range are allowed. Needed torque and the loaded stop are rounded up, delivered torque and the empty stop are rounded down, and the verdict goes by those figures.
+- The ends of an allowed range are allowed. Needed torque and the loaded stop are rounded up, delivered torque and the empty stop are rounded down, and the verdict goes by those figures. So a motor with less than 0.1 N·m to spare can be refused.
 - A stopping distance is null if the escalator never stops, or is still moving after a kilometer.
 - A number with more decimal places than its field has is refused, not rounded.
 - Mounting codes are compared as they were typed, so case and spaces count.

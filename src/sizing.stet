@@ -1,7 +1,7 @@
 // Judges one combination of a motor, a gearbox and a brake for one escalator.
 must not panic
 
-part sizing_safety
+part sizing_safety, sizing_exactness
 
 import json { Json }
 import sql { Row }

@@ -63,6 +63,12 @@ test "the motor and the gearbox each have to carry the load" {
     == [:gearbox_too_weak]
 }
 
+// The load is 5,933.088 N·m, and this drive delivers just that. They're shown as 5,933.1 and 5,933.
+test "a motor with nothing to spare can be refused" {
+  geared = Gearbox { ..gearbox, ratio: 69.76 }
+  expect demand.faults(Motor { ..motor, torque_nm: 94.5 }, geared, brake) == [:motor_too_weak]
+}
+
 test "the steps have to run near the ordered speed" {
   expect faults_at_speed(0.48) == []
   expect faults_at_speed(0.479) == [:wrong_speed]

@@ -93,11 +93,11 @@ spec fn braking_work(
   gearbox: Gearbox,
   brake: Brake,
   passengers: Int,
-  distance: Meters,
+  millimeters: Int,
 ) -> Int {
   braking = brake.torque_nm.units * gearbox.ratio.units * 100_000_000_000
   torque = braking + friction_torque(demand, passengers) - gravity_torque(demand, passengers)
-  torque * demand.coefficients.sprocket_radius_m.units * distance.units
+  torque * demand.coefficients.sprocket_radius_m.units * millimeters
 }
 
 // Nobody is thrown by a sudden stop, or carried on by a slow one. That holds for an empty
@@ -111,9 +111,9 @@ pub proof fn every_load_stops_in_range(
 ) {
   require demand.passes(motor, gearbox, brake), 0 <= passengers <= full_load(demand)
   claim demand.coefficients.stop_range_at(demand.duty.speed_m_s) is some(allowed)
-    and braking_work(demand, gearbox, brake, passengers, allowed.min_m)
+    and braking_work(demand, gearbox, brake, passengers, allowed.min_m.units)
       <= kinetic_energy(demand, motor, gearbox, passengers)
-      <= braking_work(demand, gearbox, brake, passengers, allowed.max_m)
+      <= braking_work(demand, gearbox, brake, passengers, allowed.max_m.units)
 
   if demand.coefficients.stop_range_at(demand.duty.speed_m_s) is some(allowed) {
     empty_stop_is_long_enough(demand, allowed, motor, gearbox, brake)
@@ -139,7 +139,7 @@ proof fn empty_stop_is_long_enough(
   brake: Brake,
 ) {
   require demand.empty_stop(motor, gearbox, brake) is some(distance) and allowed.min_m <= distance
-  claim braking_work(demand, gearbox, brake, 0, allowed.min_m)
+  claim braking_work(demand, gearbox, brake, 0, allowed.min_m.units)
     <= kinetic_energy(demand, motor, gearbox, 0)
 
   running_speed_is_right(demand, motor, gearbox)
@@ -156,12 +156,12 @@ proof fn loaded_stop_is_short_enough(
 ) {
   require demand.loaded_stop(motor, gearbox, brake) is some(distance) and distance <= allowed.max_m
   claim kinetic_energy(demand, motor, gearbox, full_load(demand))
-    <= braking_work(demand, gearbox, brake, full_load(demand), allowed.max_m)
+    <= braking_work(demand, gearbox, brake, full_load(demand), allowed.max_m.units)
 
   running_speed_is_right(demand, motor, gearbox)
   motion = physics.motion(:full, demand.duty, demand.coefficients, motor, gearbox)
   prove motion.braking_force(brake) * allowed.max_m.units
-    == braking_work(demand, gearbox, brake, full_load(demand), allowed.max_m)
+    == braking_work(demand, gearbox, brake, full_load(demand), allowed.max_m.units)
   if motion.stopping_distance(brake, :up) is some(distance) {
     longer_takes_more(motion.braking_force(brake), distance.units, allowed.max_m.units)
   }
@@ -184,20 +184,25 @@ proof fn passengers_lengthen_a_stop(
   require fewer <= more, distance >= 0
   claim kinetic_energy(demand, motor, gearbox, fewer)
     <= kinetic_energy(demand, motor, gearbox, more)
-  claim braking_work(demand, gearbox, brake, more, distance)
-    <= braking_work(demand, gearbox, brake, fewer, distance)
+  claim braking_work(demand, gearbox, brake, more, distance.units)
+    <= braking_work(demand, gearbox, brake, fewer, distance.units)
 }
 
 // A full escalator neither stalls its motor nor overloads its gearbox, even with the traffic's
 // margin.
 pub proof fn a_full_load_is_carried(demand: Demand, motor: Motor, gearbox: Gearbox, brake: Brake) {
   require demand.passes(motor, gearbox, brake)
-  claim load_with_margin(demand)
-    <= motor.torque_nm.units * gearbox.ratio.units * gearbox.efficiency.units * 10_000_000_000
-  claim load_with_margin(demand) <= gearbox.max_output_torque_nm.units * 1_000_000_000_000_000
+  claim load_with_margin(demand) <= drive_torque(motor, gearbox)
+  claim load_with_margin(demand) <= gearbox.max_output_torque_nm.units * torque_step
 }
 
-// In units of 10⁻¹⁶ N·m.
+// These three are in units of 10⁻¹⁶ N·m. A step is 0.1 N·m, the last place of a torque.
+const torque_step = 1_000_000_000_000_000
+
+spec fn drive_torque(motor: Motor, gearbox: Gearbox) -> Int {
+  motor.torque_nm.units * gearbox.ratio.units * gearbox.efficiency.units * 10_000_000_000
+}
+
 spec fn load_with_margin(demand: Demand) -> Int {
   factors = demand.coefficients.traffic_factors
   factor = match demand.duty.traffic {
