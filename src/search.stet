@@ -30,35 +30,51 @@ pub spec fn is_option(demand: Demand, catalog: Catalog, choice: Choice) -> Bool 
 
 pub type Limit = Int where 1 <= it <= 1_000
 
-// The cheapest of the choices that it's been offered. A large catalog can have millions of options,
-// so it doesn't keep the rest.
+// The cheaper of two choices is the better, and a tie goes by the catalog's order.
+pub spec fn Choice.outranks(self, other: Choice) -> Bool {
+  @price < other.price
+    or (@price == other.price and @comes_before(other.motor, other.gearbox, other.brake))
+}
+
+// The best of the choices that it's been offered. A large catalog can have millions of options, so
+// it doesn't keep the rest.
 pub type Shortlist {
   pub readonly best: List<Choice> = [],
   pub readonly limit: Limit,
   pub readonly has_more: Bool = false,
 }
   claim @best.size <= @limit
-  claim every i in 0..@best.size {
-    every j in i..@best.size { @best[i].price <= @best[j].price }
+  claim if @has_more { @best.size == @limit }
+  claim every j in 0..@best.size {
+    every i in 0..j { @best[i].outranks(@best[j]) }
   }
 
-// Whether a choice is listed, or was left out of a full list in which nothing is dearer.
+// Whether a choice is listed, or was left out of a full list in which all are better.
 pub spec fn Shortlist.accounts_for(self, choice: Choice) -> Bool {
-  @best.has(choice)
-    or (@has_more
-      and @best.size == @limit
-      and (every listed in @best { listed.price <= choice.price }))
+  @best.has(choice) or @has_left_out(choice)
 }
 
-// A tie goes to the choice that was offered first.
+spec fn Shortlist.has_left_out(self, choice: Choice) -> Bool {
+  @has_more and (every listed in @best { listed.outranks(choice) })
+}
+
+// Choices are offered in the catalog's order, so a tie goes to the one that's listed already.
 fn Shortlist.offer(edit self, choice: Choice) {
+  proved require every listed in @best {
+    listed.comes_before(choice.motor, choice.gearbox, choice.brake)
+  }
+
   claim @limit == old @limit
+  claim @has_more == ((old @best).size == @limit)
   claim @accounts_for(choice)
   claim every other: Choice {
     if (old self).accounts_for(other) { @accounts_for(other) }
   }
 
   claim every listed in @best { listed == choice or (old @best).has(listed) }
+  claim if @has_more {
+    @has_left_out(choice) or @has_left_out((old @best)[@limit - 1])
+  }
 
   at = @best.partition_point(listed => listed.price <= choice.price)
   if @best.size == @limit {
@@ -76,6 +92,10 @@ pub fn rank(demand: Demand, catalog: Catalog, limit: Limit) -> Shortlist {
   claim every choice in result.best { is_option(demand, catalog, choice) }
   claim every choice: Choice {
     if is_option(demand, catalog, choice) { result.accounts_for(choice) }
+  }
+
+  claim result.has_more == any choice: Choice {
+    is_option(demand, catalog, choice) and not result.best.has(choice)
   }
 
   var list = Shortlist { limit }
@@ -118,11 +138,21 @@ spec fn has_ranked(
   g: Int,
   b: Int,
 ) -> Bool {
-  (every choice in list.best { is_option(demand, catalog, choice) }) and every choice: Choice {
+  is_listed_rightly = every choice in list.best {
+    is_option(demand, catalog, choice) and choice.comes_before(m, g, b)
+  }
+
+  has_missed_none = every choice: Choice {
     if is_option(demand, catalog, choice) and choice.comes_before(m, g, b) {
       list.accounts_for(choice)
     }
   }
+
+  has_left_one_out = any choice: Choice {
+    is_option(demand, catalog, choice) and list.has_left_out(choice)
+  }
+
+  is_listed_rightly and has_missed_none and (not list.has_more or has_left_one_out)
 }
 
 // ## Parts that have no alternative
