@@ -1,5 +1,7 @@
 // An order's options by today's parts and coefficients, and the reasons why a combination isn't
 // one.
+part options_proofs
+
 import error
 import json { Json }
 import server/db { Tx }
@@ -10,7 +12,7 @@ import ./inputs { Brake, Gearbox, Hundredths, Motor, NewtonMeters }
 import ./orders { Order }
 import ./parts { Part }
 import ./physics
-import ./search { Listed }
+import ./search { Catalog, Choice, Listed }
 import ./sizing { Demand, Fault, Figures }
 
 // With a time limit of its own, a route's CPU limit is on each stretch between waits, and isn't a
@@ -55,7 +57,27 @@ pub fn basis_of(edit tx: Tx, order: Order) -> Basis {
 
 pub data Combination { motor: Listed<Motor>, gearbox: Listed<Gearbox>, brake: Listed<Brake> }
 
+pub spec fn Combination.total_price(self) -> Hundredths {
+  @motor.price + @gearbox.price + @brake.price
+}
+
+pub spec fn Selection.names(self, basis: Basis, chosen: Combination) -> Bool {
+  @order_revision == basis.order_revision
+    and @coefficients_revision == basis.coefficients_revision
+    and (@motor.number, @motor.revision) == (chosen.motor.number, chosen.motor.revision)
+    and (@gearbox.number, @gearbox.revision) == (chosen.gearbox.number, chosen.gearbox.revision)
+    and (@brake.number, @brake.revision) == (chosen.brake.number, chosen.brake.revision)
+}
+
+spec fn Verdict.describes(self, basis: Basis, chosen: Combination) -> Bool {
+  @selection.names(basis, chosen)
+    and @price == chosen.total_price()
+    and @figures
+      == basis.demand.figures(chosen.motor.rating, chosen.gearbox.rating, chosen.brake.rating)
+}
+
 pub fn Basis.verdict_on(self, chosen: Combination) -> Verdict {
+  claim result.describes(self, chosen)
   claim result.faults.is_empty()
     == @demand.passes(chosen.motor.rating, chosen.gearbox.rating, chosen.brake.rating)
 
@@ -90,19 +112,90 @@ fn list_options(_: SignedIn<Text>, request: http.Request, id: Int, wanted: Wante
   request.compute(() => ranking(basis, catalog, wanted.limit))
 }
 
-fn ranking(basis: Basis, catalog: search.Catalog, limit: search.Limit) -> Ranking {
-  claim every option in result.options { option.faults.is_empty() }
+fn ranking(basis: Basis, catalog: Catalog, limit: search.Limit) -> Ranking {
+  spec options = result.options
+  claim result.needed_torque_nm
+    == physics.needed_torque(basis.demand.duty, basis.demand.coefficients)
+  claim options.size <= limit and (not result.has_more or options.size == limit)
+
+  // Each option is three of the catalog's parts that pass, with their own price and figures.
+  claim every option in options {
+    option.faults.is_empty() and any chosen: Combination {
+      is_on_offer(basis, catalog, chosen) and option.describes(basis, chosen)
+    }
+  }
+
+  // A combination that passes is only left out if the reply says that there are more, and has none
+  // that's dearer.
+  claim every chosen: Combination {
+    if is_on_offer(basis, catalog, chosen) and not result.lists(basis, chosen) {
+      result.has_more and every option in options { option.price <= chosen.total_price() }
+    }
+  }
+
+  claim if result.has_more and catalog.is_in_order() {
+    any chosen: Combination {
+      is_on_offer(basis, catalog, chosen) and not result.lists(basis, chosen)
+    }
+  }
+
+  // The cheapest comes first, a tie goes by part number, and so none is listed twice.
+  claim every j in 0..options.size {
+    every i in 0..j {
+      options[i].price <= options[j].price
+        and (not catalog.is_in_order() or options[i].outranks(options[j]))
+    }
+  }
 
   shortlist = search.rank(basis.demand, catalog, limit)
-  Ranking {
+  reply = Ranking {
     needed_torque_nm: physics.needed_torque(basis.demand.duty, basis.demand.coefficients),
-    options: shortlist.best.map(choice => basis.verdict_on(Combination {
-      motor: catalog.motors[choice.motor],
-      gearbox: catalog.gearboxes[choice.gearbox],
-      brake: catalog.brakes[choice.brake],
-    })),
+    options: shortlist.best.map(choice => basis.verdict_on(combination_at(catalog, choice))),
     has_more: shortlist.has_more,
   }
+
+  prove reply.shows(basis, catalog, shortlist)
+  prove every chosen: Combination {
+    if is_on_offer(basis, catalog, chosen) and not reply.lists(basis, chosen) {
+      reply.has_more and every option in reply.options { option.price <= chosen.total_price() }
+    }
+  } by {
+    left_out_is_no_cheaper(reply, basis, catalog, shortlist, chosen)
+  }
+
+  proof order_is_kept(reply, basis, catalog, shortlist)
+  proof more_are_unlisted(reply, basis, catalog, shortlist)
+  reply
+}
+
+fn combination_at(catalog: Catalog, choice: Choice) -> Combination {
+  Combination {
+    motor: catalog.motors[choice.motor],
+    gearbox: catalog.gearboxes[choice.gearbox],
+    brake: catalog.brakes[choice.brake],
+  }
+}
+
+spec fn is_on_offer(basis: Basis, catalog: Catalog, chosen: Combination) -> Bool {
+  catalog.motors.has(chosen.motor)
+    and catalog.gearboxes.has(chosen.gearbox)
+    and catalog.brakes.has(chosen.brake)
+    and basis.demand.passes(chosen.motor.rating, chosen.gearbox.rating, chosen.brake.rating)
+}
+
+spec fn Ranking.lists(self, basis: Basis, chosen: Combination) -> Bool {
+  any option in @options { option.describes(basis, chosen) }
+}
+
+spec fn Verdict.outranks(self, other: Verdict) -> Bool {
+  (mine, theirs) = (@selection, other.selection)
+  if @price != other.price { return @price < other.price }
+  if mine.motor.number != theirs.motor.number { return mine.motor.number < theirs.motor.number }
+  if mine.gearbox.number != theirs.gearbox.number {
+    return mine.gearbox.number < theirs.gearbox.number
+  }
+
+  mine.brake.number < theirs.brake.number
 }
 
 // ## One combination

@@ -15,6 +15,17 @@ pub data Catalog {
   brakes: List<Listed<Brake>> = [],
 }
 
+// The order is strict, so no list has a number twice.
+pub spec fn Catalog.is_in_order(self) -> Bool {
+  rises(@motors) and rises(@gearboxes) and rises(@brakes)
+}
+
+spec fn rises<R>(parts: [Listed<R>]) -> Bool {
+  every j in 0..parts.size {
+    every i in 0..j { parts[i].number < parts[j].number }
+  }
+}
+
 // Three parts, by their positions in a Catalog, and their total price.
 pub data Choice { motor: Size, gearbox: Size, brake: Size, price: Hundredths }
 
