@@ -165,9 +165,22 @@ pub fn catalog(edit tx: Tx) -> Catalog {
 
 // Parts are sorted here, so that ties don't depend on the database's collation.
 fn catalog_of(take parts: List<Part>) -> Catalog {
+  claim has_exactly(result, old parts)
+
+  // The number is the table's key.
+  claim if have_distinct_numbers(old parts) { result.is_in_order() }
+
   parts.sort_by(part => part.number.value[..])
+  spec is_distinct = have_distinct_numbers(parts)
+  prove if have_distinct_numbers(old parts) { is_distinct }
   var found = Catalog {}
-  for part in parts {
+  for at, part in parts {
+    invariant has_exactly(found, parts[..at])
+    invariant if is_distinct { found.is_in_order() }
+    invariant if is_distinct {
+      every later in parts[at..] { is_all_before(found, later.number.value) }
+    }
+
     match part.rating.value {
       :motor(motor) => found.motors.push(part.listed(motor))
       :gearbox(gearbox) => found.gearboxes.push(part.listed(gearbox))
@@ -176,6 +189,56 @@ fn catalog_of(take parts: List<Part>) -> Catalog {
   }
 
   found
+}
+
+// Whether a catalog has each of the parts under its own kind, and no others.
+spec fn has_exactly(catalog: Catalog, parts: [Part]) -> Bool {
+  (every part in parts { part.is_in(catalog) })
+    and (every motor in catalog.motors {
+      any part in parts {
+        part.is_listed_as(motor) and part.rating.value == :motor(motor.rating)
+      }
+    })
+    and (every gearbox in catalog.gearboxes {
+      any part in parts {
+        part.is_listed_as(gearbox) and part.rating.value == :gearbox(gearbox.rating)
+      }
+    })
+    and (every brake in catalog.brakes {
+      any part in parts {
+        part.is_listed_as(brake) and part.rating.value == :brake(brake.rating)
+      }
+    })
+}
+
+spec fn Part.is_in(self, catalog: Catalog) -> Bool {
+  match @rating.value {
+    :motor(rating) => any motor in catalog.motors {
+      @is_listed_as(motor) and motor.rating == rating
+    }
+    :gearbox(rating) => any gearbox in catalog.gearboxes {
+      @is_listed_as(gearbox) and gearbox.rating == rating
+    }
+    :brake(rating) => any brake in catalog.brakes {
+      @is_listed_as(brake) and brake.rating == rating
+    }
+  }
+}
+
+spec fn is_all_before(catalog: Catalog, number: Str) -> Bool {
+  (every motor in catalog.motors { motor.number < number })
+    and (every gearbox in catalog.gearboxes { gearbox.number < number })
+    and (every brake in catalog.brakes { brake.number < number })
+}
+
+spec fn Part.is_listed_as<R>(self, listed: Listed<R>) -> Bool {
+  listed.number == @number.value and listed.revision == @revision and listed.price == @price
+}
+
+spec fn have_distinct_numbers(parts: [Part]) -> Bool {
+  every j in 0..parts.size {
+    every i in 0..j { parts[i].number.value != parts[j].number.value }
+  }
 }
 
 pub fn Part.listed<R>(self, take rating: R) -> Listed<R> {
