@@ -41,6 +41,18 @@ fn report_sole_parts(_: SignedIn<Text>, request: http.Request, start: Start) -> 
 
 // An order that has no option at all is listed too, since it's worse off than any of the others.
 fn Survey.dependence_of(self, order: OpenOrder) -> Dependence? {
+  spec demand = Demand { duty: order.duty, coefficients: @coefficients }
+  spec has_now = search.has_option(demand, @catalog, none)
+  claim (result is none)
+    == (has_now and every number: Text { search.has_option(demand, @catalog, number) })
+  claim if result is some(found) {
+    (found.order_id, found.reference, found.has_option) == (order.id, order.reference, has_now)
+      and every number: Text {
+        found.sole_parts.has(number)
+          == (has_now and not search.has_option(demand, @catalog, number))
+      }
+  }
+
   sole_parts = search.sole_parts(@demand_of(order), @catalog)
   if sole_parts is some(numbers) and numbers.is_empty() { return none }
   Dependence {
@@ -73,6 +85,20 @@ fn report_discontinuation(
 }
 
 fn Survey.impact_on(self, order: OpenOrder, number: Str) -> Impact? {
+  spec demand = Demand { duty: order.duty, coefficients: @coefficients }
+  spec has_now = search.has_option(demand, @catalog, none)
+  spec has_after = search.has_option(demand, @catalog, number)
+  claim (result is none) == (has_after and not order.approved_parts.has(number))
+  claim if result is some(found) {
+    (found.order_id, found.reference) == (order.id, order.reference)
+      and found.is_in_approval == order.approved_parts.has(number)
+      and match found.effect {
+        :loses_last_option => has_now and not has_after
+        :already_without_option => not has_now
+        :needs_new_approval => has_after and found.is_in_approval
+      }
+  }
+
   is_in_approval = order.approved_parts.has(number)
   effect = try search.effect_of_losing(@demand_of(order), @catalog, number, is_in_approval)
   Impact { order_id: order.id, reference: order.reference, effect, is_in_approval }
