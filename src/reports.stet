@@ -31,12 +31,38 @@ Report<T: Json> is Json { writes_null = true }
 data Dependence is Json { order_id: Int, reference: Text, has_option: Bool, sole_parts: List<Text> }
 
 fn report_sole_parts(_: SignedIn<Text>, request: http.Request, start: Start) -> Report<Dependence> {
+  claim if succeeds {
+    last survey_after(_, after) returned survey
+      and after == start.after
+      and last Survey.dependences(surveyed, _) returned page
+      and surveyed == survey
+      and page == result
+  }
+
   survey = db.snapshot(tx => survey_after(edit tx, start.after))
-  report_on(
-    survey.orders,
-    usual_budget,
-    order => request.compute(() => survey.dependence_of(order)),
-  )
+  survey.dependences(request)
+}
+
+fn Survey.dependences(self, request: http.Request) -> Report<Dependence> {
+  claim if succeeds {
+    any count in 0..=@orders.size {
+      @ends_page_after(count, result.next)
+        and result.items == @orders[..count].filter_map(order => @dependence_of(order))
+    }
+  }
+
+  var items = List<Dependence>()
+  spec var done = 0
+  next = go_through(@orders, usual_budget, order => {
+    invariant 0 <= done <= @orders.size
+      and items == @orders[..done].filter_map(earlier => @dependence_of(earlier))
+
+    if request.compute(() => @dependence_of(order)) is some(item) { items.push(item) }
+    spec done += 1
+  })
+
+  prove @ends_page_after(done, next)
+  Report { items, next }
 }
 
 // An order that has no option at all is listed too, since it's worse off than any of the others.
@@ -72,16 +98,43 @@ fn report_discontinuation(
   question: Question,
   start: Start,
 ) -> Report<Impact> {
+  claim if succeeds {
+    last survey_after(_, after) returned survey
+      and after == start.after
+      and last Survey.impacts(surveyed, _, number) returned page
+      and surveyed == survey
+      and number == question.part
+      and page == result
+  }
+
   survey = db.snapshot(tx => {
     _ = error.found(parts.find(edit tx, question.part))
     survey_after(edit tx, start.after)
   })
 
-  report_on(
-    survey.orders,
-    usual_budget,
-    order => request.compute(() => survey.impact_on(order, question.part)),
-  )
+  survey.impacts(request, question.part)
+}
+
+fn Survey.impacts(self, request: http.Request, number: Str) -> Report<Impact> {
+  claim if succeeds {
+    any count in 0..=@orders.size {
+      @ends_page_after(count, result.next)
+        and result.items == @orders[..count].filter_map(order => @impact_on(order, number))
+    }
+  }
+
+  var items = List<Impact>()
+  spec var done = 0
+  next = go_through(@orders, usual_budget, order => {
+    invariant 0 <= done <= @orders.size
+      and items == @orders[..done].filter_map(earlier => @impact_on(earlier, number))
+
+    if request.compute(() => @impact_on(order, number)) is some(item) { items.push(item) }
+    spec done += 1
+  })
+
+  prove @ends_page_after(done, next)
+  Report { items, next }
 }
 
 fn Survey.impact_on(self, order: OpenOrder, number: Str) -> Impact? {
@@ -107,7 +160,7 @@ fn Survey.impact_on(self, order: OpenOrder, number: Str) -> Impact? {
 // ## Going through the open orders
 
 // A page ends when it has looked at this many orders, or has taken this long.
-data Budget { orders: Int, time: Duration }
+data Budget { orders: Int, time: Duration } where orders >= 1
 
 const usual_budget = Budget { orders: 10_000, time: 3s }
 
@@ -136,20 +189,31 @@ fn survey_after(edit tx: Tx, after: Int) -> Survey {
   }
 }
 
-// A page always looks at one order, so paging always ends.
-fn report_on<T>(
+// Whether `next` leads on from a page that has looked at that many orders, with none skipped or
+// repeated. A page mustn't use up the survey's spare order, since there may be others beyond it.
+spec fn Survey.ends_page_after(self, count: Int, next: Int?) -> Bool {
+  count <= usual_budget.orders and match next {
+    none => count == @orders.size
+    some(id) => 1 <= count < @orders.size and id == @orders[count - 1].id
+  }
+}
+
+// Examines orders until the budget is spent, and returns the last one's id if others are left. It
+// always examines one, so paging always ends.
+fn go_through(
   orders: [OpenOrder],
   budget: Budget,
-  examine: fn(OpenOrder) -> T? fails error.Error,
-) -> Report<T> {
+  examine: fn(OpenOrder) fails error.Error,
+) -> Int? {
   deadline = Clock.monotonic() + budget.time
-  var items = List<T>()
   for at, order in orders {
-    if examine(order) is some(item) { items.push(item) }
+    invariant at < budget.orders or at == orders.size == budget.orders
+
+    examine(order)
 
     is_spent = at + 1 >= budget.orders or Clock.monotonic() >= deadline
-    if is_spent and at + 1 < orders.size { return Report { items, next: order.id } }
+    if is_spent and at + 1 < orders.size { return order.id }
   }
 
-  Report { items, next: none }
+  none
 }

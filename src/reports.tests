@@ -96,12 +96,13 @@ test "an approval that has the part needs replacing, even once the part has gone
 // Each order takes a second, and the even ones are reported.
 fn page_of(ids: [Int], budget: Budget) -> (List<Int>, Int?) {
   orders = ids.map(id => OpenOrder { id, reference: "", duty: samples.duty, approved_parts: [] })
-  page = report_on(orders, budget, order => {
+  var reported = List<Int>()
+  next = go_through(orders, budget, order => {
     _ = tasks.sleep(1s)
-    if order.id % 2 == 0 { some(order.id) } else { none }
+    if order.id % 2 == 0 { reported.push(order.id) }
   })
 
-  (page.items, page.next)
+  (reported, next)
 }
 
 test "a page that stops early says where" {
