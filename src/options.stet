@@ -47,7 +47,14 @@ pub data Verdict is Json {
 pub data Basis { order_revision: Int, coefficients_revision: Int, demand: Demand }
 
 pub fn basis_of(edit tx: Tx, order: Order) -> Basis {
-  in_force = coefficients.in_force(edit tx)
+  Basis.of(order, coefficients.in_force(edit tx))
+}
+
+pub fn Basis.of(order: Order, in_force: coefficients.Revision) -> Basis {
+  claim (result.order_revision, result.demand.duty) == (order.revision, order.duty)
+  claim (result.coefficients_revision, result.demand.coefficients)
+    == (in_force.revision, in_force.coefficients.value)
+
   Basis {
     order_revision: order.revision,
     coefficients_revision: in_force.revision,
@@ -107,6 +114,17 @@ data Ranking is Json { needed_torque_nm: NewtonMeters, options: List<Verdict>, h
 
 // The search runs after the snapshot has ended, so that a long one holds no database connection.
 fn list_options(_: SignedIn<Text>, request: http.Request, id: Int, wanted: Wanted) -> Ranking {
+  claim if succeeds {
+    last orders.get(_, asked) returned order
+      and asked == id
+      and last coefficients.in_force(_) returned in_force
+      and last parts.catalog(_) returned loaded
+      and any ranking(judged, searched, limit) returned reply {
+        (judged, searched, limit, reply)
+          == (Basis.of(order, in_force), loaded, wanted.limit, result)
+      }
+  }
+
   (basis, catalog) =
     db.snapshot(tx => (basis_of(edit tx, orders.get(edit tx, id)), parts.catalog(edit tx)))
   request.compute(() => ranking(basis, catalog, wanted.limit))
