@@ -9,6 +9,7 @@ import server/owned
 import server/row_ids { Id }
 import server/verbs { Verbs }
 import ./access { Approvals, Engineer }
+import ./coefficients
 import ./inputs { Duty, Hundredths }
 import ./options { Basis, Combination, Numbers, Selection }
 import ./orders
@@ -71,6 +72,19 @@ fn list_history(
 // The engineer sends back the selection that they saw. The verdict is reached again here, in the
 // transaction that saves it.
 fn approve(engineer: Engineer, edit tx: Tx, id: Int, seen: Selection) -> Created<Approval> {
+  // What's saved is the selection that was seen, judged by what this transaction read.
+  claim before save(_, _, saved) {
+    last orders.get_open(_, asked) returned order
+      and asked == id
+      and last coefficients.in_force(_) returned current
+      and last options.combination_of(_, _) returned chosen
+      and seen.names(Basis.of(order, current), chosen)
+      and saved.order_id == id
+      and saved.records_a_pass(Basis.of(order, current), chosen)
+  }
+
+  claim if succeeds { save returned _ }
+
   order = orders.get_open(edit tx, id)
   if orders.is_approved(edit tx, id) {
     fail error.conflict("The order is approved already.", code: "order_approved")
@@ -83,39 +97,36 @@ fn approve(engineer: Engineer, edit tx: Tx, id: Int, seen: Selection) -> Created
     brake: seen.brake.number,
   }
 
-  grounds = grounds_for(id, basis, options.combination_of(edit tx, numbers), seen)
-  tx.insert(access.approvals_for(engineer), NewApproval { grounds, approved_by: engineer.account })
+  save(engineer, edit tx, grounds_for(id, basis, options.combination_of(edit tx, numbers), seen))
   Created(in_force(edit tx, id) else panic("the approval was just written"))
 }
 
 data NewApproval is Row { grounds: Grounds, approved_by: Int }
 
+fn save(engineer: Engineer, edit tx: Tx, grounds: Grounds) {
+  tx.insert(access.approvals_for(engineer), NewApproval { grounds, approved_by: engineer.account })
+}
+
+// Whether the combination passes, and these are its revisions, price and figures.
+spec fn Grounds.records_a_pass(self, basis: Basis, chosen: Combination) -> Bool {
+  Combination { motor, gearbox, brake } = chosen
+  basis.demand.passes(motor.rating, gearbox.rating, brake.rating)
+    and (@order_revision, @duty) == (basis.order_revision, basis.demand.duty)
+    and @coefficients_revision == basis.coefficients_revision
+    and (@motor_number, @motor_revision) == (motor.number, motor.revision)
+    and (@gearbox_number, @gearbox_revision) == (gearbox.number, gearbox.revision)
+    and (@brake_number, @brake_revision) == (brake.number, brake.revision)
+    and @price == motor.price + gearbox.price + brake.price
+    and @figures == basis.demand.figures(motor.rating, gearbox.rating, brake.rating)
+}
+
 // Fails with 409 unless the combination passes, and is just as the engineer saw it.
 fn grounds_for(order_id: Int, basis: Basis, chosen: Combination, seen: Selection) -> Grounds {
-  spec is_as_seen = seen.order_revision == basis.order_revision
-    and seen.coefficients_revision == basis.coefficients_revision
-    and (seen.motor.number, seen.motor.revision) == (chosen.motor.number, chosen.motor.revision)
-    and (seen.gearbox.number, seen.gearbox.revision)
-      == (chosen.gearbox.number, chosen.gearbox.revision)
-    and (seen.brake.number, seen.brake.revision) == (chosen.brake.number, chosen.brake.revision)
   claim succeeds
-    == (is_as_seen
+    == (seen.names(basis, chosen)
       and basis.demand.passes(chosen.motor.rating, chosen.gearbox.rating, chosen.brake.rating))
   claim if succeeds {
-    result.duty == basis.demand.duty
-      and result.figures
-        == basis.demand.figures(chosen.motor.rating, chosen.gearbox.rating, chosen.brake.rating)
-  }
-
-  claim if succeeds {
-    (result.order_revision, result.coefficients_revision)
-        == (basis.order_revision, basis.coefficients_revision)
-      and (result.motor_number, result.motor_revision)
-        == (chosen.motor.number, chosen.motor.revision)
-      and (result.gearbox_number, result.gearbox_revision)
-        == (chosen.gearbox.number, chosen.gearbox.revision)
-      and (result.brake_number, result.brake_revision)
-        == (chosen.brake.number, chosen.brake.revision)
+    result.order_id == order_id and result.records_a_pass(basis, chosen)
   }
 
   verdict = basis.verdict_on(chosen)

@@ -19,6 +19,9 @@ import ./orders
 import ./parts
 import ./reports
 
+// The claims on `approve` would say nothing of another route that wrote an approval.
+claim never uses access.approvals_for except [approvals.approve, approvals.withdraw]
+
 fn add_routes(edit router: http.Router<Text>) {
   accounts.add_routes(edit router)
   coefficients.add_routes(edit router)

@@ -226,6 +226,24 @@ fn check_combination(_: SignedIn<Text>, edit tx: Tx, id: Int, numbers: Numbers) 
 
 // Returns those three parts at their latest revisions.
 pub fn combination_of(edit tx: Tx, numbers: Numbers) -> Combination {
+  claim if succeeds {
+    (any parts.find(_, number) returned found {
+      number == numbers.motor
+        and found is some(part)
+        and is_offered_as(part, result.motor, :motor(result.motor.rating))
+    })
+      and (any parts.find(_, number) returned found {
+        number == numbers.gearbox
+          and found is some(part)
+          and is_offered_as(part, result.gearbox, :gearbox(result.gearbox.rating))
+      })
+      and (any parts.find(_, number) returned found {
+        number == numbers.brake
+          and found is some(part)
+          and is_offered_as(part, result.brake, :brake(result.brake.rating))
+      })
+  }
+
   motor = part_in_production(edit tx, :motor, numbers.motor)
   gearbox = part_in_production(edit tx, :gearbox, numbers.gearbox)
   brake = part_in_production(edit tx, :brake, numbers.brake)
@@ -237,6 +255,10 @@ pub fn combination_of(edit tx: Tx, numbers: Numbers) -> Combination {
     }
     else => panic("each part's kind was checked")
   }
+}
+
+spec fn is_offered_as<R>(part: Part, listed: Listed<R>, rating: inputs.Rating) -> Bool {
+  not part.is_discontinued and part.is_listed_as(listed) and part.rating.value == rating
 }
 
 fn part_in_production(edit tx: Tx, kind: inputs.Kind, number: Str) -> Part {

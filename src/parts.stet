@@ -231,7 +231,7 @@ spec fn is_all_before(catalog: Catalog, number: Str) -> Bool {
     and (every brake in catalog.brakes { brake.number < number })
 }
 
-spec fn Part.is_listed_as<R>(self, listed: Listed<R>) -> Bool {
+pub spec fn Part.is_listed_as<R>(self, listed: Listed<R>) -> Bool {
   listed.number == @number.value and listed.revision == @revision and listed.price == @price
 }
 
