@@ -157,5 +157,40 @@ pub Migrations is db.Schema {
         or exists (select 1 from approval where order_id = sales_order.id and withdrawn_at is null)
         """,
     ),
+    // What these two read never changes, so it's enough to check a new approval.
+    db_rules.on_insert(
+      "approval_fits_its_parts",
+      "approval",
+      """
+        exists (
+          select 1 from part_revision motor, part_revision gearbox, part_revision brake
+          where motor.number = new.motor_number and motor.revision = new.motor_revision
+            and gearbox.number = new.gearbox_number and gearbox.revision = new.gearbox_revision
+            and brake.number = new.brake_number and brake.revision = new.brake_revision
+            and motor.rating ->> 'kind' = 'motor'
+            and gearbox.rating ->> 'kind' = 'gearbox'
+            and brake.rating ->> 'kind' = 'brake'
+            and motor.rating ->> 'gearbox_mount' = gearbox.rating ->> 'motor_mount'
+            and motor.rating ->> 'brake_mount' = brake.rating ->> 'motor_mount'
+            and (gearbox.rating ->> 'max_output_torque_nm')::numeric >= new.needed_torque_nm
+            and motor.price + gearbox.price + brake.price = new.price)
+        """,
+    ),
+    db_rules.on_insert(
+      "approval_fits_its_coefficients",
+      "approval",
+      """
+        exists (
+          select 1 from coefficient_revision given
+          where given.revision = new.coefficients_revision
+            and abs(new.running_speed_m_s - new.speed_m_s)
+              <= new.speed_m_s * (given.coefficients ->> 'speed_tolerance')::numeric
+            and array[new.min_stop_m, new.max_stop_m]::numeric[] = (
+              select array[(allowed ->> 'min_m')::numeric, (allowed ->> 'max_m')::numeric]
+              from jsonb_array_elements(given.coefficients -> 'stop_ranges') allowed
+              where (allowed ->> 'up_to_speed_m_s')::numeric >= new.speed_m_s
+              order by (allowed ->> 'up_to_speed_m_s')::numeric limit 1))
+        """,
+    ),
   ]
 }

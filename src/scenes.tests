@@ -77,11 +77,15 @@ pub fn approve_best(by: TestClient, order: Int = 1) -> Reply {
   by.post("/orders/{order}/approval", best_selection(by, order))
 }
 
-// Whether the database itself refuses a write that goes around the routes.
-pub fn database_refuses(statement: sql.Statement) -> Bool {
+// Sends a write that goes around the routes, and returns the database's reason if it's refused.
+pub fn database_refusal(statement: sql.Statement) -> Text? {
   with db.Pool = db.new_pool(), Db = test_db.of_scene() {
-    db.transaction(tx => tx.execute(statement)) catch error.Error(_) { return true }
+    db.transaction(tx => tx.execute(statement)) catch error.Error(e) { return "{e}" }
   }
 
-  false
+  none
+}
+
+pub fn database_refuses(statement: sql.Statement) -> Bool {
+  database_refusal(statement) is not none
 }
