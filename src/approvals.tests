@@ -110,6 +110,7 @@ test "the database itself keeps an approval as it was" {
     expect database_refuses("update approval set price = 1, withdrawn_at = now()")
     expect database_refuses("delete from approval")
     expect database_refuses("update sales_order set height_m = 9")
+    expect database_refuses("update sales_order set height_m = 9, revision = 2")
 
     _ = team.engineer.delete("/orders/1/approval")
     expect database_refuses("update approval set withdrawn_at = null")

@@ -192,5 +192,36 @@ pub Migrations is db.Schema {
               order by (allowed ->> 'up_to_speed_m_s')::numeric limit 1))
         """,
     ),
+    // An engineer's selection goes stale by the order's revision, so that has to move with the
+    // duty.
+    db_rules.on_update(
+      "changes_of_duty_are_counted",
+      "sales_order",
+      """
+        new.revision > old.revision
+        or (new.revision, new.height_m, new.width_m, new.speed_m_s, new.traffic)
+          = (old.revision, old.height_m, old.width_m, old.speed_m_s, old.traffic)
+        """,
+    ),
+    // These only have to hold when it's made, since an approval outlasts later changes.
+    db_rules.on_insert(
+      "approval_is_up_to_date",
+      "approval",
+      """
+        exists (
+          select 1 from sales_order
+          where id = new.order_id and revision = new.order_revision and status = 'open')
+        and not exists (select 1 from coefficient_revision where revision > new.coefficients_revision)
+        and exists (
+          select 1 from part
+          where number = new.motor_number and revision = new.motor_revision and not is_discontinued)
+        and exists (
+          select 1 from part
+          where number = new.gearbox_number and revision = new.gearbox_revision and not is_discontinued)
+        and exists (
+          select 1 from part
+          where number = new.brake_number and revision = new.brake_revision and not is_discontinued)
+        """,
+    ),
   ]
 }

@@ -1,8 +1,12 @@
 // No route should ever break these rules, so the tests write to the database directly.
+import json
+import sql
 import server/scenarios
 import ./inputs { Brake, Gearbox }
-import ./samples { brake, gearbox }
-import ./scenes { Team, add_part, approve_best, database_refusal, with_samples }
+import ./samples { brake, gearbox, motor }
+import ./scenes {
+  Team, add_part, approve_best, database_refusal, revise_coefficients, revise_part, with_samples,
+}
 
 with scenarios
 
@@ -66,5 +70,64 @@ test "an approval has to run near the ordered speed, and have that speed's stop 
     }
 
     expect refusal_of_copy(slowest_or_fastest) is none
+  })
+}
+
+test "a new approval has to have the latest revisions" {
+  with_old_approval(team => {
+    eve = team.engineer
+    for (number, rating) in [
+      ("M1", inputs.Rating.motor(motor)),
+      ("G1", :gearbox(gearbox)),
+      ("B1", :brake(brake)),
+    ] {
+      expect revise_part(eve, number, rating).status() == 201
+    }
+
+    expect revise_coefficients(eve, samples.coefficients).status() == 201
+    taller = json.encode(inputs.Duty { ..samples.duty, height_m: 4.6 })
+    expect team.sales.put("/orders/1/duty", taller).status() == 200
+
+    latest = `{"motor_revision": 2, "gearbox_revision": 2, "brake_revision": 2, `
+      + `"coefficients_revision": 2, "order_revision": 2, "height_m": 4.6}`
+    for stale in ["motor", "gearbox", "brake", "coefficients", "order"] {
+      expect copy_breaks(
+        "approval_is_up_to_date",
+        latest.replace("{stale}_revision\": 2", "{stale}_revision\": 1"),
+      )
+    }
+
+    expect refusal_of_copy(latest) is none
+  })
+}
+
+test "a new approval has to have parts that are in production, and an open order" {
+  with_old_approval(team => {
+    for number in ["M1", "G1", "B1"] {
+      expect team.purchasing.post("/parts/{number}/discontinue", "").status() == 200
+      expect copy_breaks("approval_is_up_to_date")
+      expect team.purchasing.post("/parts/{number}/reinstate", "").status() == 200
+    }
+
+    expect team.sales.post("/orders/1/cancel", "").status() == 200
+    expect copy_breaks("approval_is_up_to_date")
+  })
+}
+
+test "an order's revision goes up whenever its duty changes, and never goes back" {
+  with_samples(_ => {
+    changes: List<sql.Statement> = [
+      "update sales_order set height_m = 5",
+      "update sales_order set width_m = 0.8",
+      "update sales_order set speed_m_s = 0.65",
+      "update sales_order set traffic = 'heavy'",
+      "update sales_order set revision = 0",
+    ]
+    for change in changes {
+      expect database_refusal(change) is some(reason)
+        and reason.contains("changes_of_duty_are_counted")
+    }
+
+    expect database_refusal("update sales_order set height_m = 5, revision = 2") is none
   })
 }
