@@ -11,8 +11,8 @@ import urllib.request
 ADMIN_TOKEN = secrets.token_hex(16)
 
 
-def call(token, method, path, body=None):
-    """Returns the reply's JSON, and raises an error unless its status is 2xx."""
+def send(token, method, path, body=None):
+    """Returns the reply's status and its JSON."""
     request = urllib.request.Request(
         os.environ["URL"] + path,
         method=method,
@@ -21,9 +21,16 @@ def call(token, method, path, body=None):
     )
     try:
         with urllib.request.urlopen(request, timeout=60) as reply:
-            return json.load(reply)
+            return reply.status, json.load(reply)
     except urllib.error.HTTPError as refusal:
-        raise AssertionError(f"{method} {path}: {refusal.code} {refusal.read()}") from None
+        return refusal.code, json.load(refusal)
+
+
+def call(token, method, path, body=None):
+    """Returns the reply's JSON, and raises an error unless its status is 2xx."""
+    status, reply = send(token, method, path, body)
+    assert 200 <= status < 300, f"{method} {path}: {status} {reply}"
+    return reply
 
 
 def hire(role):
