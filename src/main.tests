@@ -5,7 +5,8 @@ import server/scenarios
 import server/test_db
 import ./samples
 import ./scenes {
-  add_order, add_part, approve_best, hire, revise_coefficients, revise_part, with_server,
+  add_order, add_part, approve_best, hire, revise_coefficients, revise_part, with_samples,
+  with_server,
 }
 
 with scenarios
@@ -59,9 +60,38 @@ test "each role changes only what's its own to change" {
   )
 }
 
+const admin_only: List<Str> = [
+  "POST /accounts",
+  "POST /accounts/:id/token",
+  "DELETE /accounts/:id/token",
+]
+
 // A search takes most of a minute on Postgres, so this has two seeds and not all of them.
 test "no sequence of requests breaks a rule of the database, or gets a 500" {
   set_time_limit(10m)
-  admin_only: [Str] = ["POST /accounts", "POST /accounts/:id/token", "DELETE /accounts/:id/token"]
-  request_search.run(with_server, each(1, 2), set_up_team, except: admin_only, requests: 400)
+  never_saved = admin_only + ["POST /orders/:id/approval"]
+  request_search.run(with_server, each(1, 2), set_up_team, except: never_saved, requests: 400)
+}
+
+// The search above never gets an approval saved, since its set-up also revises what a selection
+// names. Here the parts and coefficients are there beforehand, so the set-up's selections stay
+// good.
+fn set_up_approvals(name: Str) -> Customer {
+  engineer = hire("{name} the engineer", :engineer)
+  sales = hire("{name} in sales", :sales)
+
+  orders =
+    ["waiting", "approved", "done"].map(state => add_order(sales, "{name} {state}").int_at("id"))
+  for order in orders { expect approve_best(engineer, order).status() == 201 }
+  _ = engineer.delete("/orders/{orders[0]}/approval")
+  _ = sales.post("/orders/{orders[2]}/complete", "")
+  Customer { people: [engineer, sales] }
+}
+
+fn with_catalog(scene: fn()) { with_samples(_ => scene()) }
+
+test "no sequence of requests around approvals breaks a rule, or gets a 500" {
+  set_time_limit(10m)
+  never_saved = admin_only + ["POST /parts", "POST /coefficients/revisions"]
+  request_search.run(with_catalog, each(1, 2), set_up_approvals, except: never_saved, requests: 400)
 }
