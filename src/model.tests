@@ -1,0 +1,336 @@
+// Takes random steps on the server and on a plain model of rules 1 to 6, and compares the two after
+// each step. The model has no formulas. It knows by heart which of its few ratings suit an order.
+import json
+import random { Rng }
+import server/scenarios { Reply }
+import ./inputs { Brake, Coefficients, Duty, Gearbox, Kind, Motor, Rating, TrafficFactors }
+import ./samples { brake, gearbox, motor }
+import ./scenes { Team, add_order, add_part, revise_coefficients, revise_part, with_samples }
+
+with scenarios
+
+// ## The model
+
+// A light motor or gearbox can't take the margin for heavy traffic, and a misfit suits nothing.
+type Grade = light | strong | misfit
+
+data Part {
+  number: Text,
+  kind: Kind,
+  revision: Int = 1,
+  grade: Grade,
+  price: Int = 100,
+  is_discontinued: Bool = false,
+}
+
+fn Part.rating(self) -> Rating {
+  match (@kind, @grade) {
+    (:motor, :light) => :motor(motor)
+    (:motor, :strong) => :motor(Motor { ..motor, torque_nm: 130 })
+    (:motor, :misfit) => :motor(Motor { ..motor, gearbox_mount: "F300" })
+    (:gearbox, :light) => :gearbox(Gearbox { ..gearbox, max_output_torque_nm: 6_000 })
+    (:gearbox, :strong) => :gearbox(gearbox)
+    (:gearbox, :misfit) => :gearbox(Gearbox { ..gearbox, ratio: 60 })
+    (:brake, :light) => :brake(Brake { ..brake, torque_nm: 95 })
+    (:brake, :strong) => :brake(brake)
+    (:brake, :misfit) => :brake(Brake { ..brake, torque_nm: 160 })
+  }
+}
+
+// What an engineer saw for an order, with the server's own figures.
+data Seen {
+  parts: List<Part>,
+  order_revision: Int,
+  coefficients_revision: Int,
+  selection: Text,
+  figures: Text,
+}
+
+data Order {
+  id: Int,
+  revision: Int = 1,
+  is_heavy: Bool = false,
+  is_open: Bool = true,
+  seen: Seen? = none,
+  approved_parts: List<Text> = [],  // Empty unless an approval is in force.
+  history: List<Text> = [],         // The grounds of each approval, as they were first sent.
+}
+
+fn Order.is_approved(self) -> Bool { not @approved_parts.is_empty() }
+
+data Model { parts: List<Part>, orders: List<Order>, coefficients_revision: Int = 1 }
+
+// Only the odd revisions give heavy traffic a larger margin.
+fn Model.has_heavy_margin(self) -> Bool { @coefficients_revision % 2 == 1 }
+
+fn Model.suits(self, order: Order, part: Part) -> Bool {
+  match part.grade {
+    :light => part.kind is :brake or not (order.is_heavy and @has_heavy_margin())
+    :strong => true
+    :misfit => false
+  }
+}
+
+// In order of part number.
+fn Model.combinations(self) -> List<List<Part>> {
+  of_kind =
+    Kind.all.map(kind => @parts.filter(part => part.kind == kind and not part.is_discontinued))
+  var found = List<List<Part>>()
+  for m in of_kind[0] {
+    for g in of_kind[1] {
+      for b in of_kind[2] { found.push([m, g, b]) }
+    }
+  }
+
+  found
+}
+
+fn Model.options(self, order: Order) -> List<List<Part>> {
+  @combinations()
+    .filter(parts => parts.all(part => @suits(order, part)))
+    .sorted_by(parts => price_of(parts))
+}
+
+fn price_of(parts: [Part]) -> Int { parts.sum(part => part.price) }
+
+fn Model.needs(self, order: Order, number: Str) -> Bool {
+  @options(order).all(parts => parts.any(part => part.number == number))
+}
+
+// The codes that an approval may be refused with. It has to be saved if there are none.
+fn Model.objections(self, order: Order, seen: Seen) -> List<Str> {
+  now = @parts.filter(part => seen.parts.any(it => it.number == part.number))
+  is_stale = order.revision != seen.order_revision
+    or @coefficients_revision != seen.coefficients_revision
+    or now.map(part => part.revision) != seen.parts.map(part => part.revision)
+
+  var codes = List<Str>()
+  if not order.is_open { codes.push("order_closed") }
+  if order.is_approved() { codes.push("order_approved") }
+  if now.any(part => part.is_discontinued) { codes.push("part_discontinued") }
+  if is_stale { codes.push("stale_selection") }
+  if not now.all(part => @suits(order, part)) { codes.push("combination_fails") }
+  codes
+}
+
+// ## Steps
+
+// A step is for one of the last two orders, so that closed ones get some too.
+fn Model.step(edit self, team: Team, edit rng: Rng) {
+  order = @orders.size - 1 - rng.below(2)
+  match rng.below(16) {
+    0..=1 => @change_something(team, order, edit rng)
+    2..=3 => @set_discontinued(team, rng.below(@parts.size), false)
+    4 => @approve(team, order)
+    5..=10 => {
+      @look(team, order, edit rng)
+      if rng.below(2) == 0 { @change_something(team, order, edit rng) }
+      @approve(team, order)
+    }
+    11..=13 => @withdraw(team, order)
+    14 => @close(team, order, "complete")
+    else => @close(team, order, "cancel")
+  }
+}
+
+fn Model.change_something(edit self, team: Team, order: Int, edit rng: Rng) {
+  part = rng.below(@parts.size)
+  match rng.below(7) {
+    0..=2 => @revise(
+      team,
+      part,
+      [Grade.light, :light, :strong, :strong, :misfit][rng.below(5)],
+      100 + rng.below(2),
+    )
+    3..=4 => @set_discontinued(team, part, true)
+    5 => @change_coefficients(team)
+    else => @switch_traffic(team, order)
+  }
+}
+
+fn Model.revise(edit self, team: Team, at: Int, grade: Grade, price: Int) {
+  part = Part { ..@parts[at], revision: @parts[at].revision + 1, grade, price }
+  expect revise_part(team.engineer, part.number, part.rating(), inputs.Price(price)).status() == 201
+  @parts[at] = part
+}
+
+fn Model.set_discontinued(edit self, team: Team, at: Int, is_discontinued: Bool) {
+  verb = if is_discontinued { "discontinue" } else { "reinstate" }
+  expect team.purchasing.post("/parts/{@parts[at].number}/{verb}", "").status() == 200
+  @parts[at].is_discontinued = is_discontinued
+}
+
+fn Model.change_coefficients(edit self, team: Team) {
+  @coefficients_revision += 1
+  traffic_factors = TrafficFactors {
+    light: 1,
+    medium: 1.2,
+    heavy: if @has_heavy_margin() { 1.5 } else { 1.2 },
+  }
+
+  expect revise_coefficients(team.engineer, Coefficients {
+    ..samples.coefficients,
+    traffic_factors,
+  }).status() == 201
+}
+
+fn Model.switch_traffic(edit self, team: Team, at: Int) {
+  edit order = @orders[at]
+  duty = Duty { ..samples.duty, traffic: if order.is_heavy { :medium } else { :heavy } }
+  status = team.sales.put("/orders/{order.id}/duty", json.encode(duty)).status()
+  expect status == if order.is_open and not order.is_approved() { 200 } else { 409 }
+  if status == 200 {
+    (order.is_heavy, order.revision) = (not order.is_heavy, order.revision + 1)
+  }
+}
+
+// The engineer checks any combination, whether or not it passes.
+fn Model.look(edit self, team: Team, at: Int, edit rng: Rng) {
+  combinations = @combinations()
+  parts = rng.choice(combinations) else return
+  query = parts.map(part => "{part.kind}={part.number}").join("&")
+  verdict = team.engineer.get("/orders/{@orders[at].id}/check?{query}")
+  expect (verdict.int_at("faults.size") == 0) == parts.all(part => @suits(@orders[at], part))
+  @orders[at].seen = Seen {
+    parts,
+    order_revision: @orders[at].revision,
+    coefficients_revision: @coefficients_revision,
+    selection: verdict.json_at("selection"),
+    figures: verdict.json_at("figures"),
+  }
+}
+
+fn Model.approve(edit self, team: Team, at: Int) {
+  seen = copy @orders[at].seen else return
+  objections = @objections(@orders[at], seen)
+  edit order = @orders[at]
+  reply = team.engineer.post("/orders/{order.id}/approval", seen.selection)
+  if not objections.is_empty() {
+    expect reply.status() == 409 and objections.has(reply.text_at("code"))
+    return
+  }
+
+  expect reply.status() == 201 and reply.json_at("grounds.figures") == seen.figures
+  expect reply.json_at("grounds.price") == "{price_of(seen.parts)}.00"
+  expect reply.int_at("grounds.order_revision") == order.revision
+  for part in seen.parts {
+    expect reply.text_at("grounds.{part.kind}_number") == part.number
+    expect reply.int_at("grounds.{part.kind}_revision") == part.revision
+  }
+
+  order.approved_parts = seen.parts.map(part => part.number)
+  order.history.push(reply.json_at("grounds"))
+}
+
+fn Model.withdraw(edit self, team: Team, at: Int) {
+  edit order = @orders[at]
+  status = team.engineer.delete("/orders/{order.id}/approval").status()
+  expect status == if not order.is_open { 409 } else if order.is_approved() { 204 } else { 404 }
+  if status == 204 { order.approved_parts = [] }
+}
+
+// A new order takes a closed one's place.
+fn Model.close(edit self, team: Team, at: Int, verb: Str) {
+  may_close = @orders[at].is_open and (verb == "cancel" or @orders[at].is_approved())
+  status = team.sales.post("/orders/{@orders[at].id}/{verb}", "").status()
+  expect status == if may_close { 200 } else { 409 }
+  if not may_close { return }
+
+  @orders[at].is_open = false
+  @orders.push(Order { id: add_order(team.sales, "Order {@orders.size}").int_at("id") })
+}
+
+// ## Comparing
+
+// Joins the given fields of each item in a reply's list.
+fn lines_of(reply: Reply, list: Str, fields: [Str]) -> List<Text> {
+  List.filled_by(reply.int_at("{list}.size"), i => {
+    fields.map(field => reply.json_at("{list}.{i}.{field}")).join(" ")
+  })
+}
+
+fn Model.compare_order(self, team: Team, order: Order) {
+  ranking = team.sales.get("/orders/{order.id}/options")
+  expect lines_of(ranking, "options", [
+    "selection.motor", "selection.gearbox", "selection.brake", "price",
+  ])
+    == @options(order).map(parts => {
+      named = parts.map(
+        it => json.object().put("number", it.number).put("revision", it.revision).finish()
+      )
+      "{named.join(" ")} {price_of(parts)}.00"
+    })
+
+  history = team.sales.get("/orders/{order.id}/approvals")
+  expect lines_of(history, "items", ["grounds"]) == order.history
+
+  in_force = team.sales.get("/orders/{order.id}/approval")
+  expect in_force.status() == if order.is_approved() { 200 } else { 404 }
+  if order.is_approved() { expect in_force.json_at("grounds") == order.history.last() }
+}
+
+fn Model.compare_reports(self, team: Team, number: Str) {
+  var dependences = List<Text>(), impacts = List<Text>()
+  for order in @orders.filter(order => order.is_open) {
+    has_option = not @options(order).is_empty()
+    sole = @parts.map(part => part.number).filter(it => has_option and @needs(order, it))
+    if not has_option or not sole.is_empty() {
+      dependences.push("{order.id} {has_option} {json.encode(sole)}")
+    }
+
+    is_in_approval = order.approved_parts.has(number)
+    effect = if not has_option {
+      "already_without_option"
+    } else if @needs(order, number) {
+      "loses_last_option"
+    } else if is_in_approval {
+      "needs_new_approval"
+    } else {
+      continue
+    }
+
+    impacts.push("{order.id} \"{effect}\" {is_in_approval}")
+  }
+
+  report = team.purchasing.get("/reports/sole-parts")
+  expect lines_of(report, "items", ["order_id", "has_option", "sole_parts"]) == dependences
+  what_if = team.purchasing.get("/reports/discontinuation?part={number}")
+  expect lines_of(what_if, "items", ["order_id", "effect", "is_in_approval"]) == impacts
+}
+
+// Adds a second part of each kind, and a second order, to the samples.
+fn start_model(team: Team) -> Model {
+  parts: List<Part> = [
+    Part { number: "M1", kind: :motor, grade: :light },
+    Part { number: "M2", kind: :motor, grade: :strong },
+    Part { number: "G1", kind: :gearbox, grade: :strong },
+    Part { number: "G2", kind: :gearbox, grade: :light },
+    Part { number: "B1", kind: :brake, grade: :strong },
+    Part { number: "B2", kind: :brake, grade: :light },
+  ]
+  for part in parts.filter(part => part.number.ends_with("2")) {
+    expect add_part(team.engineer, part.number, part.rating()).status() == 201
+  }
+
+  Model {
+    parts,
+    orders: [Order { id: 1 }, Order { id: add_order(team.sales, "Station").int_at("id") }],
+  }
+}
+
+// A run takes about two seconds on Postgres.
+type Seed = u64 where it < 32
+
+test "the server agrees with a plain model" (seed: Seed) {
+  set_time_limit(5m)
+  with_samples(team => {
+    var model = start_model(team), rng = random.new(seed)
+    for _ in 0..100 {
+      model.step(team, edit rng)
+      for order in model.orders.last_items(2) { model.compare_order(team, order) }
+      model.compare_reports(team, model.parts[rng.below(model.parts.size)].number)
+    }
+
+    for order in model.orders { model.compare_order(team, order) }
+  })
+}
