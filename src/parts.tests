@@ -95,11 +95,13 @@ test "purchasing or an engineer discontinues a part, and can bring it back" {
     (eve, pat, sam) = (hire("eve", :engineer), hire("pat", :purchasing), hire("sam", :sales))
     _ = scenes.add_part(eve, "M1", :motor(motor))
     expect sam.post("/parts/M1/discontinue", "").status() == 403
+    expect admin().post("/parts/M1/discontinue", "").status() == 403
     expect pat.post("/parts/M2/discontinue", "").status() == 404
     expect pat.post("/parts/M1/discontinue", "").status() == 200
     expect sam.get("/parts/M1").json_at("is_discontinued") == "true"
 
     expect sam.post("/parts/M1/reinstate", "").status() == 403
+    expect admin().post("/parts/M1/reinstate", "").status() == 403
     expect eve.post("/parts/M1/reinstate", "").status() == 200
     expect sam.get("/parts/M1").json_at("is_discontinued") == "false"
   })
