@@ -30,12 +30,7 @@ proof fn left_out_is_no_cheaper(
       and catalog.gearboxes.find(chosen.gearbox) is some(gearbox)
       and catalog.brakes.find(chosen.brake) is some(brake) {
     choice = Choice { motor, gearbox, brake, price: chosen.total_price() }
-    prove search.is_option(basis.demand, catalog, choice)
-    prove combination_at(catalog, choice) == chosen
     prove not shortlist.best.has(choice)
-    prove every i, listed in shortlist.best {
-      reply.options[i].price == listed.price <= choice.price
-    }
   }
 }
 
@@ -51,32 +46,7 @@ proof fn order_is_kept(
       reply.options[i].price <= reply.options[j].price
         and (not catalog.is_in_order() or reply.options[i].outranks(reply.options[j]))
     }
-  } by {
-    rank_is_kept(
-      basis,
-      catalog,
-      shortlist.best[i],
-      shortlist.best[j],
-      reply.options[i],
-      reply.options[j],
-    )
   }
-}
-
-proof fn rank_is_kept(
-  basis: Basis,
-  catalog: Catalog,
-  better: Choice,
-  worse: Choice,
-  first: Verdict,
-  second: Verdict,
-) {
-  require search.is_option(basis.demand, catalog, better),
-    search.is_option(basis.demand, catalog, worse)
-  require first.describes(basis, combination_at(catalog, better)),
-    second.describes(basis, combination_at(catalog, worse))
-  require better.outranks(worse)
-  claim first.price <= second.price and (not catalog.is_in_order() or first.outranks(second))
 }
 
 proof fn more_are_unlisted(

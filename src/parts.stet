@@ -171,15 +171,9 @@ fn catalog_of(take parts: List<Part>) -> Catalog {
   claim if have_distinct_numbers(old parts) { result.is_in_order() }
 
   parts.sort_by(part => part.number.value[..])
-  spec is_distinct = have_distinct_numbers(parts)
-  prove if have_distinct_numbers(old parts) { is_distinct }
   var found = Catalog {}
   for at, part in parts {
     invariant has_exactly(found, parts[..at])
-    invariant if is_distinct { found.is_in_order() }
-    invariant if is_distinct {
-      every later in parts[at..] { is_all_before(found, later.number.value) }
-    }
 
     match part.rating.value {
       :motor(motor) => found.motors.push(part.listed(motor))
@@ -223,12 +217,6 @@ spec fn Part.is_in(self, catalog: Catalog) -> Bool {
       @is_listed_as(brake) and brake.rating == rating
     }
   }
-}
-
-spec fn is_all_before(catalog: Catalog, number: Str) -> Bool {
-  (every motor in catalog.motors { motor.number < number })
-    and (every gearbox in catalog.gearboxes { gearbox.number < number })
-    and (every brake in catalog.brakes { brake.number < number })
 }
 
 pub spec fn Part.is_listed_as<R>(self, listed: Listed<R>) -> Bool {

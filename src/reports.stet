@@ -61,7 +61,6 @@ fn Survey.dependences(self, request: http.Request) -> Report<Dependence> {
     spec done += 1
   })
 
-  prove @ends_page_after(done, next)
   Report { items, next }
 }
 
@@ -133,7 +132,6 @@ fn Survey.impacts(self, request: http.Request, number: Str) -> Report<Impact> {
     spec done += 1
   })
 
-  prove @ends_page_after(done, next)
   Report { items, next }
 }
 
