@@ -90,16 +90,35 @@ The motor's `gearbox_mount` and `brake_mount` also have to equal those parts' `m
 
 ## What's proved, and what isn't
 
-**Proved,** for any ratings, coefficients and escalator, by the formulas above:
-- A combination that passes has matching mounting codes, carries a full load, and stops within the allowed range when it's empty, full or anywhere between. Rounding a torque or a distance never lets a bad one through.
-- A combination passes exactly when its codes match and the figures that are shown for it are within their limits.
-- A ranking has only combinations that pass, cheapest first. One is left out only if the list is full and has none that's dearer.
-- For one order, a part is found to have no alternative exactly when the order has an option with it, and none without it.
-- The check before an approval accepts a selection exactly when it passes and has the revisions that the check was given, and it records those revisions and that combination's figures.
+**Proved about a combination,** for any ratings, coefficients and escalator, by a second statement of the formulas above:
+- One that passes has matching mounting codes, runs at the ordered speed within the tolerance, carries a full load, and stops within the allowed range when it's empty, full or anywhere between. Rounding a torque or a distance never lets a bad one through.
+- One that does all of that is never refused, unless its motor has less than 0.1 N·m to spare.
+- Each torque, speed and stop that's shown is its formula's value, rounded by less than its last place. A combination passes exactly when its codes match and those figures are within their limits.
 - The calculation and the searches never overflow or crash.
 
-**Checked by the database** at every write: revisions never change, an approval's delivered torque and stops are within their limits and it can only be withdrawn, an order has at most one in force and matches it, a completed order has one, and a closed order never changes.
+These take the running speed as the table has it, to the nearest mm/s, and π as 355/113. NOTES.md says what that rounding can do to a stop.
 
-**Only tested:** the running speed's formula, and that the figures are no more cautious than the formulas ask (both against a second version in floats); the order of ties, and that no option is listed twice; loading the current parts, coefficients and open orders; turning the searches' results into replies, and paging them; who may do what; and requests that race.
+**Proved about replies and approvals,** given the rows that the database returned:
+- The catalog that's searched has every part that was loaded, under its own kind, and no others.
+- A ranking has only combinations that pass, each with its own revisions, price and figures, cheapest first. One is left out only if the list is full, has none that's dearer and says `has_more`.
+- As long as no two parts share a number, which the database sees to, a tie goes by part number, no option is listed twice, and `has_more` is only true if one was left out.
+- The sole-parts report lists an order exactly when it has no option or can't do without some part, and names just those parts. The discontinuation report lists one exactly when it would have no option or its approval has the part, with the right `effect`.
+- A report's page goes through the loaded orders in turn. It has a `next` exactly when it stopped short of their end, and that's the last order that it looked at.
+- The check before an approval accepts a selection exactly when it passes and names the revisions that were read. What's sent to be saved has that order, those revisions, and their price and figures, and none of the parts was read as discontinued. Only approving and withdrawing can write to approvals.
+
+A proof doesn't see what a SQL statement does, or how a reply is written as JSON.
+
+**Checked by the database** at every write, even one that goes around the service:
+- Revisions of parts and coefficients never change. An order's revision goes up when its duty changes, and a closed order never changes.
+- A new approval is for an open order, and has the latest revisions of that order, of the coefficients and of three parts that are in production. That also holds if one of those changes while the approval is being saved.
+- Its parts are of the right kinds, their mounting codes match, and their prices add up to its own. Its torques, speed and stops are within the limits that its gearbox and coefficients set. The database doesn't work those figures out again.
+- An approval can only be withdrawn. An order has at most one in force and matches it, and a completed order has one.
+
+**Only tested:**
+- The SQL that loads the current parts, coefficients, open orders and approvals, and the replies' JSON. Besides examples, src/model.tests takes random steps on the server and on a plain model, and compares the two after each.
+- That the formulas agree with a textbook's, in floats.
+- Which `faults` a failing combination is given. It's proved only that it gets at least one.
+- Who may do what.
+- Requests that race. src/races.tests and test/overtaken.py race an approval against the changes that it rests on.
 
 With the most parts allowed, and all 8,000,000 combinations passing, a ranking takes about a second.
