@@ -99,7 +99,7 @@ The motor's `gearbox_mount` and `brake_mount` also have to equal those parts' `m
 These take the running speed as the table has it, to the nearest mm/s, and π as 355/113. NOTES.md says what that rounding can do to a stop.
 
 **Proved about replies and approvals,** given the rows that the database returned:
-- The catalog that's searched has every part that was loaded, under its own kind, and no others.
+- Sorting the loaded parts into a catalog puts each under its own kind, and adds no others.
 - A ranking has only combinations that pass, each with its own revisions, price and figures, cheapest first. One is left out only if the list is full, has none that's dearer and says `has_more`.
 - As long as no two parts share a number, which the database sees to, a tie goes by part number, no option is listed twice, and `has_more` is only true if one was left out.
 - The sole-parts report lists an order exactly when it has no option or can't do without some part, and names just those parts. The discontinuation report lists one exactly when it would have no option or its approval has the part, with the right `effect`.
