@@ -47,6 +47,16 @@ test "a stop that's a fraction of a millimeter outside the range fails" {
   expect faults_in_range(0.3, 0.4) == [:brake_too_strong, :brake_too_weak]
 }
 
+// These drives run at 0.50265 m/s and 0.49648 m/s, which are shown as 0.503 and 0.496.
+test "a stop is judged at the exact speed, and not the one that's shown" {
+  expect faults_of_brake(117.7) == [:brake_too_strong]  // Empty, it stops in 0.1999 m.
+  expect faults_of_brake(87.4) == []                    // Full, it stops in 0.9994 m.
+
+  // Full, it stops in 1.0017 m.
+  slower = Gearbox { ..gearbox, ratio: 70.87 }
+  expect demand.faults(motor, slower, Brake { ..brake, torque_nm: 86.2 }) == [:brake_too_weak]
+}
+
 test "mounting codes have to match exactly" {
   code = each("f265", "F265 ", "F26", "F2650", "B20")
   expect demand.faults(motor, Gearbox { ..gearbox, motor_mount: code }, brake)
