@@ -76,8 +76,8 @@ test "a stopping distance agrees with the textbook" (
   area = F64(duty.height_m) * F64(duty.width_m)
   people = if load is :full { F64(given.passengers_kg_per_m2) * area } else { 0.0 }
   mass = F64(given.steps_kg_per_m2) * area + people
-  speed = F64(running_speed(given.sprocket_radius_m, motor, gearbox))
   radians_per_meter = F64(gearbox.ratio) / F64(given.sprocket_radius_m)  // Of the motor's shaft.
+  speed = F64(motor.speed_rpm) / 60.0 * 2.0 * (355.0 / 113.0) / radians_per_meter
 
   energy = mass * speed.powi(2) / 2.0
     + F64(motor.inertia_kg_m2) * (speed * radians_per_meter).powi(2) / 2.0

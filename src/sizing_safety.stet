@@ -76,10 +76,11 @@ spec fn is_near_ordered_speed(demand: Demand, speed: Int) -> Bool {
   ordered * (1_000 - tolerance) <= speed * 1_000 <= ordered * (1_000 + tolerance)
 }
 
-// Energy and work share a unit.
+// Energy and work share a unit. Both are times the square of `speed_divisor`, so that the speed is
+// exact.
 spec fn kinetic_energy(demand: Demand, motor: Motor, gearbox: Gearbox, passengers: Int) -> Int {
   radius = demand.coefficients.sprocket_radius_m
-  speed = step_speed(demand, motor, gearbox)
+  speed = speed_dividend(demand, motor)
   band =
     (mass(demand, demand.coefficients.steps_kg_per_m2) + passengers) * radius.units * radius.units
   rotor = motor.inertia_kg_m2.units * gearbox.ratio.units * gearbox.ratio.units * 100_000
@@ -98,6 +99,7 @@ spec fn braking_work(
   braking = brake.torque_nm.units * gearbox.ratio.units * 100_000_000_000
   torque = braking + friction_torque(demand, passengers) - gravity_torque(demand, passengers)
   torque * demand.coefficients.sprocket_radius_m.units * millimeters
+    * (speed_divisor(gearbox) * speed_divisor(gearbox))
 }
 
 // Nobody is thrown by a sudden stop, or carried on by a slow one. That holds for an empty
