@@ -6,7 +6,6 @@ The spec is a short brief. Each of these was decided for now, and is the owner's
 
 - **Which formulas?** It gives none. README.md has the simple ones that are used, for a 30° incline. They are no substitute for a safety standard's calculation.
 - **Which way does a fully loaded escalator run?** Up for the turning force, and down for the stopping distance. A loaded escalator that's going up stops sooner than an empty one, and that case isn't held to the shortest allowed distance.
-- **Should a stop be worked out from the rounded speed?** It is, so that an engineer can get it from the figures that are shown. But at 0.5 m/s that moves a stop by up to 0.2% either way, so one that close to a limit can be judged wrongly. README.md's example passes with a 117.7 N·m brake, which stops it in 200.1 mm at 0.503 m/s, but in 199.9 mm at its exact speed.
 - **What ranks one combination above another?** The lower total price, so parts have prices. A tie goes by the motor's, the gearbox's and then the brake's part number.
 - **Is an approved order still open?** Yes, until it's completed or canceled, since it still needs its parts.
 - **Who approves?** Any engineer.

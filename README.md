@@ -83,7 +83,7 @@ The incline is 30°, g is 9.81 m/s², and r is the sprocket's radius. The brake 
 | Steps' mass S, passengers' mass P | its kg per m² × height × width | |
 | Needed torque | (P/2 + friction × (S + P)) × g × r × traffic factor | The gearbox's `max_output_torque_nm` is at least this |
 | Delivered torque | motor's torque × ratio × efficiency | It's at least the needed torque |
-| Running speed v | rpm / 60 / ratio × 2πr, to the nearest mm/s | It's within `speed_tolerance` of the ordered speed |
+| Running speed v | rpm / 60 / ratio × 2πr | To the nearest mm/s, it's within `speed_tolerance` of the ordered speed |
 | Stopping distance, going down | ½v² × (S + P + motor's inertia × (ratio/r)²) / (brake's torque × ratio/r + friction × (S + P) × g − P × g/2) | It's in the first stop range that covers the ordered speed, both with P = 0 and fully loaded |
 
 The motor's `gearbox_mount` and `brake_mount` also have to equal those parts' `motor_mount`.
@@ -96,7 +96,7 @@ The motor's `gearbox_mount` and `brake_mount` also have to equal those parts' `m
 - Each torque, speed and stop that's shown is its formula's value, rounded by less than its last place. A combination passes exactly when its codes match and those figures are within their limits.
 - The calculation and the searches never overflow or crash.
 
-These take the running speed as the table has it, to the nearest mm/s, and π as 355/113. NOTES.md says what that rounding can do to a stop.
+These take π as 355/113. A stop is worked out from the exact speed, but the tolerance is applied to the speed as it's shown.
 
 **Proved about replies and approvals,** given the rows that the database returned:
 - Sorting the loaded parts into a catalog puts each under its own kind, and adds no others.
@@ -121,4 +121,4 @@ A proof doesn't see what a SQL statement does, or how a reply is written as JSON
 - Who may do what.
 - Requests that race. src/races.tests and test/overtaken.py race an approval against the changes that it rests on.
 
-With the most parts allowed, and all 8,000,000 combinations passing, a ranking takes about a second.
+With the most parts allowed, and all 8,000,000 combinations passing, a ranking takes a second or two.

@@ -21,7 +21,7 @@ test "an option shows its revisions and figures" {
         + `"gearbox":{"number":"G1","revision":1},"brake":{"number":"B1","revision":1}}`
     expect reply.json_at("options.0.figures")
       == `{"needed_torque_nm":5933.1,"delivered_torque_nm":6930.0,"running_speed_m_s":0.503,`
-        + `"empty_stop_m":0.223,"loaded_stop_m":0.594,"min_stop_m":0.200,"max_stop_m":1.000}`
+        + `"empty_stop_m":0.223,"loaded_stop_m":0.593,"min_stop_m":0.200,"max_stop_m":1.000}`
   })
 }
 

@@ -42,11 +42,15 @@ pub fn delivered_torque(motor: Motor, gearbox: Gearbox) -> NewtonMeters {
 
 pub type RunningSpeed = MetersPerSecond where 0 <= it <= 2_100
 
-// How fast the steps move, to the nearest mm/s. π is taken as 355/113.
+// How fast the steps move, in mm/s, as a numerator and a denominator. π is taken as 355/113.
+fn exact_speed(radius: Radius, motor: Motor, gearbox: Gearbox) -> (Int, Int) {
+  (motor.speed_rpm * 3_550 * radius.units, 339 * gearbox.ratio.units)  // 2π / 60 × 100 is 3550/339.
+}
+
+// To the nearest mm/s.
 pub fn running_speed(radius: Radius, motor: Motor, gearbox: Gearbox) -> RunningSpeed {
-  numerator = motor.speed_rpm * 2 * 355 * radius.units * 100
-  denominator = 60 * 113 * gearbox.ratio.units
-  MetersPerSecond.units((numerator + denominator / 2) / denominator)
+  (numerator, denominator) = exact_speed(radius, motor, gearbox)
+  MetersPerSecond.units((2 * numerator + denominator) / (2 * denominator))
 }
 
 // ## Stopping
@@ -55,7 +59,8 @@ pub fn running_speed(radius: Radius, motor: Motor, gearbox: Gearbox) -> RunningS
 // its kinetic energy, divided by the force that holds it back. The units make that millimeters.
 pub type Motion { pub readonly energy: Energy, drag: Drag, leverage: Leverage }
 
-pub type Energy = i128 where 0 <= it <= 1 << 118
+// It's in halves of a unit.
+pub type Energy = i128 where 0 <= it <= 1 << 119
 
 // Friction less the passengers' pull, so it's negative if they would speed the escalator up.
 type Drag = i128 where -(1 << 90) <= it <= 1 << 90
@@ -72,11 +77,13 @@ pub fn motion(
   motor: Motor,
   gearbox: Gearbox,
 ) -> Motion {
+  claim never panics
+
   passengers = if load is :full { passengers_mass(duty, coefficients) } else { 0 }
   moving = steps_mass(duty, coefficients) + passengers
   radius = i128(coefficients.sprocket_radius_m.units)
   ratio = i128(gearbox.ratio.units)
-  speed = i128(running_speed(coefficients.sprocket_radius_m, motor, gearbox).units)
+  (speed, divisor) = exact_speed(coefficients.sprocket_radius_m, motor, gearbox)
 
   // In units of 10⁻¹² kg·m². The motor's counts by the square of the ratio.
   inertia = radius * radius * moving + ratio * ratio * motor.inertia_kg_m2.units * 100_000
@@ -84,10 +91,33 @@ pub fn motion(
 
   // The distance is speed² × inertia / (2 × radius × torque).
   Motion {
-    energy: 50 * speed * speed * inertia,
+    energy: in_halves(inertia, 50 * i128(speed) * speed, divisor * divisor),
     drag: radius * radius * resisting * gravity,
     leverage: radius * ratio * (fine_per_torque_unit / 100),
   }
+}
+
+// Returns value × numerator / denominator, in halves, with any fraction counted as one half. So it
+// compares with a whole number just as the exact quotient does. The product wouldn't fit an i128.
+fn in_halves(value: i128, numerator: i128, denominator: i128) -> i128 {
+  require 0 <= value <= 1 << 70, 1 <= denominator <= 1 << 51
+  require 0 <= numerator <= denominator * (1 << 48)
+  claim is_in_halves(result, value * numerator, denominator)
+
+  rest = value * (numerator % denominator)
+  whole = value * (numerator / denominator) + rest / denominator
+  if rest % denominator == 0 { 2 * whole } else { 2 * whole + 1 }
+}
+
+pub spec fn is_in_halves(halves: Int, dividend: Int, divisor: Int) -> Bool {
+  opaque
+  whole = halves / 2
+  halves >= 0
+    and if halves % 2 == 0 {
+      dividend == whole * divisor
+    } else {
+      whole * divisor < dividend < (whole + 1) * divisor
+    }
 }
 
 // An escalator that's still moving after a kilometer counts as one that doesn't stop.
@@ -95,8 +125,9 @@ const runaway_mm = 1_000_000
 
 pub type Rounding = down | up
 
+// In halves, as the energy is.
 pub fn Motion.braking_force(self, brake: Brake) -> i128 {
-  @leverage * brake.torque_nm.units + @drag
+  2 * (@leverage * brake.torque_nm.units + @drag)
 }
 
 // Returns none if the brake can't stop it.

@@ -22,13 +22,13 @@ fn sample_stop(load: Load, torque_nm: inputs.Torque, rounding: Rounding) -> Mete
 // Empty, that's 37,800 kg against 21,353.16 N. Full, it's 40,500 kg against 8,639.4 N.
 test "a full escalator takes longer to stop than an empty one" {
   expect sample_stop(:empty, 105, :down) == 0.223 and sample_stop(:empty, 105, :up) == 0.224
-  expect sample_stop(:full, 105, :down) == 0.593 and sample_stop(:full, 105, :up) == 0.594
+  expect sample_stop(:full, 105, :down) == 0.592 and sample_stop(:full, 105, :up) == 0.593
 }
 
 // The passengers' pull, less friction, takes 61.803 N·m to hold.
 test "a brake that can't hold the passengers never stops them" {
   expect sample_stop(:full, 61.8, :up) is none
-  expect sample_stop(:full, 61.9, :up) == 264.095
+  expect sample_stop(:full, 61.9, :up) == 263.733
 }
 
 // ## The same formulas as a textbook has them, in floats and SI units

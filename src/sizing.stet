@@ -27,6 +27,9 @@ pub Figures is Json { writes_null = true }
 pub Figures is Row
 
 pub fn Demand.figures(self, motor: Motor, gearbox: Gearbox, brake: Brake) -> Figures {
+  claim result.empty_stop_m == @empty_stop(motor, gearbox, brake)
+  claim result.loaded_stop_m == @loaded_stop(motor, gearbox, brake)
+
   allowed = @coefficients.stop_range_at(@duty.speed_m_s)
   Figures {
     needed_torque_nm: physics.needed_torque(@duty, @coefficients),

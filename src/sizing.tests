@@ -25,25 +25,25 @@ test "the sample passes, with these figures" {
     delivered_torque_nm: 6_930,
     running_speed_m_s: 0.503,
     empty_stop_m: 0.223,
-    loaded_stop_m: 0.594,
+    loaded_stop_m: 0.593,
     min_stop_m: 0.2,
     max_stop_m: 1,
   }
 }
 
 test "an oversized brake fails, and so does a weak one" {
-  expect faults_of_brake(117.7) == []
-  expect faults_of_brake(117.8) == [:brake_too_strong]
-  expect faults_of_brake(87.5) == []
-  expect faults_of_brake(87.4) == [:brake_too_weak]
+  expect faults_of_brake(117.6) == []
+  expect faults_of_brake(117.7) == [:brake_too_strong]
+  expect faults_of_brake(87.4) == []
+  expect faults_of_brake(87.3) == [:brake_too_weak]
   expect faults_of_brake(10) == [:brake_too_weak]  // It never stops a full load.
 }
 
-// The exact distances are 0.2239 m and 0.5930 m.
+// The exact distances are 0.2236 m and 0.5922 m.
 test "a stop that's a fraction of a millimeter outside the range fails" {
-  expect faults_in_range(0.223, 0.594) == []
-  expect faults_in_range(0.224, 0.594) == [:brake_too_strong]
-  expect faults_in_range(0.223, 0.593) == [:brake_too_weak]
+  expect faults_in_range(0.223, 0.593) == []
+  expect faults_in_range(0.224, 0.593) == [:brake_too_strong]
+  expect faults_in_range(0.223, 0.592) == [:brake_too_weak]
   expect faults_in_range(0.3, 0.4) == [:brake_too_strong, :brake_too_weak]
 }
 

@@ -77,8 +77,14 @@ pub proof fn the_figures_are_exact(demand: Demand, motor: Motor, gearbox: Gearbo
   motion_is_right(:empty, demand, motor, gearbox, brake, kilometer)
   motion_is_right(:full, demand, motor, gearbox, brake, kilometer)
 
+  if shown.empty_stop_m is some(distance) {
+    motion_is_right(:empty, demand, motor, gearbox, brake, distance.units)
+    motion_is_right(:empty, demand, motor, gearbox, brake, distance.units + 1)
+  }
+
   if shown.loaded_stop_m is some(distance) {
     motion_is_right(:full, demand, motor, gearbox, brake, distance.units - 1)
+    motion_is_right(:full, demand, motor, gearbox, brake, distance.units)
   }
 }
 
@@ -95,19 +101,4 @@ spec fn stops_within(
 ) -> Bool {
   work = braking_work(demand, gearbox, brake, passengers, millimeters)
   work > 0 and kinetic_energy(demand, motor, gearbox, passengers) <= work
-}
-
-proof fn motion_is_right(
-  load: physics.Load,
-  demand: Demand,
-  motor: Motor,
-  gearbox: Gearbox,
-  brake: Brake,
-  millimeters: Int,
-) {
-  spec motion = physics.motion(load, demand.duty, demand.coefficients, motor, gearbox)
-  spec passengers = if load is :full { full_load(demand) } else { 0 }
-  claim motion.energy == kinetic_energy(demand, motor, gearbox, passengers)
-  claim motion.braking_force(brake) * millimeters
-    == braking_work(demand, gearbox, brake, passengers, millimeters)
 }

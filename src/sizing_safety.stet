@@ -87,6 +87,12 @@ spec fn kinetic_energy(demand: Demand, motor: Motor, gearbox: Gearbox, passenger
   50 * speed * speed * (band + rotor)
 }
 
+// What holds back an escalator that's running down.
+spec fn holding_torque(demand: Demand, gearbox: Gearbox, brake: Brake, passengers: Int) -> Int {
+  braking = brake.torque_nm.units * gearbox.ratio.units * 100_000_000_000
+  braking + friction_torque(demand, passengers) - gravity_torque(demand, passengers)
+}
+
 // The energy that the brake and friction take from an escalator that's running down, less what
 // gravity adds, over a distance.
 spec fn braking_work(
@@ -96,10 +102,97 @@ spec fn braking_work(
   passengers: Int,
   millimeters: Int,
 ) -> Int {
-  braking = brake.torque_nm.units * gearbox.ratio.units * 100_000_000_000
-  torque = braking + friction_torque(demand, passengers) - gravity_torque(demand, passengers)
+  torque = holding_torque(demand, gearbox, brake, passengers)
   torque * demand.coefficients.sprocket_radius_m.units * millimeters
     * (speed_divisor(gearbox) * speed_divisor(gearbox))
+}
+
+// The code's energy compares with its work over any distance just as the exact ones do.
+proof fn motion_is_right(
+  load: physics.Load,
+  demand: Demand,
+  motor: Motor,
+  gearbox: Gearbox,
+  brake: Brake,
+  millimeters: Int,
+) {
+  spec motion = physics.motion(load, demand.duty, demand.coefficients, motor, gearbox)
+  spec work = motion.braking_force(brake) * millimeters
+  spec passengers = if load is :full { full_load(demand) } else { 0 }
+  spec exact_energy = kinetic_energy(demand, motor, gearbox, passengers)
+  spec exact_work = braking_work(demand, gearbox, brake, passengers, millimeters)
+  claim (work <= motion.energy) == (exact_work <= exact_energy)
+  claim (motion.energy <= work) == (exact_energy <= exact_work)
+  claim (work > 0) == (exact_work > 0)
+  claim motion.energy > 0
+
+  energy_is_right(load, demand, motor, gearbox)
+  work_is_right(load, demand, motor, gearbox, brake, millimeters)
+  scale = speed_divisor(gearbox) * speed_divisor(gearbox)
+  halves_compare_exactly(motion.energy, exact_energy, work, exact_work, scale)
+}
+
+proof fn energy_is_right(load: physics.Load, demand: Demand, motor: Motor, gearbox: Gearbox) {
+  spec passengers = if load is :full { full_load(demand) } else { 0 }
+  spec exact = kinetic_energy(demand, motor, gearbox, passengers)
+  spec halves = physics.motion(load, demand.duty, demand.coefficients, motor, gearbox).energy
+  claim exact > 0
+  claim physics.is_in_halves(halves, exact, speed_divisor(gearbox) * speed_divisor(gearbox))
+
+  // The code has canceled a factor of 20 from its speed.
+  radius = demand.coefficients.sprocket_radius_m.units
+  ratio = gearbox.ratio.units
+  speed = motor.speed_rpm * 3_550 * radius
+  inertia = radius * radius * (mass(demand, demand.coefficients.steps_kg_per_m2) + passengers)
+    + ratio * ratio * motor.inertia_kg_m2.units * 100_000
+  dividend = inertia * (50 * speed * speed)
+  divisor = (339 * ratio) * (339 * ratio)
+  prove physics.is_in_halves(halves, dividend, divisor)
+  prove exact == 400 * dividend
+  prove speed_divisor(gearbox) * speed_divisor(gearbox) == 400 * divisor
+  scaling_keeps_halves(halves, dividend, divisor)
+}
+
+proof fn scaling_keeps_halves(halves: Int, dividend: Int, divisor: Int) {
+  require physics.is_in_halves(halves, dividend, divisor)
+  claim physics.is_in_halves(halves, 400 * dividend, 400 * divisor)
+}
+
+proof fn work_is_right(
+  load: physics.Load,
+  demand: Demand,
+  motor: Motor,
+  gearbox: Gearbox,
+  brake: Brake,
+  millimeters: Int,
+) {
+  spec motion = physics.motion(load, demand.duty, demand.coefficients, motor, gearbox)
+  spec passengers = if load is :full { full_load(demand) } else { 0 }
+  spec work = motion.braking_force(brake) * millimeters
+  claim work % 2 == 0
+  claim work * (speed_divisor(gearbox) * speed_divisor(gearbox))
+    == 2 * braking_work(demand, gearbox, brake, passengers, millimeters)
+
+  prove motion.braking_force(brake)
+    == 2 * holding_torque(demand, gearbox, brake, passengers)
+      * demand.coefficients.sprocket_radius_m.units
+}
+
+proof fn halves_compare_exactly(
+  energy: Int,
+  exact_energy: Int,
+  work: Int,
+  exact_work: Int,
+  scale: Int,
+) {
+  require scale > 0, physics.is_in_halves(energy, exact_energy, scale)
+  require work % 2 == 0, work * scale == 2 * exact_work
+  claim (work <= energy) == (exact_work <= exact_energy)
+  claim (energy <= work) == (exact_energy <= exact_work)
+  claim (work > 0) == (exact_work > 0)
+  claim (energy > 0) == (exact_energy > 0)
+
+  prove work / 2 * scale == exact_work
 }
 
 // Nobody is thrown by a sudden stop, or carried on by a slow one. That holds for an empty
@@ -144,7 +237,7 @@ proof fn empty_stop_is_long_enough(
   claim braking_work(demand, gearbox, brake, 0, allowed.min_m.units)
     <= kinetic_energy(demand, motor, gearbox, 0)
 
-  running_speed_is_right(demand, motor, gearbox)
+  motion_is_right(:empty, demand, motor, gearbox, brake, allowed.min_m.units)
   motion = physics.motion(:empty, demand.duty, demand.coefficients, motor, gearbox)
   prove motion.braking_force(brake) * allowed.min_m.units <= motion.energy
 }
@@ -160,10 +253,8 @@ proof fn loaded_stop_is_short_enough(
   claim kinetic_energy(demand, motor, gearbox, full_load(demand))
     <= braking_work(demand, gearbox, brake, full_load(demand), allowed.max_m.units)
 
-  running_speed_is_right(demand, motor, gearbox)
+  motion_is_right(:full, demand, motor, gearbox, brake, allowed.max_m.units)
   motion = physics.motion(:full, demand.duty, demand.coefficients, motor, gearbox)
-  prove motion.braking_force(brake) * allowed.max_m.units
-    == braking_work(demand, gearbox, brake, full_load(demand), allowed.max_m.units)
   if motion.stopping_distance(brake, :up) is some(distance) {
     longer_takes_more(motion.braking_force(brake), distance.units, allowed.max_m.units)
   }
@@ -188,6 +279,12 @@ proof fn passengers_lengthen_a_stop(
     <= kinetic_energy(demand, motor, gearbox, more)
   claim braking_work(demand, gearbox, brake, more, distance.units)
     <= braking_work(demand, gearbox, brake, fewer, distance.units)
+
+  prove braking_work(demand, gearbox, brake, fewer, distance.units)
+      - braking_work(demand, gearbox, brake, more, distance.units)
+    == (more - fewer) * (500 - demand.coefficients.friction.units) * 981
+      * demand.coefficients.sprocket_radius_m.units * demand.coefficients.sprocket_radius_m.units
+      * distance.units * speed_divisor(gearbox) * speed_divisor(gearbox)
 }
 
 // A full escalator neither stalls its motor nor overloads its gearbox, even with the traffic's
