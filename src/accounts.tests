@@ -1,5 +1,7 @@
+import tasks
 import server/scenarios { anonymous }
-import ./scenes { admin, hire, with_server, with_token }
+import ./samples
+import ./scenes { admin, hire, revise_coefficients, with_server, with_token }
 
 with scenarios
 
@@ -34,5 +36,24 @@ test "a token stops working once it's replaced or revoked" {
     expect admin().delete("/accounts/2/token").status() == 204
     expect renewed.get("/accounts").status() == 401
     expect admin().delete("/accounts/9/token").status() == 404
+  })
+}
+
+// The library signs a caller in again if their request has taken a few seconds to arrive.
+test "a write can't be held back to outlast its token" {
+  with_server(() => {
+    leaver = hire("lee", :engineer).with_slow_body(5s)
+    expect revise_coefficients(leaver, samples.coefficients).status() == 201
+
+    (late, revoked) = tasks.all(
+      () => revise_coefficients(leaver, samples.coefficients),
+      () => {
+        _ = tasks.sleep(1s)
+        admin().delete("/accounts/2/token")
+      },
+    )
+
+    expect revoked.status() == 204 and late.status() == 503
+    expect admin().get("/coefficients").int_at("revision") == 1
   })
 }
