@@ -57,3 +57,11 @@ test "a write can't be held back to outlast its token" {
     expect admin().get("/coefficients").int_at("revision") == 1
   })
 }
+
+test "the first admin's token is a setting, so no route replaces or revokes it" {
+  with_server(() => {
+    for refused in [admin().delete("/accounts/1/token"), admin().post("/accounts/1/token", "")] {
+      expect refused.status() == 409 and refused.text_at("code") == "token_is_a_setting"
+    }
+  })
+}
