@@ -1,7 +1,7 @@
 import tasks
 import server/scenarios { anonymous }
 import ./samples
-import ./scenes { admin, hire, revise_coefficients, with_server, with_token }
+import ./scenes { admin, database_refuses, hire, revise_coefficients, with_server, with_token }
 
 with scenarios
 
@@ -55,6 +55,25 @@ test "a write can't be held back to outlast its token" {
 
     expect revoked.status() == 204 and late.status() == 503
     expect admin().get("/coefficients").int_at("revision") == 1
+  })
+}
+
+test "whoever's token it is, it stops working exactly when the admin is told so" {
+  is_replaced = each(true, false)
+  with_server(() => {
+    boss = hire("boss", :admin)
+    holders = [(1, admin())] + Role.all.map(role => (3 + Int(role), hire(role.name, role)))
+    for (id, holder) in holders {
+      path = "/accounts/{id}/token"
+      reply = if is_replaced { boss.post(path, "") } else { boss.delete(path) }
+      expect holder.get("/orders").status() == if reply.status() < 300 { 401 } else { 200 }
+    }
+  })
+}
+
+test "the database itself keeps the first admin from having a second token" {
+  with_server(() => {
+    expect database_refuses("update account set token_hash = 'x' where id = 1")
   })
 }
 
