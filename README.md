@@ -51,7 +51,7 @@ Every route but `/healthz` takes a bearer token. A route with no role beside it 
 | Route | Role | What it does |
 |-|-|-|
 | `GET`, `POST /accounts` | admin | Lists accounts, or adds one and shows its token once |
-| `POST`, `DELETE /accounts/:id/token` | admin | Replaces or revokes a token |
+| `POST`, `DELETE /accounts/:id/token` | admin | Replaces or revokes a token. For account 1, change `ADMIN_TOKEN` and restart instead |
 | `GET /coefficients`, `/coefficients/revisions` | | The coefficients in force, or all that there have been |
 | `POST /coefficients/revisions` | engineer | Puts new coefficients in force |
 | `GET /parts?kind=`, `/parts/:number`, `/parts/:number/revisions` | | Parts at their latest revision, or one's history |

@@ -1,4 +1,5 @@
 // The admin adds accounts, and hands out their tokens.
+import error
 import json { Json }
 import sql { Row }
 import server/auth
@@ -39,6 +40,7 @@ fn add_account(admin: Staff<Text>, edit tx: Tx, new: NewAccount) -> http.Respons
 
 // The account's last token stops working.
 fn replace_token(admin: Staff<Text>, edit tx: Tx, id: Int) -> http.Response {
+  require_stored_token(id)
   token = auth.new_token()
   tx.must_change(
     "update {access.accounts_for(admin)} set token_hash = {token.hash} where id = {id}"
@@ -48,5 +50,15 @@ fn replace_token(admin: Staff<Text>, edit tx: Tx, id: Int) -> http.Response {
 
 // The account stays, since the records that it made name it.
 fn revoke_token(admin: Staff<Text>, edit tx: Tx, id: Int) {
+  require_stored_token(id)
   tx.must_change("update {access.accounts_for(admin)} set token_hash = null where id = {id}")
+}
+
+fn require_stored_token(id: Int) {
+  if id == access.first_admin_id {
+    fail error.conflict(
+      "That account's token is the setting ADMIN_TOKEN. Change it, and restart the server.",
+      code: "token_is_a_setting",
+    )
+  }
 }

@@ -1,5 +1,8 @@
 import tasks
 import server/scenarios { anonymous }
+import server/test_db
+import ./database
+import ./main
 import ./samples
 import ./scenes { admin, database_refuses, hire, revise_coefficients, with_server, with_token }
 
@@ -83,4 +86,22 @@ test "the first admin's token is a setting, so no route replaces or revokes it" 
       expect refused.status() == 409 and refused.text_at("code") == "token_is_a_setting"
     }
   })
+}
+
+test "an older database loses the first admin's stored token, and keeps the others" {
+  older = database.Migrations.steps[..20]
+  inserts: List<Sql> = [
+    "update account set token_hash = sha256('second')",
+    "insert into account (name, role, token_hash) values ('ann', 'sales', sha256('anns'))",
+  ]
+  test_db.run(
+    main.main,
+    older,
+    settings: ["ADMIN_TOKEN={scenes.admin_token}"],
+    inserts: inserts,
+    () => {
+      expect with_token("thief", "second").get("/orders").status() == 401
+      expect with_token("ann", "anns").get("/orders").status() == 200
+    },
+  )
 }

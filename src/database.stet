@@ -223,5 +223,14 @@ pub Migrations is db.Schema {
           where number = new.brake_number and revision = new.brake_revision and not is_discontinued)
         """,
     ),
+    // A stored token would outlast a change of ADMIN_TOKEN.
+    db.step(
+      "first_admin_has_no_stored_token",
+      """
+        update account set token_hash = null where id = 1;
+        alter table account add constraint first_admin_has_no_stored_token
+          check (id <> 1 or token_hash is null)
+        """,
+    ),
   ]
 }

@@ -12,7 +12,7 @@ import ./inputs { Duty, Price, Rating }
 import ./main
 import ./samples
 
-const admin_token: Str = "the-admin-token-for-tests"
+pub const admin_token: Str = "the-admin-token-for-tests"
 
 pub fn with_server(scene: fn()) {
   test_db.run(main.main, database.Migrations.steps, settings: ["ADMIN_TOKEN={admin_token}"], scene)
