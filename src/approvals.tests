@@ -3,8 +3,8 @@ import server/scenarios { kill, start }
 import ./inputs { Brake, Coefficients }
 import ./samples { brake, gearbox, motor }
 import ./scenes {
-  add_part, admin, approve_best, best_selection, database_refuses, revise_coefficients, revise_part,
-  with_samples,
+  add_order, add_part, admin, approve_best, best_selection, database_refuses, revise_coefficients,
+  revise_part, with_samples,
 }
 
 with scenarios
@@ -76,6 +76,17 @@ test "a selection isn't approved if anything has changed since it was seen" {
       code = eve.post("/orders/1/approval", seen).text_at("code")
       expect code == if change == 5 { "part_discontinued" } else { "stale_selection" }
     }
+  })
+}
+
+test "one order's selection doesn't approve another, even if it would pass there" {
+  with_samples(team => {
+    expect add_order(team.sales, "Station", Duty { ..samples.duty, height_m: 3 }).int_at("id") == 2
+    refused = team.engineer.post("/orders/2/approval", best_selection(team.engineer, 1))
+    expect refused.status() == 409 and refused.text_at("code") == "wrong_order"
+    expect team.engineer.get("/orders/1/approval").status() == 404
+    expect team.engineer.get("/orders/2/approval").status() == 404
+    expect approve_best(team.engineer, 2).status() == 201
   })
 }
 
