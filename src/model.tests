@@ -40,6 +40,7 @@ fn Part.rating(self) -> Rating {
 // What an engineer saw for an order, with the server's own figures.
 data Seen {
   parts: List<Part>,
+  order_id: Int,
   order_revision: Int,
   coefficients_revision: Int,
   selection: Text,
@@ -105,6 +106,7 @@ fn Model.objections(self, order: Order, seen: Seen) -> List<Str> {
     or now.map(part => part.revision) != seen.parts.map(part => part.revision)
 
   var codes = List<Str>()
+  if order.id != seen.order_id { codes.push("wrong_order") }
   if not order.is_open { codes.push("order_closed") }
   if order.is_approved() { codes.push("order_approved") }
   if now.any(part => part.is_discontinued) { codes.push("part_discontinued") }
@@ -118,18 +120,23 @@ fn Model.objections(self, order: Order, seen: Seen) -> List<Str> {
 // A step is for one of the last two orders, so that closed ones get some too.
 fn Model.step(edit self, team: Team, edit rng: Rng) {
   order = @orders.size - 1 - rng.below(2)
-  match rng.below(16) {
+  match rng.below(19) {
     0..=1 => @change_something(team, order, edit rng)
     2..=3 => @set_discontinued(team, rng.below(@parts.size), false)
-    4 => @approve(team, order)
+    4 => @approve(team, order, order)
     5..=10 => {
       @look(team, order, edit rng)
       if rng.below(2) == 0 { @change_something(team, order, edit rng) }
-      @approve(team, order)
+      @approve(team, order, order)
     }
     11..=13 => @withdraw(team, order)
     14 => @close(team, order, "complete")
-    else => @close(team, order, "cancel")
+    15 => @close(team, order, "cancel")
+    else => {
+      other = if order == @orders.size - 1 { order - 1 } else { order + 1 }
+      @look(team, other, edit rng)
+      @approve(team, order, other)
+    }
   }
 }
 
@@ -193,6 +200,7 @@ fn Model.look(edit self, team: Team, at: Int, edit rng: Rng) {
   expect (verdict.int_at("faults.size") == 0) == parts.all(part => @suits(@orders[at], part))
   @orders[at].seen = Seen {
     parts,
+    order_id: @orders[at].id,
     order_revision: @orders[at].revision,
     coefficients_revision: @coefficients_revision,
     selection: verdict.json_at("selection"),
@@ -200,8 +208,9 @@ fn Model.look(edit self, team: Team, at: Int, edit rng: Rng) {
   }
 }
 
-fn Model.approve(edit self, team: Team, at: Int) {
-  seen = copy @orders[at].seen else return
+// Sends one order the selection that was last seen for `seen_at`, which may be another.
+fn Model.approve(edit self, team: Team, at: Int, seen_at: Int) {
+  seen = copy @orders[seen_at].seen else return
   objections = @objections(@orders[at], seen)
   edit order = @orders[at]
   reply = team.engineer.post("/orders/{order.id}/approval", seen.selection)
@@ -325,7 +334,7 @@ test "the server agrees with a plain model" (seed: Seed) {
   set_time_limit(5m)
   with_samples(team => {
     var model = start_model(team), rng = random.new(seed)
-    for _ in 0..100 {
+    for _ in 0..120 {
       model.step(team, edit rng)
       for order in model.orders.last_items(2) { model.compare_order(team, order) }
       model.compare_reports(team, model.parts[rng.below(model.parts.size)].number)
