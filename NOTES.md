@@ -17,7 +17,7 @@ The spec is a short brief. Each of these was decided for now, and is the owner's
 3. No combination that passes is overlooked, and none is ranked below a dearer one.
 4. Purchasing is told of every open order that would have no option without a part, and of no false ones.
 5. An approval keeps the part revisions and figures on which it was approved, whatever changes later.
-6. An engineer approves only what they saw: never a part, a coefficient or an order that has changed since, nor a discontinued part. Once such a change has been answered, no approval that it makes stale is saved, even one that was sent earlier. An order has at most one approval in force, and it's for the escalator that the order describes.
+6. An engineer approves only what they saw: never another order, never a part, a coefficient or an order that has changed since, nor a discontinued part. Once such a change has been answered, no approval that it makes stale is saved, even one that was sent earlier. An order has at most one approval in force, and it's for the escalator that the order describes.
 7. Only engineers change ratings and coefficients or approve, and only sales staff change orders.
 8. Once a token's replacement or revocation has been answered, no new request can use it.
 

@@ -63,7 +63,7 @@ Every route but `/healthz` takes a bearer token. A route with no role beside it 
 | `POST /orders/:id/complete`, `/cancel` | sales | Closes it |
 | `GET /orders/:id/options?limit=` | | The combinations that pass, cheapest first: 20, or up to 1,000. `has_more` says if others do |
 | `GET /orders/:id/check?motor=&gearbox=&brake=` | | One combination's figures and `faults` |
-| `POST`, `DELETE /orders/:id/approval` | engineer | Approves an option's `selection`, or withdraws the approval |
+| `POST`, `DELETE /orders/:id/approval` | engineer | Approves the `selection` of one of that order's options, or withdraws the approval |
 | `GET /orders/:id/approval`, `/approvals` | | The approval in force, or all that there have been |
 | `GET /reports/sole-parts` | | Open orders that can't do without some part, or have no option at all |
 | `GET /reports/discontinuation?part=` | | Open orders that would be affected if that part went |
@@ -104,7 +104,7 @@ These take π as 355/113. A stop is worked out from the exact speed, but the tol
 - As long as no two parts share a number, which the database sees to, a tie goes by part number, no option is listed twice, and `has_more` is only true if one was left out.
 - The sole-parts report lists an order exactly when it has no option or can't do without some part, and names just those parts. The discontinuation report lists one exactly when it would have no option or its approval has the part, with the right `effect`.
 - A report's page goes through the loaded orders in turn. It has a `next` exactly when it stopped short of their end, and that's the last order that it looked at.
-- The check before an approval accepts a selection exactly when it passes and names the revisions that were read. What's sent to be saved has that order, those revisions, and their price and figures, and none of the parts was read as discontinued. Only approving and withdrawing can write to approvals.
+- The check before an approval accepts a selection exactly when it passes and names the order and the revisions that were read. What's sent to be saved has that order, those revisions, and their price and figures, and none of the parts was read as discontinued. Only approving and withdrawing can write to approvals.
 
 A proof doesn't see what a SQL statement does, or how a reply is written as JSON.
 

@@ -86,6 +86,10 @@ fn approve(engineer: Engineer, edit tx: Tx, id: Int, seen: Selection) -> Created
   claim if succeeds { save returned _ }
 
   order = orders.get_open(edit tx, id)
+  if seen.order_id != id {
+    fail error.conflict("That selection is for another order.", code: "wrong_order")
+  }
+
   if orders.is_approved(edit tx, id) {
     fail error.conflict("The order is approved already.", code: "order_approved")
   }
@@ -97,7 +101,7 @@ fn approve(engineer: Engineer, edit tx: Tx, id: Int, seen: Selection) -> Created
     brake: seen.brake.number,
   }
 
-  save(engineer, edit tx, grounds_for(id, basis, options.combination_of(edit tx, numbers), seen))
+  save(engineer, edit tx, grounds_for(basis, options.combination_of(edit tx, numbers), seen))
   Created(in_force(edit tx, id) else panic("the approval was just written"))
 }
 
@@ -111,7 +115,8 @@ fn save(engineer: Engineer, edit tx: Tx, grounds: Grounds) {
 spec fn Grounds.records_a_pass(self, basis: Basis, chosen: Combination) -> Bool {
   Combination { motor, gearbox, brake } = chosen
   basis.demand.passes(motor.rating, gearbox.rating, brake.rating)
-    and (@order_revision, @duty) == (basis.order_revision, basis.demand.duty)
+    and (@order_id, @order_revision, @duty)
+      == (basis.order_id, basis.order_revision, basis.demand.duty)
     and @coefficients_revision == basis.coefficients_revision
     and (@motor_number, @motor_revision) == (motor.number, motor.revision)
     and (@gearbox_number, @gearbox_revision) == (gearbox.number, gearbox.revision)
@@ -121,13 +126,11 @@ spec fn Grounds.records_a_pass(self, basis: Basis, chosen: Combination) -> Bool 
 }
 
 // Fails with 409 unless the combination passes, and is just as the engineer saw it.
-fn grounds_for(order_id: Int, basis: Basis, chosen: Combination, seen: Selection) -> Grounds {
+fn grounds_for(basis: Basis, chosen: Combination, seen: Selection) -> Grounds {
   claim succeeds
     == (seen.names(basis, chosen)
       and basis.demand.passes(chosen.motor.rating, chosen.gearbox.rating, chosen.brake.rating))
-  claim if succeeds {
-    result.order_id == order_id and result.records_a_pass(basis, chosen)
-  }
+  claim if succeeds { result.records_a_pass(basis, chosen) }
 
   verdict = basis.verdict_on(chosen)
   if verdict.selection != seen {
@@ -142,7 +145,7 @@ fn grounds_for(order_id: Int, basis: Basis, chosen: Combination, seen: Selection
   }
 
   Grounds {
-    order_id,
+    order_id: seen.order_id,
     order_revision: seen.order_revision,
     coefficients_revision: seen.coefficients_revision,
     motor_number: seen.motor.number,

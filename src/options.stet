@@ -29,6 +29,7 @@ pub data PartRevision { number: parts.Number, revision: Int }
 
 // Names everything that a verdict rests on.
 pub data Selection is Json {
+  order_id: Int,
   order_revision: Int,
   coefficients_revision: Int,
   motor: PartRevision,
@@ -44,18 +45,20 @@ pub data Verdict is Json {
 }
 
 // An order, and the coefficients that are in force.
-pub data Basis { order_revision: Int, coefficients_revision: Int, demand: Demand }
+pub data Basis { order_id: Int, order_revision: Int, coefficients_revision: Int, demand: Demand }
 
 pub fn basis_of(edit tx: Tx, order: Order) -> Basis {
   Basis.of(order, coefficients.in_force(edit tx))
 }
 
 pub fn Basis.of(order: Order, in_force: coefficients.Revision) -> Basis {
-  claim (result.order_revision, result.demand.duty) == (order.revision, order.duty)
+  claim (result.order_id, result.order_revision, result.demand.duty)
+    == (order.id.value, order.revision, order.duty)
   claim (result.coefficients_revision, result.demand.coefficients)
     == (in_force.revision, in_force.coefficients.value)
 
   Basis {
+    order_id: order.id.value,
     order_revision: order.revision,
     coefficients_revision: in_force.revision,
     demand: Demand { duty: order.duty, coefficients: in_force.coefficients.value },
@@ -69,7 +72,7 @@ pub spec fn Combination.total_price(self) -> Hundredths {
 }
 
 pub spec fn Selection.names(self, basis: Basis, chosen: Combination) -> Bool {
-  @order_revision == basis.order_revision
+  (@order_id, @order_revision) == (basis.order_id, basis.order_revision)
     and @coefficients_revision == basis.coefficients_revision
     and (@motor.number, @motor.revision) == (chosen.motor.number, chosen.motor.revision)
     and (@gearbox.number, @gearbox.revision) == (chosen.gearbox.number, chosen.gearbox.revision)
@@ -91,6 +94,7 @@ pub fn Basis.verdict_on(self, chosen: Combination) -> Verdict {
   Combination { motor, gearbox, brake } = chosen
   Verdict {
     selection: Selection {
+      order_id: @order_id,
       order_revision: @order_revision,
       coefficients_revision: @coefficients_revision,
       motor: revision_of(motor),

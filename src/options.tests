@@ -17,7 +17,7 @@ test "an option shows its revisions and figures" {
     reply = team.sales.get("/orders/1/options")
     expect reply.json_at("needed_torque_nm") == "5933.1"
     expect reply.json_at("options.0.selection")
-      == `{"order_revision":1,"coefficients_revision":1,"motor":{"number":"M1","revision":1},`
+      == `{"order_id":1,"order_revision":1,"coefficients_revision":1,"motor":{"number":"M1","revision":1},`
         + `"gearbox":{"number":"G1","revision":1},"brake":{"number":"B1","revision":1}}`
     expect reply.json_at("options.0.figures")
       == `{"needed_torque_nm":5933.1,"delivered_torque_nm":6930.0,"running_speed_m_s":0.503,`
