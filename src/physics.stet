@@ -89,6 +89,10 @@ pub fn motion(
   inertia = radius * radius * moving + ratio * ratio * motor.inertia_kg_m2.units * 100_000
   resisting = moving * coefficients.friction.units - passengers * incline
 
+  prove inertia <= 1 << 70
+  prove speed <= divisor * 2_100_000
+  prove speed * speed <= (divisor * 2_100_000) * (divisor * 2_100_000)
+
   // The distance is speed² × inertia / (2 × radius × torque).
   Motion {
     energy: in_halves(inertia, 50 * i128(speed) * speed, divisor * divisor),
@@ -102,6 +106,8 @@ pub fn motion(
 fn in_halves(value: i128, numerator: i128, denominator: i128) -> i128 {
   require 0 <= value <= 1 << 70, 1 <= denominator <= 1 << 51
   require 0 <= numerator <= denominator * (1 << 48)
+  claim never panics
+  claim 0 <= result <= 1 << 119
   claim is_in_halves(result, value * numerator, denominator)
 
   rest = value * (numerator % denominator)

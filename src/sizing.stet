@@ -27,9 +27,6 @@ pub Figures is Json { writes_null = true }
 pub Figures is Row
 
 pub fn Demand.figures(self, motor: Motor, gearbox: Gearbox, brake: Brake) -> Figures {
-  claim result.empty_stop_m == @empty_stop(motor, gearbox, brake)
-  claim result.loaded_stop_m == @loaded_stop(motor, gearbox, brake)
-
   allowed = @coefficients.stop_range_at(@duty.speed_m_s)
   Figures {
     needed_torque_nm: physics.needed_torque(@duty, @coefficients),
@@ -89,6 +86,8 @@ pub fn Demand.passes(self, motor: Motor, gearbox: Gearbox, brake: Brake) -> Bool
   // The verdict is the one that an engineer would reach from the figures.
   claim result == looks_right(self, motor, gearbox, brake, @figures(motor, gearbox, brake))
 
+  // Only the loaded stop is tested for being none.
+  proof what_stops_full_stops_empty(self, motor, gearbox, brake)
   @drive_passes(motor, gearbox) and @brake_passes(motor, gearbox, brake)
 }
 

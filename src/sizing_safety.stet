@@ -260,6 +260,24 @@ proof fn loaded_stop_is_short_enough(
   }
 }
 
+proof fn what_stops_full_stops_empty(demand: Demand, motor: Motor, gearbox: Gearbox, brake: Brake) {
+  claim if demand.loaded_stop(motor, gearbox, brake) is not none {
+    demand.empty_stop(motor, gearbox, brake) is not none
+  }
+
+  motion_is_right(:empty, demand, motor, gearbox, brake, kilometer)
+  motion_is_right(:full, demand, motor, gearbox, brake, kilometer)
+  passengers_lengthen_a_stop(
+    demand,
+    motor,
+    gearbox,
+    brake,
+    0,
+    full_load(demand),
+    Meters.units(kilometer),
+  )
+}
+
 proof fn longer_takes_more(force: Int, shorter: Int, longer: Int) {
   require force > 0, shorter <= longer
   claim force * shorter <= force * longer
