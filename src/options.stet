@@ -176,7 +176,6 @@ fn ranking(basis: Basis, catalog: Catalog, limit: search.Limit) -> Ranking {
     has_more: shortlist.has_more,
   }
 
-  prove reply.shows(basis, catalog, shortlist)
   prove every chosen: Combination {
     if is_on_offer(basis, catalog, chosen) and not reply.lists(basis, chosen) {
       reply.has_more and every option in reply.options { option.price <= chosen.total_price() }

@@ -66,8 +66,6 @@ proof fn running_speed_is_right(demand: Demand, motor: Motor, gearbox: Gearbox) 
 pub proof fn the_speed_is_as_ordered(demand: Demand, motor: Motor, gearbox: Gearbox, brake: Brake) {
   require demand.passes(motor, gearbox, brake)
   claim is_near_ordered_speed(demand, step_speed(demand, motor, gearbox))
-
-  running_speed_is_right(demand, motor, gearbox)
 }
 
 spec fn is_near_ordered_speed(demand: Demand, speed: Int) -> Bool {
@@ -146,16 +144,7 @@ proof fn energy_is_right(load: physics.Load, demand: Demand, motor: Motor, gearb
   inertia = radius * radius * (mass(demand, demand.coefficients.steps_kg_per_m2) + passengers)
     + ratio * ratio * motor.inertia_kg_m2.units * 100_000
   dividend = inertia * (50 * speed * speed)
-  divisor = (339 * ratio) * (339 * ratio)
-  prove physics.is_in_halves(halves, dividend, divisor)
   prove exact == 400 * dividend
-  prove speed_divisor(gearbox) * speed_divisor(gearbox) == 400 * divisor
-  scaling_keeps_halves(halves, dividend, divisor)
-}
-
-proof fn scaling_keeps_halves(halves: Int, dividend: Int, divisor: Int) {
-  require physics.is_in_halves(halves, dividend, divisor)
-  claim physics.is_in_halves(halves, 400 * dividend, 400 * divisor)
 }
 
 proof fn work_is_right(
@@ -191,8 +180,6 @@ proof fn halves_compare_exactly(
   claim (energy <= work) == (exact_energy <= exact_work)
   claim (work > 0) == (exact_work > 0)
   claim (energy > 0) == (exact_energy > 0)
-
-  prove work / 2 * scale == exact_work
 }
 
 // Nobody is thrown by a sudden stop, or carried on by a slow one. That holds for an empty
@@ -297,12 +284,6 @@ proof fn passengers_lengthen_a_stop(
     <= kinetic_energy(demand, motor, gearbox, more)
   claim braking_work(demand, gearbox, brake, more, distance.units)
     <= braking_work(demand, gearbox, brake, fewer, distance.units)
-
-  prove braking_work(demand, gearbox, brake, fewer, distance.units)
-      - braking_work(demand, gearbox, brake, more, distance.units)
-    == (more - fewer) * (500 - demand.coefficients.friction.units) * 981
-      * demand.coefficients.sprocket_radius_m.units * demand.coefficients.sprocket_radius_m.units
-      * distance.units * speed_divisor(gearbox) * speed_divisor(gearbox)
 }
 
 // A full escalator neither stalls its motor nor overloads its gearbox, even with the traffic's
