@@ -5,10 +5,13 @@
 The spec is a short brief. Each of these was decided for now, and is the owner's to confirm.
 
 - **Which formulas?** It gives none. README.md has the simple ones that are used, for a 30° incline. They are no substitute for a safety standard's calculation.
-- **Which way does a fully loaded escalator run?** Up for the turning force, and down for the stopping distance. A loaded escalator that's going up stops sooner than an empty one, and that case isn't held to the shortest allowed distance.
+- **Which way does a fully loaded escalator run?** Up for the turning force, and down for the stopping distance. A loaded escalator that's going up stops sooner than an empty one, and that case isn't held to the shortest allowed distance. README.md's example would stop in 0.146 m going up, against a minimum of 0.2 m, and no brake would pass both ways.
+- **Should the speed's tolerance apply to the exact speed?** It applies to the speed that's shown, so 0.5254 m/s passes as 0.525 for an order of 0.5 m/s ± 5%. By the exact speed, a tolerance of 0 would refuse almost every drive.
+- **What should happen to an approval once a revision makes it fail?** Nothing does. If its brake is re-rated as too weak, the order can still be completed, and while it has other options no report lists it, unless someone asks about discontinuing one of its parts. It could be listed, or kept from being completed.
 - **What ranks one combination above another?** The lower total price, so parts have prices. A tie goes by the motor's, the gearbox's and then the brake's part number.
 - **Is an approved order still open?** Yes, until it's completed or canceled, since it still needs its parts.
 - **Who approves?** Any engineer.
+- **Must revoking a token stop a request that's under way?** It doesn't: a write that was signed in up to a few seconds earlier can still be saved. Each write could check its token again as it's saved, at the cost of one more statement.
 
 ## Rules that must always hold
 
@@ -17,7 +20,7 @@ The spec is a short brief. Each of these was decided for now, and is the owner's
 3. No combination that passes is overlooked, and none is ranked below a dearer one.
 4. Purchasing is told of every open order that would have no option without a part, and of no false ones.
 5. An approval keeps the part revisions and figures on which it was approved, whatever changes later.
-6. An engineer approves only what they saw: never another order, never a part, a coefficient or an order that has changed since, nor a discontinued part. Once such a change has been answered, no approval that it makes stale is saved, even one that was sent earlier. An order has at most one approval in force, and it's for the escalator that the order describes.
+6. An engineer approves only what they saw, for the order that they saw it for: never a part, a coefficient or an order that has changed since, nor a discontinued part. Once such a change has been answered, no approval that it makes stale is saved, even one that was sent earlier. An order has at most one approval in force, and it's for the escalator that the order describes.
 7. Only engineers change ratings and coefficients or approve, and only sales staff change orders.
 8. Once a token's replacement or revocation has been answered, no new request can use it.
 

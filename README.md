@@ -91,7 +91,7 @@ The motor's `gearbox_mount` and `brake_mount` also have to equal those parts' `m
 ## What's proved, and what isn't
 
 **Proved about a combination,** for any ratings, coefficients and escalator, by a second statement of the formulas above:
-- One that passes has matching mounting codes, runs at the ordered speed within the tolerance, carries a full load, and stops within the allowed range when it's empty, full or anywhere between. Rounding a torque or a distance never lets a bad one through.
+- One that passes has matching mounting codes, runs at the ordered speed within the tolerance, carries a full load, and stops within the allowed range going down, when it's empty, full or anywhere between. A loaded stop going up isn't judged. Rounding a torque or a distance never lets a bad one through.
 - One that does all of that is never refused, unless its motor has less than 0.1 N·m to spare.
 - Each torque, speed and stop that's shown is its formula's value, rounded by less than its last place. A combination passes exactly when its codes match and those figures are within their limits.
 - The calculation and the searches never overflow or crash.
@@ -114,11 +114,13 @@ A proof doesn't see what a SQL statement does, or how a reply is written as JSON
 - Its parts are of the right kinds, their mounting codes match, and their prices add up to its own. Its torques, speed and stops are within the limits that its gearbox and coefficients set. The database doesn't work those figures out again.
 - An approval can only be withdrawn. An order has at most one in force and matches it, and a completed order has one.
 
+The database doesn't stop a write that goes around the service from setting a part back to an older revision, or from deleting an order that was never approved. No route does either.
+
 **Only tested:**
 - The SQL that loads the current parts, coefficients, open orders and approvals, and the replies' JSON. Besides examples, src/model.tests takes random steps on the server and on a plain model, and compares the two after each.
 - That the formulas agree with a textbook's, in floats.
 - Which `faults` a failing combination is given. It's proved only that it gets at least one.
-- Who may do what.
+- Who may do what, and that a replaced or revoked token stops working.
 - Requests that race. src/races.tests and test/overtaken.py race an approval against the changes that it rests on.
 
 With the most parts allowed, and all 8,000,000 combinations passing, a ranking takes a second or two.
