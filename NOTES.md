@@ -2,16 +2,7 @@
 
 ## Open questions about the spec
 
-The spec is a short brief. Each of these was decided for now, and is the owner's to confirm.
-
-- **Which formulas?** It gives none. README.md has the simple ones that are used, for a 30° incline. They are no substitute for a safety standard's calculation.
-- **Which way does a fully loaded escalator run?** Up for the turning force, and down for the stopping distance. A loaded escalator that's going up stops sooner than an empty one, and that case isn't held to the shortest allowed distance. README.md's example would stop in 0.146 m going up, against a minimum of 0.2 m, and no brake would pass both ways.
-- **Should the speed's tolerance apply to the exact speed?** It applies to the speed that's shown, so 0.5254 m/s passes as 0.525 for an order of 0.5 m/s ± 5%. By the exact speed, a tolerance of 0 would refuse almost every drive.
 - **What should happen to an approval once a revision makes it fail?** Nothing does. If its brake is re-rated as too weak, the order can still be completed, and while it has other options no report lists it, unless someone asks about discontinuing one of its parts. It could be listed, or kept from being completed.
-- **What ranks one combination above another?** The lower total price, so parts have prices. A tie goes by the motor's, the gearbox's and then the brake's part number.
-- **Is an approved order still open?** Yes, until it's completed or canceled, since it still needs its parts.
-- **Who approves?** Any engineer.
-- **Must revoking a token stop a request that's under way?** It doesn't: a write that was signed in up to a few seconds earlier can still be saved. Each write could check its token again as it's saved, at the cost of one more statement.
 
 ## Rules that must always hold
 
@@ -26,6 +17,9 @@ The spec is a short brief. Each of these was decided for now, and is the owner's
 
 ## Other rules
 
+- A fully loaded escalator runs up for the turning force, and down for the stopping distance. Its stop going up is shorter than an empty one's, and isn't judged.
+- The speed's tolerance applies to the speed that's shown, so 0.5254 m/s passes as 0.525 for an order of 0.5 m/s ± 5%.
+- Combinations are ranked by total price. A tie goes by the motor's, the gearbox's and then the brake's part number.
 - There are no built-in coefficients. Until an engineer enters some, options and reports get 409.
 - An order that's faster than the last stop range is accepted, and has no option.
 - The ends of an allowed range are allowed. Needed torque and the loaded stop are rounded up, delivered torque and the empty stop are rounded down, and the verdict goes by those figures. So a motor with less than 0.1 N·m to spare can be refused.
@@ -36,7 +30,9 @@ The spec is a short brief. Each of these was decided for now, and is the owner's
 - Up to 200 parts of each kind can be in production at once. Discontinued ones don't count.
 - Options and reports go by the latest revisions and coefficients, even for an order that was approved on older ones.
 - Revising or discontinuing a part doesn't withdraw an approval that has it, or stop its order from being completed.
+- Any engineer may approve. An approved order stays open until it's completed or canceled, since it still needs its parts.
 - An approved order's duty can't change until an engineer withdraws the approval. Only an approved order can be completed. A completed or canceled order, and its approval, are final.
 - An order's reference is unique, and never changes.
 - The admin manages accounts and can read everything, but can't do another role's job. An account's role never changes.
+- A write that's under way when its token is replaced or revoked can still be saved, up to a few seconds later.
 - Nothing is ever deleted.
