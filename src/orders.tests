@@ -1,7 +1,12 @@
 import tasks
 import server/scenarios
-import ./samples
-import ./scenes { admin, approve_best, database_refuses, hire, with_samples, with_server }
+import ./inputs { Brake, Coefficients, Gearbox, Motor, StopRange }
+import ./samples { brake, gearbox, motor }
+import ./scenes {
+  Team, add_part, admin, approve_best, database_refuses, hire, revise_coefficients, revise_part,
+  with_samples, with_server,
+}
+import ./sizing { Fault }
 
 with scenarios
 
@@ -91,5 +96,153 @@ test "an order isn't completed while its approval is being withdrawn" {
       ),
     )
     expect statuses == (200, 409) or statuses == (409, 204)
+  })
+}
+
+// ## Completing an order after a revision
+
+// README.md's example, with its prices, and with Mall approved on M1, G1 and B1.
+fn with_mall_approved(scene: fn(Team)) {
+  with_server(() => {
+    team = Team {
+      engineer: hire("eve", :engineer),
+      sales: hire("sam", :sales),
+      purchasing: hire("pat", :purchasing),
+    }
+
+    _ = revise_coefficients(team.engineer, samples.coefficients)
+    _ = add_part(team.engineer, "M1", :motor(motor), 1_800)
+    _ = add_part(team.engineer, "G1", :gearbox(gearbox), 2_600)
+    _ = add_part(team.engineer, "B1", :brake(brake), 450)
+    _ = add_part(team.engineer, "B2", :brake(Brake { ..brake, torque_nm: 160 }), 520)
+    _ = scenes.add_order(team.sales, "Mall")
+    approved = approve_best(team.engineer)
+    expect approved.int_at("grounds.brake_revision") == 1
+    expect approved.json_at("grounds.figures.loaded_stop_m") == "0.593"
+    expect approved.json_at("grounds.price") == "4850.00"
+    scene(team)
+  })
+}
+
+fn rerate_brake(team: Team, number: Str, torque_nm: inputs.Torque) {
+  expect revise_part(team.engineer, number, :brake(Brake { ..brake, torque_nm })).status() == 201
+}
+
+fn expect_mall_refused(team: Team, faults: [Fault]) {
+  before = ["/orders/1", "/orders/1/approval"].map(path => team.sales.get(path).body)
+  refused = team.sales.post("/orders/1/complete", "")
+  expect refused.status() == 409 and refused.text_at("code") == "approval_fails"
+  expect Fault.all.filter(fault => refused.text_at("error").contains(fault.name)) == faults
+  expect ["/orders/1", "/orders/1/approval"].map(path => team.sales.get(path).body) == before
+}
+
+fn expect_mall_completed(team: Team) {
+  approval = team.sales.get("/orders/1/approval").body
+  completed = team.sales.post("/orders/1/complete", "")
+  expect completed.status() == 200 and completed.text_at("status") == "completed"
+  expect team.sales.get("/orders/1").body == completed.body
+  expect team.sales.get("/orders/1/approval").body == approval
+}
+
+test "an order whose brake is now too weak isn't completed, and can be canceled" {
+  with_mall_approved(team => {
+    approval = team.sales.get("/orders/1/approval").body
+    rerate_brake(team, "B1", 80)
+    expect_mall_refused(team, [:brake_too_weak])
+    expect team.sales.get("/orders/1").text_at("status") == "open"
+    expect team.sales.get("/orders/1/approval").body == approval
+    expect team.sales.post("/orders/1/cancel", "").status() == 200
+  })
+}
+
+test "an order is completed once its brake is just strong enough again" {
+  with_mall_approved(team => {
+    rerate_brake(team, "B1", 87.3)
+    expect_mall_refused(team, [:brake_too_weak])
+    rerate_brake(team, "B1", 87.4)
+    expect_mall_completed(team)
+    approval = team.sales.get("/orders/1/approval")
+    expect approval.int_at("grounds.brake_revision") == 1
+    expect approval.json_at("grounds.figures.loaded_stop_m") == "0.593"
+  })
+}
+
+test "an order is completed once its brake is just gentle enough again" {
+  with_mall_approved(team => {
+    rerate_brake(team, "B1", 117.7)
+    expect_mall_refused(team, [:brake_too_strong])
+    rerate_brake(team, "B1", 117.6)
+    expect_mall_completed(team)
+  })
+}
+
+test "an order isn't completed if it fails under the coefficients in force" {
+  with_mall_approved(team => {
+    crowded = Coefficients { ..samples.coefficients, passengers_kg_per_m2: 800 }
+    _ = revise_coefficients(team.engineer, crowded)
+    expect_mall_refused(team, [:motor_too_weak, :brake_too_weak])
+
+    slow_only = StopRange { up_to_speed_m_s: 0.499, min_m: 0.2, max_m: 1 }
+    _ = revise_coefficients(team.engineer, Coefficients {
+      ..samples.coefficients,
+      stop_ranges: [slow_only],
+    })
+
+    expect_mall_refused(team, [:no_stop_range])
+  })
+}
+
+test "an order whose brake no longer bolts on is completed with a new approval" {
+  with_mall_approved(team => {
+    _ = revise_part(team.engineer, "B1", :brake(Brake { ..brake, motor_mount: "b20" }))
+    expect_mall_refused(team, [:brake_mount_differs])
+
+    rerate_brake(team, "B2", 100)
+    expect team.engineer.delete("/orders/1/approval").status() == 204
+    expect approve_best(team.engineer).text_at("grounds.brake_number") == "B2"
+    expect_mall_completed(team)
+  })
+}
+
+test "a refused completion names every fault, when there are as many as can be" {
+  with_mall_approved(team => {
+    _ = revise_part(team.engineer, "M1", :motor(Motor {
+      torque_nm: 1,
+      speed_rpm: 500,
+      inertia_kg_m2: 0.001,
+      gearbox_mount: "F300",
+      brake_mount: "B25",
+    }))
+
+    _ = revise_part(team.engineer, "G1", :gearbox(Gearbox { ..gearbox, max_output_torque_nm: 1 }))
+    rerate_brake(team, "B1", 50)
+    expect_mall_refused(team, Fault.all.filter(fault => fault is not :no_stop_range))
+  })
+}
+
+test "a new price and a discontinued part don't stop a completion" {
+  with_mall_approved(team => {
+    expect revise_part(team.engineer, "B1", :brake(brake), 500).status() == 201
+    expect team.purchasing.post("/parts/B1/discontinue", "").status() == 200
+    expect_mall_completed(team)
+    expect team.sales.get("/orders/1/approval").json_at("grounds.price") == "4850.00"
+  })
+}
+
+test "a discontinued part's latest rating is judged like any other's" {
+  with_mall_approved(team => {
+    rerate_brake(team, "B1", 80)
+    expect team.purchasing.post("/parts/B1/discontinue", "").status() == 200
+    expect_mall_refused(team, [:brake_too_weak])
+  })
+}
+
+test "a completed order stays so when its brake is re-rated" {
+  with_mall_approved(team => {
+    expect_mall_completed(team)
+    rerate_brake(team, "B1", 80)
+    expect team.sales.get("/orders/1").text_at("status") == "completed"
+    again = team.sales.post("/orders/1/complete", "")
+    expect again.status() == 409 and again.text_at("code") == "order_closed"
   })
 }
