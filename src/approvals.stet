@@ -12,8 +12,9 @@ import ./access { Approvals, Engineer }
 import ./coefficients
 import ./inputs { Duty, Hundredths }
 import ./options { Basis, Combination, Numbers, Selection }
-import ./orders
-import ./sizing { Figures }
+import ./orders { Order }
+import ./parts
+import ./sizing { Demand, Figures }
 
 pub fn add_routes(edit router: http.Router<Text>) {
   router.query("GET /orders/:id/approval", show_in_force)
@@ -166,4 +167,27 @@ fn withdraw(engineer: Engineer, edit tx: Tx, id: Int) {
     update {access.approvals_for(engineer)} set withdrawn_by = {engineer.account}, withdrawn_at = now()
     where order_id = {id} and withdrawn_at is null
     """)
+}
+
+// ## Whether an approval still passes
+
+// Whether the order's approval, its three parts and the coefficients have all been read, and the
+// parts' ratings as they were read pass, or don't.
+pub spec fn was_judged(order: Order, passes: Bool) -> Bool {
+  last in_force(_, asked) returned some(approval)
+    and asked == order.id.value
+    and last coefficients.in_force(_) returned current
+    and any parts.find(_, m) returned some(motor_part) {
+      any parts.find(_, g) returned some(gearbox_part) {
+        any parts.find(_, b) returned some(brake_part) {
+          Grounds { motor_number, gearbox_number, brake_number, .. } = approval.grounds
+          demand = Demand { duty: order.duty, coefficients: current.coefficients.value }
+          (m, g, b) == (motor_number, gearbox_number, brake_number)
+            and motor_part.rating.value is :motor(motor)
+            and gearbox_part.rating.value is :gearbox(gearbox)
+            and brake_part.rating.value is :brake(brake)
+            and demand.passes(motor, gearbox, brake) == passes
+        }
+      }
+    }
 }

@@ -22,6 +22,13 @@ import ./reports
 // The claims on `approve` would say nothing of another route that wrote an approval.
 claim never uses access.approvals_for except [approvals.approve, approvals.withdraw]
 
+// Whichever route completes an order has found that its approved parts pass, in that transaction.
+claim never uses access.orders_for except [orders.add_order, orders.change_duty, orders.close]
+
+claim before orders.close(_, _, order, status) inside db.change {
+  status is not :completed or approvals.was_judged(order, true)
+}
+
 fn add_routes(edit router: http.Router<Text>) {
   accounts.add_routes(edit router)
   coefficients.add_routes(edit router)

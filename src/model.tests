@@ -1,5 +1,6 @@
-// Takes random steps on the server and on a plain model of rules 1 to 6, and compares the two after
-// each step. The model has no formulas. It knows by heart which of its few ratings suit an order.
+// Takes random steps on the server and on a plain model of rules 1 to 6, 9 and 10, and compares the
+// two after each step. The model has no formulas. It knows by heart which of its few ratings suit
+// an order.
 import json
 import random { Rng }
 import server/scenarios { Reply }
@@ -115,12 +116,21 @@ fn Model.objections(self, order: Order, seen: Seen) -> List<Str> {
   codes
 }
 
+// The code that closing an order has to be refused with, if any.
+fn Model.objection_to_closing(self, order: Order, verb: Str) -> Str? {
+  if not order.is_open { return "order_closed" }
+  if verb == "cancel" { return none }
+  if not order.is_approved() { return "not_approved" }
+  now = @parts.filter(part => order.approved_parts.has(part.number))
+  if now.all(part => @suits(order, part)) { none } else { "approval_fails" }
+}
+
 // ## Steps
 
 // A step is for one of the last two orders, so that closed ones get some too.
 fn Model.step(edit self, team: Team, edit rng: Rng) {
   order = @orders.size - 1 - rng.below(2)
-  match rng.below(19) {
+  match rng.below(21) {
     0..=1 => @change_something(team, order, edit rng)
     2..=3 => @set_discontinued(team, rng.below(@parts.size), false)
     4 => @approve(team, order, order)
@@ -132,6 +142,10 @@ fn Model.step(edit self, team: Team, edit rng: Rng) {
     11..=13 => @withdraw(team, order)
     14 => @close(team, order, "complete")
     15 => @close(team, order, "cancel")
+    16..=17 => {
+      @change_something(team, order, edit rng)
+      @close(team, order, "complete")
+    }
     else => {
       other = if order == @orders.size - 1 { order - 1 } else { order + 1 }
       @look(team, other, edit rng)
@@ -240,11 +254,13 @@ fn Model.withdraw(edit self, team: Team, at: Int) {
 
 // A new order takes a closed one's place.
 fn Model.close(edit self, team: Team, at: Int, verb: Str) {
-  may_close = @orders[at].is_open and (verb == "cancel" or @orders[at].is_approved())
-  status = team.sales.post("/orders/{@orders[at].id}/{verb}", "").status()
-  expect status == if may_close { 200 } else { 409 }
-  if not may_close { return }
+  reply = team.sales.post("/orders/{@orders[at].id}/{verb}", "")
+  if @objection_to_closing(@orders[at], verb) is some(code) {
+    expect reply.status() == 409 and reply.text_at("code") == code
+    return
+  }
 
+  expect reply.status() == 200
   @orders[at].is_open = false
   @orders.push(Order { id: add_order(team.sales, "Order {@orders.size}").int_at("id") })
 }

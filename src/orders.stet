@@ -8,7 +8,10 @@ import server/owned
 import server/row_ids { Id }
 import server/verbs { Verbs }
 import ./access { Orders, Sales }
+import ./approvals
+import ./coefficients
 import ./inputs { Duty }
+import ./parts
 
 pub fn add_routes(edit router: http.Router<Text>) {
   router.read("GET /orders", list_orders)
@@ -92,6 +95,18 @@ fn cancel(sales: Sales, edit tx: Tx, id: Int) -> Order {
 }
 
 fn complete(sales: Sales, edit tx: Tx, id: Int) -> Order {
+  // Unless a read fails, an open order is only refused if it has no approval or its parts fail.
+  // main.stet has the other half.
+  claim if fails {
+    get_open failed
+      or is_approved failed
+      or approvals.in_force failed
+      or coefficients.in_force failed
+      or parts.find failed
+      or is_approved returned false
+      or (last get_open(_, _) returned order and approvals.was_judged(order, false))
+  }
+
   order = get_open(edit tx, id)
   if not is_approved(edit tx, id) {
     fail error.conflict("An engineer has to approve a selection first.", code: "not_approved")

@@ -1,10 +1,13 @@
-// Rule 6, for an approval that overlaps a change to something that it rests on. These try many
-// orders of the server's tasks, and test/overtaken.py forces the worst one.
+// Rules 6, 9 and 10, for an approval or a completion that overlaps a change to something that it
+// rests on. These try many orders of the server's tasks, and test/overtaken.py forces the worst
+// one.
 import tasks
 import server/scenarios { Reply, TestClient }
 import ./inputs { Brake, Coefficients, Gearbox, Motor }
 import ./samples { brake, gearbox, motor }
-import ./scenes { Team, best_selection, hire, revise_coefficients, revise_part, with_samples }
+import ./scenes {
+  Team, approve_best, best_selection, hire, revise_coefficients, revise_part, with_samples,
+}
 
 with scenarios
 
@@ -57,6 +60,39 @@ test "an approval is either there when a change is answered, or refused" {
       expect approval.status() == 201
     } else {
       expect approval.status() == 409 and approval.text_at("code") == change.refusal
+    }
+  })
+}
+
+table Change.completion_refusal(self) -> Str? {
+  :revise_motor or :revise_gearbox or :revise_brake or :new_coefficients => "approval_fails"
+  :discontinue_motor or :discontinue_gearbox or :discontinue_brake => none
+  :cancel_order => "order_closed"
+}
+
+test "an order that's still open when a change is answered is only completed if it passes" {
+  set_time_limit(5m)
+  change = each(Change.all)
+  with_samples(team => {
+    expect approve_best(team.engineer).status() == 201
+    (completion, was_completed) = simulate(
+      only: [],
+      () => tasks.all(
+        () => team.sales.post("/orders/1/complete", ""),
+        () => {
+          _ = tasks.sleep(50ms)
+          answer = change.make(team, team.engineer)
+          was_completed = team.purchasing.get("/orders/1").text_at("status") == "completed"
+          expect (answer.status() < 300) == not (change is :cancel_order and was_completed)
+          was_completed
+        },
+      ),
+    )
+
+    if not was_completed and change.completion_refusal() is some(code) {
+      expect completion.status() == 409 and completion.text_at("code") == code
+    } else {
+      expect completion.status() == 200
     }
   })
 }

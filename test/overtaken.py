@@ -1,6 +1,6 @@
 #!/usr/bin/env python3
-"""Holds up an approval that has passed all of its checks, and meanwhile changes something that it
-rests on. The approval then has to be refused, even though it began first."""
+"""Holds up an approval or a completion that has passed all of its checks, and meanwhile changes
+something that it rests on. It then has to be judged by that change, even though it began first."""
 import concurrent.futures
 import contextlib
 import os
@@ -27,16 +27,15 @@ DUTY = {"height_m": 4.5, "width_m": 1, "speed_m_s": 0.5, "traffic": "medium"}
 APPROVER_ID = 2  # The first account after the admin's.
 
 
-def part(number):
-    return {"name": number, "price": 100, "rating": RATINGS[number]}
+def part(number, **changes):
+    return {"name": number, "price": 100, "rating": {**RATINGS[number], **changes}}
 
 
 @contextlib.contextmanager
-def approvals_held_up():
-    """An approval refers to its engineer's account, so it can't be saved while that's locked."""
+def locked(table, row_id):
     with subprocess.Popen(PSQL, stdin=subprocess.PIPE, stdout=subprocess.PIPE, text=True) as psql:
-        print(f"begin; select id from account where id = {APPROVER_ID} for update;", file=psql.stdin, flush=True)
-        assert psql.stdout.readline().strip() == str(APPROVER_ID)
+        print(f"begin; select id from {table} where id = {row_id} for update;", file=psql.stdin, flush=True)
+        assert psql.stdout.readline().strip() == str(row_id)
         yield
 
 
@@ -44,7 +43,7 @@ def wait_until_held_up():
     query = "select count(*) from pg_stat_activity where datname = current_database() and wait_event_type = 'Lock'"
     deadline = time.monotonic() + 30
     while int(subprocess.check_output([*PSQL, "--command", query])) == 0:
-        assert time.monotonic() < deadline, "the approval never reached the lock"
+        assert time.monotonic() < deadline, "the request never reached the lock"
         time.sleep(0.01)
 
 
@@ -53,7 +52,8 @@ def approve_during(name, change):
     order = "/orders/{id}".format(**call(sales, "POST", "/orders", {"reference": name, "duty": DUTY}))
     seen = call(approver, "GET", f"{order}/options")["options"][0]["selection"]
     with concurrent.futures.ThreadPoolExecutor() as threads:
-        with approvals_held_up():
+        # An approval refers to its engineer's account, so it can't be saved while that's locked.
+        with locked("account", APPROVER_ID):
             approval = threads.submit(send, approver, "POST", f"{order}/approval", seen)
             wait_until_held_up()
             change(order)
@@ -63,6 +63,25 @@ def approve_during(name, change):
     saved = len(call(sales, "GET", f"{order}/approvals")["items"])
     print(f"{name}: {status} {reply.get('code', '')}", flush=True)
     return status, reply.get("code"), saved
+
+
+def complete_during(name, path, revision):
+    """Completes a new order, posts a revision meanwhile, and returns how the completion ends."""
+    order_id = call(sales, "POST", "/orders", {"reference": name, "duty": DUTY})["id"]
+    order = f"/orders/{order_id}"
+    seen = call(approver, "GET", f"{order}/check?motor=M1&gearbox=G1&brake=B1")["selection"]
+    approval = call(approver, "POST", f"{order}/approval", seen)
+    with concurrent.futures.ThreadPoolExecutor() as threads:
+        with locked("sales_order", order_id):
+            completion = threads.submit(send, sales, "POST", f"{order}/complete")
+            wait_until_held_up()
+            call(colleague, "POST", path, revision)
+            assert call(sales, "GET", order)["status"] == "open"
+        status, reply = completion.result()
+
+    assert call(sales, "GET", f"{order}/approval") == approval
+    print(f"{name}: {status} {reply.get('code', '')}", flush=True)
+    return status, reply.get("code"), call(sales, "GET", order)["status"]
 
 
 with running_server():
@@ -96,3 +115,14 @@ with running_server():
     assert approve_during(
         "another part", lambda _: call(colleague, "POST", "/parts", {"number": "B2", **part("B1")})
     ) == (201, None, 1)
+
+    # The second revision of each puts the first right, and doesn't stop the completion that it overtakes.
+    for path, failing, passing in [
+        ("/parts/M1/revisions", part("M1", torque_nm=50), part("M1")),
+        ("/parts/G1/revisions", part("G1", ratio=50), part("G1")),
+        ("/parts/B1/revisions", part("B1", torque_nm=80), part("B1")),
+        ("/coefficients/revisions", {**COEFFICIENTS, "passengers_kg_per_m2": 800}, COEFFICIENTS),
+    ]:
+        assert complete_during(f"failing {path}", path, failing) == (409, "approval_fails", "open")
+        call(colleague, "POST", path, passing)
+        assert complete_during(f"passing {path}", path, passing) == (200, None, "completed")
