@@ -13,8 +13,8 @@ import ./coefficients
 import ./inputs { Duty, Hundredths }
 import ./options { Basis, Combination, Numbers, Selection }
 import ./orders { Order }
-import ./parts
-import ./sizing { Demand, Figures }
+import ./parts { Part }
+import ./sizing { Demand, Fault, Figures }
 
 pub fn add_routes(edit router: http.Router<Text>) {
   router.query("GET /orders/:id/approval", show_in_force)
@@ -170,6 +170,21 @@ fn withdraw(engineer: Engineer, edit tx: Tx, id: Int) {
 }
 
 // ## Whether an approval still passes
+
+// Judges the approved parts by their latest ratings and the coefficients in force. It's none if the
+// order has no approval.
+pub fn faults_now(edit tx: Tx, order: Order) -> List<Fault>? {
+  approval = try in_force(edit tx, order.id.value)
+  motor = approved_part(edit tx, approval.grounds.motor_number)
+  gearbox = approved_part(edit tx, approval.grounds.gearbox_number)
+  brake = approved_part(edit tx, approval.grounds.brake_number)
+  options.basis_of(edit tx, order).verdict_on(Combination.of(motor, gearbox, brake)).faults
+}
+
+// It may have been discontinued, and still be on the shelf.
+fn approved_part(edit tx: Tx, number: Str) -> Part {
+  parts.find(edit tx, number) else panic("a part that an approval has is never deleted")
+}
 
 // Whether the order's approval, its three parts and the coefficients have all been read, and the
 // parts' ratings as they were read pass, or don't.

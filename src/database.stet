@@ -204,6 +204,11 @@ pub Migrations is db.Schema {
         """,
     ),
     // These only have to hold when it's made, since an approval outlasts later changes.
+    //
+    // Completing an order relies on this rule too. Nothing ties its read of the coefficients to a
+    // row, so all writes of what it reads take turns: an order's status, a part's revision and the
+    // coefficients. A completion that a revision overtakes is therefore run again. A rule that
+    // replaces this one has to keep that, which test/overtaken.py checks.
     db_rules.on_insert(
       "approval_is_up_to_date",
       "approval",

@@ -250,6 +250,11 @@ pub fn combination_of(edit tx: Tx, numbers: Numbers) -> Combination {
   motor = part_in_production(edit tx, :motor, numbers.motor)
   gearbox = part_in_production(edit tx, :gearbox, numbers.gearbox)
   brake = part_in_production(edit tx, :brake, numbers.brake)
+  Combination.of(motor, gearbox, brake)
+}
+
+// The caller has to know that each part is of the right kind.
+pub fn Combination.of(motor: Part, gearbox: Part, brake: Part) -> Combination {
   match (motor.rating.value, gearbox.rating.value, brake.rating.value) {
     (:motor(m), :gearbox(g), :brake(b)) => Combination {
       motor: motor.listed(m),

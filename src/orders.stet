@@ -99,19 +99,24 @@ fn complete(sales: Sales, edit tx: Tx, id: Int) -> Order {
   // main.stet has the other half.
   claim if fails {
     get_open failed
-      or is_approved failed
       or approvals.in_force failed
       or coefficients.in_force failed
       or parts.find failed
-      or is_approved returned false
+      or approvals.in_force returned none
       or (last get_open(_, _) returned order and approvals.was_judged(order, false))
   }
 
   order = get_open(edit tx, id)
-  if not is_approved(edit tx, id) {
-    fail error.conflict("An engineer has to approve a selection first.", code: "not_approved")
+  faults = approvals.faults_now(edit tx, order)
+    else fail error.conflict("An engineer has to approve a selection first.", code: "not_approved")
+  if faults.first() is some(first) {
+    var named: error.Sentence = "{first}"
+    for fault in faults[1..] { named = "{named}, {fault}" }
+    fail error.conflict("The approved parts now fail, with {named}.", code: "approval_fails")
   }
 
+  // If a revision is saved before this is, the whole transaction runs again and judges by it.
+  // Being serializable doesn't see to that, but approval_is_up_to_date does (database.stet).
   close(sales, edit tx, order, :completed)
 }
 
