@@ -2,7 +2,7 @@
 
 ## Open questions about the spec
 
-- **What should happen to an approval once a revision makes it fail?** Nothing does. If its brake is re-rated as too weak, the order can still be completed, and while it has other options no report lists it, unless someone asks about discontinuing one of its parts. It could be listed, or kept from being completed.
+None.
 
 ## Rules that must always hold
 
@@ -10,10 +10,12 @@
 2. A combination is offered or approved only if its mounting codes match exactly, and it's strong enough to carry the load at the ordered speed.
 3. No combination that passes is overlooked, and none is ranked below a dearer one.
 4. Purchasing is told of every open order that would have no option without a part, and of no false ones.
-5. An approval keeps the part revisions and figures on which it was approved, whatever changes later.
+5. An approval keeps the part revisions and figures on which it was approved, whatever changes later, and whether completion succeeds or is refused.
 6. An engineer approves only what they saw, for the order that they saw it for: never a part, a coefficient or an order that has changed since, nor a discontinued part. Once such a change has been answered, no approval that it makes stale is saved, even one that was sent earlier. An order has at most one approval in force, and it's for the escalator that the order describes.
 7. Only engineers change ratings and coefficients or approve, and only sales staff change orders.
 8. Once a token's replacement or revocation has been answered, no new request can use it.
+9. An order is completed only if its approved parts pass at that moment, by their latest ratings and the coefficients in force. Once a revision of a part or of the coefficients has been answered, no completion that it makes fail is saved, even one that was sent earlier.
+10. An open order whose approved parts pass is never refused completion because something has changed, even if one of them is discontinued.
 
 ## Other rules
 
@@ -29,10 +31,11 @@
 - A part's number has up to 40 letters, digits, hyphens or underscores, and can't differ from another only by case. A part keeps its number and its kind.
 - Up to 200 parts of each kind can be in production at once. Discontinued ones don't count.
 - Options and reports go by the latest revisions and coefficients, even for an order that was approved on older ones.
-- Revising or discontinuing a part doesn't withdraw an approval that has it, or stop its order from being completed.
+- Revising or discontinuing a part doesn't withdraw an approval that has it. If that approval now fails, no report lists its order for that alone.
 - Any engineer may approve. An approved order stays open until it's completed or canceled, since it still needs its parts.
 - An approved order's duty can't change until an engineer withdraws the approval. Only an approved order can be completed. A completed or canceled order, and its approval, are final.
 - An order's reference is unique, and never changes.
 - The admin manages accounts and can read everything, but can't do another role's job. An account's role never changes.
 - A write that's under way when its token is replaced or revoked can still be saved, up to a few seconds later.
+- A write that keeps colliding with others gets 503, saves nothing and can be sent again. That includes a completion, but it takes hundreds of revisions a second.
 - Nothing is ever deleted.

@@ -1,6 +1,6 @@
 # Escalator Drive Combinations
 
-An HTTP service on Postgres that ranks the motor, gearbox and brake combinations for an escalator, records which one an engineer approved, and tells purchasing which open orders would have no option if a part were discontinued. The ratings and formulas are invented, and are no substitute for a safety standard's calculation. NOTES.md has the open questions.
+An HTTP service on Postgres that ranks the motor, gearbox and brake combinations for an escalator, records which one an engineer approved, and tells purchasing which open orders would have no option if a part were discontinued. The ratings and formulas are invented, and are no substitute for a safety standard's calculation. NOTES.md has the rules.
 
 ## Running it
 
@@ -60,7 +60,7 @@ Every route but `/healthz` takes a bearer token. A route with no role beside it 
 | `POST /parts/:number/discontinue`, `/reinstate` | engineer, purchasing | Takes it out of production, or puts it back |
 | `GET /orders?status=&reference=`, `/orders/:id` | | Orders |
 | `POST /orders`, `PUT /orders/:id/duty` | sales | Enters an order, or changes its escalator |
-| `POST /orders/:id/complete`, `/cancel` | sales | Closes it |
+| `POST /orders/:id/complete`, `/cancel` | sales | Closes it. Completing needs an approval whose parts still pass |
 | `GET /orders/:id/options?limit=` | | The combinations that pass, cheapest first: 20, or up to 1,000. `has_more` says if others do |
 | `GET /orders/:id/check?motor=&gearbox=&brake=` | | One combination's figures and `faults` |
 | `POST`, `DELETE /orders/:id/approval` | engineer | Approves the `selection` of one of that order's options, or withdraws the approval |
@@ -68,7 +68,9 @@ Every route but `/healthz` takes a bearer token. A route with no role beside it 
 | `GET /reports/sole-parts` | | Open orders that can't do without some part, or have no option at all |
 | `GET /reports/discontinuation?part=` | | Open orders that would be affected if that part went |
 
-An `effect` in the last report is `loses_last_option`, `already_without_option`, or `needs_new_approval` if the order has other options but was approved with that part.
+**Completing judges the approved parts again,** as `check` does, at their latest revisions and under the coefficients in force. A discontinued part is judged like any other. If they have any fault, the answer is 409 `approval_fails`, its `error` names each fault, and nothing changes. An engineer can then withdraw the approval and approve another selection, or sales can cancel.
+
+An `effect` in the discontinuation report is `loses_last_option`, `already_without_option`, or `needs_new_approval` if the order has other options but was approved with that part.
 
 **Lists and reports come in pages.** While a reply has a `next` that isn't null, pass it as `after` for the rest. A report's page ends after 10,000 orders or 3 seconds, so it can be empty and still have a `next`.
 
@@ -98,13 +100,15 @@ The motor's `gearbox_mount` and `brake_mount` also have to equal those parts' `m
 
 These take π as 355/113. A stop is worked out from the exact speed, but the tolerance is applied to the speed as it's shown.
 
-**Proved about replies and approvals,** given the rows that the database returned:
+**Proved about replies, approvals and completions,** given the rows that the database returned:
 - Sorting the loaded parts into a catalog puts each under its own kind, and adds no others.
 - A ranking has only combinations that pass, each with its own revisions, price and figures, cheapest first. One is left out only if the list is full, has none that's dearer and says `has_more`.
 - As long as no two parts share a number, which the database sees to, a tie goes by part number, no option is listed twice, and `has_more` is only true if one was left out.
 - The sole-parts report lists an order exactly when it has no option or can't do without some part, and names just those parts. The discontinuation report lists one exactly when it would have no option or its approval has the part, with the right `effect`.
 - A report's page goes through the loaded orders in turn. It has a `next` exactly when it stopped short of their end, and that's the last order that it looked at.
 - The check before an approval accepts a selection exactly when it passes and names the order and the revisions that were read. What's sent to be saved has that order, those revisions, and their price and figures, and none of the parts was read as discontinued. Only approving and withdrawing can write to approvals.
+- Closing an order as completed always follows reading its approval, that approval's three parts and the coefficients in the same transaction, and those ratings pass for its duty. The only other writes to orders enter one or change its duty.
+- Once an order has been read as open, the check before completing it only refuses if it has no approval, those ratings fail, or a read fails.
 
 A proof doesn't see what a SQL statement does, or how a reply is written as JSON.
 
@@ -114,13 +118,13 @@ A proof doesn't see what a SQL statement does, or how a reply is written as JSON
 - Its parts are of the right kinds, their mounting codes match, and their prices add up to its own. Its torques, speed and stops are within the limits that its gearbox and coefficients set. The database doesn't work those figures out again.
 - An approval can only be withdrawn. An order has at most one in force and matches it, and a completed order has one.
 
-The database doesn't stop a write that goes around the service from setting a part back to an older revision, or from deleting an order that was never approved. No route does either.
+The database doesn't stop a write that goes around the service from setting a part back to an older revision, deleting an order that was never approved, or completing one whose approved parts now fail. No route does any of those.
 
 **Only tested:**
 - The SQL that loads the current parts, coefficients, open orders and approvals, and the replies' JSON. Besides examples, src/model.tests takes random steps on the server and on a plain model, and compares the two after each.
 - That the formulas agree with a textbook's, in floats.
-- Which `faults` a failing combination is given. It's proved only that it gets at least one.
+- Which `faults` a failing combination is given, and that a refused completion names each. It's proved only that the combination gets at least one.
 - Who may do what, and that a replaced or revoked token stops working.
-- Requests that race. src/races.tests and test/overtaken.py race an approval against the changes that it rests on.
+- Requests that race. src/races.tests and test/overtaken.py race an approval, and a completion, against the changes that it rests on.
 
 With the most parts allowed, and all 8,000,000 combinations passing, a ranking takes a second or two.
