@@ -12,10 +12,13 @@ None.
 4. Purchasing is told of every open order that would have no option without a part, and of no false ones.
 5. An approval keeps the part revisions and figures on which it was approved, whatever changes later, and whether completion succeeds or is refused.
 6. An engineer approves only what they saw, for the order that they saw it for: never a part, a coefficient or an order that has changed since, nor a discontinued part. Once such a change has been answered, no approval that it makes stale is saved, even one that was sent earlier. An order has at most one approval in force, and it's for the escalator that the order describes.
-7. Only engineers change ratings and coefficients or approve, and only sales staff change orders.
+7. Only engineers change ratings and coefficients, preview such a change, or approve or replace an approval, and only sales staff change orders.
 8. Once a token's replacement or revocation has been answered, no new request can use it.
 9. An order is completed only if its approved parts pass at that moment, by their latest ratings and the coefficients in force. Once a revision of a part or of the coefficients has been answered, no completion that it makes fail is saved, even one that was sent earlier.
 10. An open order whose approved parts pass is never refused completion because something has changed, even if one of them is discontinued.
+11. A preview changes nothing, and says exactly what saving that revision at that moment would do. So it also refuses whatever the revision would refuse.
+12. The report of failing approvals lists an order exactly when completing it would get `approval_fails`. A replacement that it suggests is accepted as it stands, until something changes.
+13. Replacing an approval happens whole or not at all. Nobody sees the order unapproved in between, a refusal leaves the old approval in force, and of two engineers who replace the same approval only one succeeds. Rule 6 holds for the new approval.
 
 ## Other rules
 
@@ -31,11 +34,14 @@ None.
 - A part's number has up to 40 letters, digits, hyphens or underscores, and can't differ from another only by case. A part keeps its number and its kind.
 - Up to 200 parts of each kind can be in production at once. Discontinued ones don't count.
 - Options and reports go by the latest revisions and coefficients, even for an order that was approved on older ones.
-- Revising or discontinuing a part doesn't withdraw an approval that has it. If that approval now fails, no report lists its order for that alone.
-- Any engineer may approve. An approved order stays open until it's completed or canceled, since it still needs its parts.
+- Revising or discontinuing a part doesn't withdraw an approval that has it. If that approval now fails, the report of failing approvals lists its order.
+- A suggested replacement keeps an approved part if it has the same part number, at whatever revision. A discontinued part is in no option, so it's never kept.
+- Before there are coefficients, a preview that the revision itself would refuse gets that refusal, and not `no_coefficients`. The first coefficients can't be previewed.
+- Each page of a report or a preview is as of its own moment, so a change between two pages only shows in the later one.
+- Any engineer may approve, or replace another's approval. An approved order stays open until it's completed or canceled, since it still needs its parts.
 - An approved order's duty can't change until an engineer withdraws the approval. Only an approved order can be completed. A completed or canceled order, and its approval, are final.
 - An order's reference is unique, and never changes.
 - The admin manages accounts and can read everything, but can't do another role's job. An account's role never changes.
 - A write that's under way when its token is replaced or revoked can still be saved, up to a few seconds later.
-- A write that keeps colliding with others gets 503, saves nothing and can be sent again. That includes a completion, but it takes hundreds of revisions a second.
+- A write that keeps colliding with others gets 503, saves nothing and can be sent again. That includes a completion or a replacement, but it takes hundreds of revisions a second.
 - Nothing is ever deleted.
