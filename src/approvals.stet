@@ -1,5 +1,5 @@
 // An engineer approves one of an order's options. The approval is then a record that never changes,
-// though it can be withdrawn.
+// though it can be withdrawn or replaced.
 import error
 import json { Json }
 import sql { Row }
@@ -20,6 +20,7 @@ pub fn add_routes(edit router: http.Router<Text>) {
   router.query("GET /orders/:id/approval", show_in_force)
   router.change("POST /orders/:id/approval", approve)
   router.change("DELETE /orders/:id/approval", withdraw)
+  router.change("POST /orders/:id/approval/replacement", replace_approval)
   router.query("GET /orders/:id/approvals", list_history)
 }
 
@@ -167,6 +168,41 @@ fn withdraw(engineer: Engineer, edit tx: Tx, id: Int) {
     update {access.approvals_for(engineer)} set withdrawn_by = {engineer.account}, withdrawn_at = now()
     where order_id = {id} and withdrawn_at is null
     """)
+}
+
+data Replacement is Json { replaces: Id<Approvals>, selection: Selection }
+
+// It's all one transaction, so nobody sees the order unapproved, and refusing the selection undoes
+// the withdrawal.
+fn replace_approval(
+  engineer: Engineer,
+  edit tx: Tx,
+  id: Int,
+  wanted: Replacement,
+) -> Created<Approval> {
+  // Only the approval that the engineer named is withdrawn.
+  claim before withdraw(_, _, order) {
+    order == id
+      and last in_force(_, asked) returned some(current)
+      and asked == id
+      and current.id == wanted.replaces
+  }
+
+  // A withdrawal is only kept along with an approval of the selection.
+  claim if succeeds {
+    last approve(_, _, order, seen) returned reply
+      and (order, seen, reply) == (id, wanted.selection, result)
+  }
+
+  _ = orders.get_open(edit tx, id)
+  replaced = in_force(edit tx, id)
+    else fail error.conflict("The order has no approval to replace.", code: "not_approved")
+  if replaced.id != wanted.replaces {
+    fail error.conflict("That isn't the order's approval in force.", code: "approval_changed")
+  }
+
+  withdraw(engineer, edit tx, id)
+  approve(engineer, edit tx, id, wanted.selection)
 }
 
 // ## Whether an approval still passes

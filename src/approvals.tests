@@ -3,8 +3,8 @@ import server/scenarios { kill, start }
 import ./inputs { Brake, Coefficients }
 import ./samples { brake, gearbox, motor }
 import ./scenes {
-  add_order, add_part, admin, approve_best, best_selection, database_refuses, revise_coefficients,
-  revise_part, with_samples,
+  Team, add_order, add_part, admin, approve_best, best_selection, database_refuses, hire,
+  rerate_brake, revise_coefficients, revise_part, with_mall_approved, with_samples,
 }
 
 with scenarios
@@ -164,5 +164,100 @@ test "of two approvals and a change of duty that arrive together, just one is ta
     expect statuses.count(status => status == 409) == 2
     expect team.sales.get("/orders/1/approvals").int_at("items.size")
       == if statuses[0] == 200 { 0 } else { 1 }
+  })
+}
+
+// ## Replacing an approval
+
+// Sends a replacement for Mall that has to leave its history as it was, and returns the code.
+fn refusal_of(team: Team, replaces: Int, selection: Str) -> Text {
+  history = team.sales.get("/orders/1/approvals").body
+  refused = scenes.replace_approval(team.engineer, replaces, selection)
+  expect refused.status() == 409 and team.sales.get("/orders/1/approvals").body == history
+  refused.text_at("code")
+}
+
+test "a replaced approval stays on record, withdrawn by whoever replaced it" {
+  with_mall_approved(team => {
+    (first, ed) = (team.sales.get("/orders/1/approval"), hire("ed", :engineer))
+    rerate_brake(team, "B1", 80, 450)
+    rerate_brake(team, "B2", 100, 520)
+    selection = best_selection(ed)
+
+    second = scenes.replace_approval(ed, 1, selection)
+    expect second.status() == 201 and second.json_at("grounds.price") == "4920.00"
+    expect second.int_at("approved_by") == 5
+    expect team.sales.get("/orders/1/approval").body == second.body
+
+    history = team.sales.get("/orders/1/approvals")
+    expect history.int_at("items.size") == 2 and history.json_at("items.1") == second.body
+    expect history.json_at("items.0.grounds") == first.json_at("grounds")
+    expect history.int_at("items.0.approved_by") == 2
+    expect history.int_at("items.0.withdrawn_by") == 5
+
+    expect refusal_of(team, 1, selection) == "approval_changed"
+    expect team.sales.post("/orders/1/complete", "").status() == 200
+    expect refusal_of(team, 1, selection) == "order_closed"
+  })
+}
+
+test "an approval is only replaced by a fresh selection that passes, even of the same parts" {
+  with_mall_approved(team => {
+    eve = team.engineer
+    failing = eve.get("/orders/1/check?motor=M1&gearbox=G1&brake=B2").json_at("selection")
+    expect refusal_of(team, 1, failing) == "combination_fails"
+
+    stale = best_selection(eve)
+    rerate_brake(team, "B1", 105, 500)
+    expect refusal_of(team, 1, stale) == "stale_selection"
+    expect eve.get("/orders/1/approval").int_at("id") == 1
+    expect eve.get("/orders/1/approvals").int_at("items.size") == 1
+
+    second = scenes.replace_approval(eve, 1, best_selection(eve))
+    expect second.status() == 201 and second.json_at("grounds.price") == "4900.00"
+
+    expect eve.delete("/orders/1/approval").status() == 204
+    expect refusal_of(team, second.int_at("id"), best_selection(eve)) == "not_approved"
+  })
+}
+
+test "a replacement that has several things wrong is refused for the first" {
+  with_mall_approved(team => {
+    (eve, selection) = (team.engineer, best_selection(team.engineer))
+    expect add_order(team.sales, "Station").int_at("id") == 2
+    stations = best_selection(eve, 2)
+    expect approve_best(eve, 2).int_at("id") == 2
+    expect team.purchasing.post("/parts/B1/discontinue", "").status() == 200
+
+    expect refusal_of(team, 1, selection) == "part_discontinued"
+    expect refusal_of(team, 1, stations) == "wrong_order"
+    expect refusal_of(team, 2, stations) == "approval_changed"
+    expect scenes.replace_approval(eve, 1, selection.replace("M1", "M9")).text_at("code")
+      == "unknown_part"
+    expect scenes.replace_approval(eve, 1, selection, order: 9).status() == 404
+
+    expect eve.delete("/orders/1/approval").status() == 204
+    expect refusal_of(team, 2, stations) == "not_approved"
+    expect team.sales.post("/orders/1/cancel", "").status() == 200
+    expect refusal_of(team, 2, stations) == "order_closed"
+    expect eve.get("/orders/2/approval").int_at("id") == 2
+  })
+}
+
+test "nobody but an engineer replaces an approval" {
+  with_mall_approved(team => {
+    for other in [admin(), team.sales, team.purchasing] {
+      expect scenes.replace_approval(other, 1, best_selection(other)).status() == 403
+    }
+  })
+}
+
+test "a retry doesn't replace an approval twice, even if a reply is lost" {
+  with_mall_approved(team => {
+    selection = best_selection(team.engineer)
+    eve = team.engineer.with_header("idempotency-key", "k")
+    _ = simulate(only: [:lost_reply], () => scenes.replace_approval(eve, 1, selection))
+    expect scenes.replace_approval(eve, 1, selection).status() == 201
+    expect team.sales.get("/orders/1/approvals").int_at("items.size") == 2
   })
 }

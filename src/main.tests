@@ -1,15 +1,20 @@
 // These tests find the routes by themselves, so they cover any that are added later.
 import server/access_test { Customer }
 import server/request_search
-import server/scenarios
+import server/scenarios { Reply, TestClient }
 import server/test_db
 import ./samples
 import ./scenes {
-  add_order, add_part, approve_best, hire, revise_coefficients, revise_part, with_samples,
-  with_server,
+  add_order, add_part, approve_best, best_selection, hire, replace_approval, revise_coefficients,
+  revise_part, with_samples, with_server,
 }
 
 with scenarios
+
+fn replace_with_best(engineer: TestClient, order: Int, approval: Reply) {
+  selection = best_selection(engineer, order)
+  expect replace_approval(engineer, approval.int_at("id"), selection, order).status() == 201
+}
 
 // Takes a team through each route once. Teams share everything, as they work for one company.
 fn set_up_team(name: Str) -> Customer {
@@ -31,7 +36,7 @@ fn set_up_team(name: Str) -> Customer {
     ["waiting", "approved", "done"].map(state => add_order(sales, "{name} {state}").int_at("id"))
   _ = approve_best(engineer, orders[0])
   _ = engineer.delete("/orders/{orders[0]}/approval")
-  _ = approve_best(engineer, orders[1])
+  replace_with_best(engineer, orders[1], approve_best(engineer, orders[1]))
   _ = approve_best(engineer, orders[2])
   _ = sales.post("/orders/{orders[2]}/complete", "")
   _ = sales.get("/orders/{orders[0]}/check?motor=M-{name}&gearbox=G-{name}&brake=B-{name}")
@@ -66,10 +71,14 @@ const admin_only: List<Str> = [
   "DELETE /accounts/:id/token",
 ]
 
+// A search never hits on the id of the approval in force, so it only tries this route's refusals.
+// src/model.tests takes random steps that get replacements saved.
+const replacement: Str = "POST /orders/:id/approval/replacement"
+
 // A search takes most of a minute on Postgres, so this has two seeds and not all of them.
 test "no sequence of requests breaks a rule of the database, or gets a 500" {
   set_time_limit(10m)
-  never_saved = admin_only + ["POST /orders/:id/approval"]
+  never_saved = admin_only + ["POST /orders/:id/approval", replacement]
   request_search.run(with_server, each(1, 2), set_up_team, except: never_saved, requests: 400)
 }
 
@@ -84,6 +93,7 @@ fn set_up_approvals(name: Str) -> Customer {
     ["waiting", "approved", "done"].map(state => add_order(sales, "{name} {state}").int_at("id"))
   for order in orders { expect approve_best(engineer, order).status() == 201 }
   _ = engineer.delete("/orders/{orders[0]}/approval")
+  replace_with_best(engineer, orders[1], engineer.get("/orders/{orders[1]}/approval"))
   _ = sales.post("/orders/{orders[2]}/complete", "")
   Customer { people: [engineer, sales] }
 }
@@ -92,6 +102,6 @@ fn with_catalog(scene: fn()) { with_samples(_ => scene()) }
 
 test "no sequence of requests around approvals breaks a rule, or gets a 500" {
   set_time_limit(10m)
-  never_saved = admin_only + ["POST /parts", "POST /coefficients/revisions"]
+  never_saved = admin_only + ["POST /parts", "POST /coefficients/revisions", replacement]
   request_search.run(with_catalog, each(1, 2), set_up_approvals, except: never_saved, requests: 400)
 }

@@ -1,12 +1,14 @@
-// Takes random steps on the server and on a plain model of rules 1 to 6, 9 and 10, and compares the
-// two after each step. The model has no formulas. It knows by heart which of its few ratings suit
-// an order.
+// Takes random steps on the server and on a plain model of rules 1 to 6 and 9 to 13, and compares
+// the two after each step. The model has no formulas. It knows by heart which of its few ratings
+// suit an order.
 import json
 import random { Rng }
 import server/scenarios { Reply }
 import ./inputs { Brake, Coefficients, Duty, Gearbox, Kind, Motor, Rating, TrafficFactors }
 import ./samples { brake, gearbox, motor }
-import ./scenes { Team, add_order, add_part, revise_coefficients, revise_part, with_samples }
+import ./scenes {
+  Team, add_order, add_part, replace_approval, revise_coefficients, revise_part, with_samples,
+}
 
 with scenarios
 
@@ -55,7 +57,8 @@ data Order {
   is_open: Bool = true,
   seen: Seen? = none,
   approved_parts: List<Text> = [],  // Empty unless an approval is in force.
-  history: List<Text> = [],         // The grounds of each approval, as they were first sent.
+  approval_ids: List<Int> = [],
+  history: List<Text> = [],  // The grounds of each approval, as they were first sent.
 }
 
 fn Order.is_approved(self) -> Bool { not @approved_parts.is_empty() }
@@ -101,6 +104,8 @@ fn Model.needs(self, order: Order, number: Str) -> Bool {
 
 // The codes that an approval may be refused with. It has to be saved if there are none.
 fn Model.objections(self, order: Order, seen: Seen) -> List<Str> {
+  from constants
+
   now = @parts.filter(part => seen.parts.any(it => it.number == part.number))
   is_stale = order.revision != seen.order_revision
     or @coefficients_revision != seen.coefficients_revision
@@ -114,6 +119,16 @@ fn Model.objections(self, order: Order, seen: Seen) -> List<Str> {
   if is_stale { codes.push("stale_selection") }
   if not now.all(part => @suits(order, part)) { codes.push("combination_fails") }
   codes
+}
+
+// The same for putting it in the place of the approval that has that id.
+fn Model.objections_to_replacing(self, order: Order, replaces: Int, seen: Seen) -> List<Str> {
+  from constants
+
+  if not order.is_open { return ["order_closed"] }
+  if not order.is_approved() { return ["not_approved"] }
+  if order.approval_ids.last() != replaces { return ["approval_changed"] }
+  @objections(order, seen).filter(code => code != "order_approved")
 }
 
 // The code that closing an order has to be refused with, if any.
@@ -130,7 +145,7 @@ fn Model.objection_to_closing(self, order: Order, verb: Str) -> Str? {
 // A step is for one of the last two orders, so that closed ones get some too.
 fn Model.step(edit self, team: Team, edit rng: Rng) {
   order = @orders.size - 1 - rng.below(2)
-  match rng.below(21) {
+  match rng.below(25) {
     0..=1 => @change_something(team, order, edit rng)
     2..=3 => @set_discontinued(team, rng.below(@parts.size), false)
     4 => @approve(team, order, order)
@@ -145,6 +160,11 @@ fn Model.step(edit self, team: Team, edit rng: Rng) {
     16..=17 => {
       @change_something(team, order, edit rng)
       @close(team, order, "complete")
+    }
+    18..=21 => {
+      @look(team, order, edit rng)
+      if rng.below(3) == 0 { @change_something(team, order, edit rng) }
+      @replace(team, order, edit rng)
     }
     else => {
       other = if order == @orders.size - 1 { order - 1 } else { order + 1 }
@@ -226,8 +246,20 @@ fn Model.look(edit self, team: Team, at: Int, edit rng: Rng) {
 fn Model.approve(edit self, team: Team, at: Int, seen_at: Int) {
   seen = copy @orders[seen_at].seen else return
   objections = @objections(@orders[at], seen)
-  edit order = @orders[at]
-  reply = team.engineer.post("/orders/{order.id}/approval", seen.selection)
+  reply = team.engineer.post("/orders/{@orders[at].id}/approval", seen.selection)
+  @orders[at].expect_approved_unless(objections, seen, reply)
+}
+
+// It mostly names the order's latest approval, and otherwise the one that was made before that.
+fn Model.replace(edit self, team: Team, at: Int, edit rng: Rng) {
+  seen = copy @orders[at].seen else return
+  replaces = (@orders[at].approval_ids.last() else 1) - if rng.below(5) == 0 { 1 } else { 0 }
+  objections = @objections_to_replacing(@orders[at], replaces, seen)
+  reply = replace_approval(team.engineer, replaces, seen.selection, @orders[at].id)
+  @orders[at].expect_approved_unless(objections, seen, reply)
+}
+
+fn Order.expect_approved_unless(edit self, objections: [Str], seen: Seen, reply: Reply) {
   if not objections.is_empty() {
     expect reply.status() == 409 and objections.has(reply.text_at("code"))
     return
@@ -235,14 +267,15 @@ fn Model.approve(edit self, team: Team, at: Int, seen_at: Int) {
 
   expect reply.status() == 201 and reply.json_at("grounds.figures") == seen.figures
   expect reply.json_at("grounds.price") == "{price_of(seen.parts)}.00"
-  expect reply.int_at("grounds.order_revision") == order.revision
+  expect reply.int_at("grounds.order_revision") == @revision
   for part in seen.parts {
     expect reply.text_at("grounds.{part.kind}_number") == part.number
     expect reply.int_at("grounds.{part.kind}_revision") == part.revision
   }
 
-  order.approved_parts = seen.parts.map(part => part.number)
-  order.history.push(reply.json_at("grounds"))
+  @approved_parts = seen.parts.map(part => part.number)
+  @approval_ids.push(reply.int_at("id"))
+  @history.push(reply.json_at("grounds"))
 }
 
 fn Model.withdraw(edit self, team: Team, at: Int) {
@@ -350,7 +383,7 @@ test "the server agrees with a plain model" (seed: Seed) {
   set_time_limit(5m)
   with_samples(team => {
     var model = start_model(team), rng = random.new(seed)
-    for _ in 0..120 {
+    for _ in 0..145 {
       model.step(team, edit rng)
       for order in model.orders.last_items(2) { model.compare_order(team, order) }
       model.compare_reports(team, model.parts[rng.below(model.parts.size)].number)

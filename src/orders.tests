@@ -3,8 +3,8 @@ import server/scenarios
 import ./inputs { Brake, Coefficients, Gearbox, Motor, StopRange }
 import ./samples { brake, gearbox, motor }
 import ./scenes {
-  Team, add_part, admin, approve_best, database_refuses, hire, revise_coefficients, revise_part,
-  with_samples, with_server,
+  Team, admin, approve_best, database_refuses, hire, rerate_brake, revise_coefficients, revise_part,
+  with_mall_approved, with_samples, with_server,
 }
 import ./sizing { Fault }
 
@@ -100,33 +100,6 @@ test "an order isn't completed while its approval is being withdrawn" {
 }
 
 // ## Completing an order after a revision
-
-// README.md's example, with its prices, and with Mall approved on M1, G1 and B1.
-fn with_mall_approved(scene: fn(Team)) {
-  with_server(() => {
-    team = Team {
-      engineer: hire("eve", :engineer),
-      sales: hire("sam", :sales),
-      purchasing: hire("pat", :purchasing),
-    }
-
-    _ = revise_coefficients(team.engineer, samples.coefficients)
-    _ = add_part(team.engineer, "M1", :motor(motor), 1_800)
-    _ = add_part(team.engineer, "G1", :gearbox(gearbox), 2_600)
-    _ = add_part(team.engineer, "B1", :brake(brake), 450)
-    _ = add_part(team.engineer, "B2", :brake(Brake { ..brake, torque_nm: 160 }), 520)
-    _ = scenes.add_order(team.sales, "Mall")
-    approved = approve_best(team.engineer)
-    expect approved.int_at("grounds.brake_revision") == 1
-    expect approved.json_at("grounds.figures.loaded_stop_m") == "0.593"
-    expect approved.json_at("grounds.price") == "4850.00"
-    scene(team)
-  })
-}
-
-fn rerate_brake(team: Team, number: Str, torque_nm: inputs.Torque) {
-  expect revise_part(team.engineer, number, :brake(Brake { ..brake, torque_nm })).status() == 201
-}
 
 fn expect_mall_refused(team: Team, faults: [Fault]) {
   before = ["/orders/1", "/orders/1/approval"].map(path => team.sales.get(path).body)

@@ -1,12 +1,13 @@
-// Rules 6, 9 and 10, for an approval or a completion that overlaps a change to something that it
-// rests on. These try many orders of the server's tasks, and test/overtaken.py forces the worst
-// one.
+// Rules 6, 9, 10 and 13, for an approval, a replacement or a completion that overlaps a change to
+// something that it rests on. These try many orders of the server's tasks, and test/overtaken.py
+// forces the worst one.
 import tasks
 import server/scenarios { Reply, TestClient }
 import ./inputs { Brake, Coefficients, Gearbox, Motor }
 import ./samples { brake, gearbox, motor }
 import ./scenes {
-  Team, approve_best, best_selection, hire, revise_coefficients, revise_part, with_samples,
+  Team, approve_best, best_selection, hire, replace_approval, revise_coefficients, revise_part,
+  with_samples,
 }
 
 with scenarios
@@ -94,5 +95,50 @@ test "an order that's still open when a change is answered is only completed if 
     } else {
       expect completion.status() == 200
     }
+  })
+}
+
+test "of two engineers who replace the same approval one succeeds, and it's never seen unapproved" {
+  set_time_limit(5m)
+  with_samples(team => {
+    (seen, colleague) = (best_selection(team.engineer), hire("ed", :engineer))
+    expect approve_best(team.engineer).status() == 201
+    (eves, eds, looks) = simulate(
+      only: [],
+      () => tasks.all(
+        () => replace_approval(team.engineer, 1, seen),
+        () => replace_approval(colleague, 1, seen),
+        () => List.filled_by(3, _ => team.sales.get("/orders/1/approval").status()),
+      ),
+    )
+
+    (winner, loser) = if eves.status() == 201 { (eves, eds) } else { (eds, eves) }
+    expect winner.status() == 201 and loser.text_at("code") == "approval_changed"
+    expect looks == [200, 200, 200]
+
+    history = team.sales.get("/orders/1/approvals")
+    expect history.int_at("items.size") == 2 and history.json_at("items.1") == winner.body
+    expect history.int_at("items.0.withdrawn_by") == winner.int_at("approved_by")
+  })
+}
+
+test "a completion isn't refused for a replacement that overlaps it, and is then final" {
+  set_time_limit(5m)
+  with_samples(team => {
+    seen = best_selection(team.engineer)
+    expect approve_best(team.engineer).status() == 201
+    (replacement, completed_on) = simulate(
+      only: [],
+      () => tasks.all(
+        () => replace_approval(team.engineer, 1, seen),
+        () => {
+          expect team.sales.post("/orders/1/complete", "").status() == 200
+          team.sales.get("/orders/1/approval").body
+        },
+      ),
+    )
+
+    expect team.sales.get("/orders/1/approval").body == completed_on
+    expect replacement.body == completed_on or replacement.text_at("code") == "order_closed"
   })
 }

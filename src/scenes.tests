@@ -8,7 +8,7 @@ import server/scenarios { Reply, TestClient, as_user }
 import server/test_db
 import ./access { Role }
 import ./database
-import ./inputs { Duty, Price, Rating }
+import ./inputs { Brake, Duty, Price, Rating }
 import ./main
 import ./samples
 
@@ -75,6 +75,41 @@ pub fn best_selection(by: TestClient, order: Int = 1) -> Text {
 
 pub fn approve_best(by: TestClient, order: Int = 1) -> Reply {
   by.post("/orders/{order}/approval", best_selection(by, order))
+}
+
+pub fn replace_approval(by: TestClient, replaces: Int, selection: Str, order: Int = 1) -> Reply {
+  by.post(
+    "/orders/{order}/approval/replacement",
+    "\{\"replaces\":{replaces},\"selection\":{selection}}",
+  )
+}
+
+// README.md's example, with its prices, and with Mall approved on M1, G1 and B1.
+pub fn with_mall_approved(scene: fn(Team)) {
+  with_server(() => {
+    team = Team {
+      engineer: hire("eve", :engineer),
+      sales: hire("sam", :sales),
+      purchasing: hire("pat", :purchasing),
+    }
+
+    _ = revise_coefficients(team.engineer, samples.coefficients)
+    _ = add_part(team.engineer, "M1", :motor(samples.motor), 1_800)
+    _ = add_part(team.engineer, "G1", :gearbox(samples.gearbox), 2_600)
+    _ = add_part(team.engineer, "B1", :brake(samples.brake), 450)
+    _ = add_part(team.engineer, "B2", :brake(Brake { ..samples.brake, torque_nm: 160 }), 520)
+    _ = add_order(team.sales, "Mall")
+    approved = approve_best(team.engineer)
+    expect approved.int_at("grounds.brake_revision") == 1
+    expect approved.json_at("grounds.figures.loaded_stop_m") == "0.593"
+    expect approved.json_at("grounds.price") == "4850.00"
+    scene(team)
+  })
+}
+
+pub fn rerate_brake(team: Team, number: Str, torque_nm: inputs.Torque, price: Price = 100) {
+  rating = Brake { ..samples.brake, torque_nm }
+  expect revise_part(team.engineer, number, :brake(rating), price).status() == 201
 }
 
 // Sends a write that goes around the routes, and returns the database's reason if it's refused.

@@ -1,5 +1,5 @@
 #!/usr/bin/env python3
-"""Holds up an approval or a completion that has passed all of its checks, and meanwhile changes
+"""Holds up an approval, a replacement or a completion that has passed its checks, and meanwhile changes
 something that it rests on. It then has to be judged by that change, even though it began first."""
 import concurrent.futures
 import contextlib
@@ -65,6 +65,26 @@ def approve_during(name, change):
     return status, reply.get("code"), saved
 
 
+def replace_during(name, change):
+    """Replaces a new order's approval, calls `change` with its path meanwhile, and returns how the
+    replacement ends."""
+    order = "/orders/{id}".format(**call(sales, "POST", "/orders", {"reference": name, "duty": DUTY}))
+    seen = call(approver, "GET", f"{order}/check?motor=M1&gearbox=G1&brake=B1")["selection"]
+    first = call(colleague, "POST", f"{order}/approval", seen)
+    with concurrent.futures.ThreadPoolExecutor() as threads:
+        with locked("account", APPROVER_ID):
+            body = {"replaces": first["id"], "selection": seen}
+            replacement = threads.submit(send, approver, "POST", f"{order}/approval/replacement", body)
+            wait_until_held_up()
+            change(order)
+            assert call(sales, "GET", f"{order}/approvals")["items"] == [first]
+        status, reply = replacement.result()
+
+    assert call(sales, "GET", f"{order}/approval") == (reply if status == 201 else first)
+    print(f"{name}: {status} {reply.get('code', '')}", flush=True)
+    return status, reply.get("code")
+
+
 def complete_during(name, path, revision):
     """Completes a new order, posts a revision meanwhile, and returns how the completion ends."""
     order_id = call(sales, "POST", "/orders", {"reference": name, "duty": DUTY})["id"]
@@ -115,6 +135,22 @@ with running_server():
     assert approve_during(
         "another part", lambda _: call(colleague, "POST", "/parts", {"number": "B2", **part("B1")})
     ) == (201, None, 1)
+
+    for path, body, code in [
+        ("/parts/B1/revisions", part("B1"), "stale_selection"),
+        ("/coefficients/revisions", COEFFICIENTS, "stale_selection"),
+        ("/parts/B1/discontinue", None, "part_discontinued"),
+    ]:
+        assert replace_during(f"replace {path}", lambda _: call(colleague, "POST", path, body)) == (409, code)
+    call(colleague, "POST", "/parts/B1/reinstate")
+
+    for verb in ["complete", "cancel"]:
+        assert replace_during(
+            f"replace {verb}", lambda order: call(sales, "POST", f"{order}/{verb}")
+        ) == (409, "order_closed")
+    assert replace_during(
+        "replace another part", lambda _: call(colleague, "POST", "/parts/B2/revisions", part("B1"))
+    ) == (201, None)
 
     # The second revision of each puts the first right, and doesn't stop the completion that it overtakes.
     for path, failing, passing in [
