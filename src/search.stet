@@ -166,6 +166,111 @@ spec fn has_ranked(
   is_listed_rightly and has_missed_none and (not list.has_more or has_left_one_out)
 }
 
+// ## The option that keeps the most of some parts
+
+// It's 1 if the part has one of those numbers.
+fn kept<R>(part: Listed<R>, numbers: [Text]) -> Int {
+  if numbers.has(part.number) { 1 } else { 0 }
+}
+
+// How many of a choice's three parts have one of those numbers.
+pub spec fn count_kept(catalog: Catalog, choice: Choice, numbers: [Text]) -> Int {
+  motor = catalog.motors.get(choice.motor) else return 0
+  gearbox = catalog.gearboxes.get(choice.gearbox) else return 0
+  brake = catalog.brakes.get(choice.brake) else return 0
+  kept(motor, numbers) + kept(gearbox, numbers) + kept(brake, numbers)
+}
+
+// Whether a choice is the option that keeps the most of those parts. A tie goes as in the ranking.
+pub spec fn is_closest(demand: Demand, catalog: Catalog, choice: Choice, numbers: [Text]) -> Bool {
+  is_option(demand, catalog, choice) and every other: Choice {
+    if is_option(demand, catalog, other) and other != choice {
+      (mine, theirs) = (count_kept(catalog, choice, numbers), count_kept(catalog, other, numbers))
+      mine > theirs or (mine == theirs and choice.outranks(other))
+    }
+  }
+}
+
+// Few combinations keep two parts, so trying those first usually saves judging all the rest.
+pub fn closest_option(demand: Demand, catalog: Catalog, numbers: [Text]) -> Choice? {
+  claim (result is not none) == has_option(demand, catalog, none)
+  claim if result is some(choice) { is_closest(demand, catalog, choice, numbers) }
+
+  for count in reverse 0..4 {
+    invariant every choice: Choice {
+      if is_option(demand, catalog, choice) { count_kept(catalog, choice, numbers) < count }
+    }
+
+    if best_keeping(demand, catalog, numbers, count) is some(choice) { return choice }
+  }
+
+  none
+}
+
+type Count = Int where 0 <= it <= 3
+
+// Returns the best of the options that keep just that many of those parts.
+fn best_keeping(demand: Demand, catalog: Catalog, numbers: [Text], count: Count) -> Choice? {
+  claim is_best_before(result, demand, catalog, numbers, count, catalog.motors.size, 0, 0)
+
+  var best: Choice? = none
+  for m, motor in catalog.motors {
+    invariant is_best_before(best, demand, catalog, numbers, count, m, 0, 0)
+
+    after_motor = count - kept(motor, numbers)
+    if after_motor is not 0..=2 { continue }
+
+    for g, gearbox in catalog.gearboxes {
+      invariant is_best_before(best, demand, catalog, numbers, count, m, g, 0)
+
+      after_gearbox = after_motor - kept(gearbox, numbers)
+      if after_gearbox is not 0..=1 or not demand.drive_passes(motor.rating, gearbox.rating) {
+        continue
+      }
+
+      for b, brake in catalog.brakes {
+        invariant is_best_before(best, demand, catalog, numbers, count, m, g, b)
+
+        price = motor.price + gearbox.price + brake.price
+        if best is some(earlier) and earlier.price <= price { continue }
+        if kept(brake, numbers) == after_gearbox
+            and demand.brake_passes(motor.rating, gearbox.rating, brake.rating) {
+          best = Choice { motor: m, gearbox: g, brake: b, price }
+        }
+      }
+    }
+  }
+
+  best
+}
+
+spec fn is_best_before(
+  best: Choice?,
+  demand: Demand,
+  catalog: Catalog,
+  numbers: [Text],
+  count: Int,
+  m: Int,
+  g: Int,
+  b: Int,
+) -> Bool {
+  is_one_of_them = if best is some(found) {
+    is_option(demand, catalog, found)
+      and count_kept(catalog, found, numbers) == count
+      and found.comes_before(m, g, b)
+  } else {
+    true
+  }
+
+  is_one_of_them and every choice: Choice {
+    if is_option(demand, catalog, choice)
+        and count_kept(catalog, choice, numbers) == count
+        and choice.comes_before(m, g, b) {
+      best is some(found) and (found == choice or found.outranks(choice))
+    }
+  }
+}
+
 // ## Parts that have no alternative
 
 spec fn has_part(catalog: Catalog, choice: Choice, number: Str) -> Bool {

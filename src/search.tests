@@ -89,6 +89,48 @@ test "ranking agrees with the plain model" (
   }
 }
 
+// ## The option that keeps the most of some parts
+
+fn closest_to(numbers: List<Text>, catalog: Catalog) -> Text? {
+  closest_option(demand, catalog, numbers).map(it => "M{it.motor} G{it.gearbox} B{it.brake}")
+}
+
+test "keeping a part counts for more than any price, and a tie goes as in the ranking" {
+  catalog = catalog_of([good(3), good(1), good(1)], [good(3), good(1)], [good(2), good(2)])
+  expect closest_to(["M0", "G0", "B1"], catalog) == "M0 G0 B1"
+  expect closest_to(["M0", "G0", "B9"], catalog) == "M0 G0 B0"
+  expect closest_to(["M9", "G0", "B9"], catalog) == "M1 G0 B0"
+  expect closest_to(["M9", "G9", "B9"], catalog) == "M1 G1 B0"
+  expect closest_to(["M0", "G0", "B0"], Catalog {}) is none
+}
+
+test "two parts that bolt together are kept rather than a cheaper one that fits neither" {
+  (cheap, dear) = (good(1), Sketch { ..good(3), mount: :other })
+  catalog = catalog_of([cheap, dear], [cheap, dear], [cheap, dear])
+  expect closest_to(["M0", "G1", "B1"], catalog) == "M1 G1 B1"
+}
+
+test "the closest option agrees with the plain model" (
+  motors: Sketches,
+  gearboxes: Sketches,
+  brakes: Sketches,
+) {
+  catalog = catalog_of(motors, gearboxes, brakes)
+  options = all_options(catalog)
+  for m in 0..3 {
+    for g in 0..3 {
+      for b in 0..3 {
+        // The sort is stable, so ties stay in the ranking's order.
+        by_changes = options.sorted_by(
+          it => [it.motor != m, it.gearbox != g, it.brake != b].count(is_new => is_new)
+        )
+        numbers: List<Text> = ["M{m}", "G{g}", "B{b}"]
+        expect closest_option(demand, catalog, numbers) == by_changes.first()
+      }
+    }
+  }
+}
+
 // ## Parts that have no alternative
 
 test "a part that would do, but doesn't bolt on, is no alternative" {
