@@ -46,22 +46,12 @@ fn report_sole_parts(_: SignedIn<Text>, request: http.Request, start: Start) -> 
 fn Survey.dependences(self, request: http.Request) -> Report<Dependence> {
   claim if succeeds {
     any count in 0..=@orders.size {
-      @ends_page_after(count, result.next)
+      ends_page_after(@orders, count, result.next)
         and result.items == @orders[..count].filter_map(order => @dependence_of(order))
     }
   }
 
-  var items = List<Dependence>()
-  spec var done = 0
-  next = go_through(@orders, usual_budget, order => {
-    invariant 0 <= done <= @orders.size
-      and items == @orders[..done].filter_map(earlier => @dependence_of(earlier))
-
-    if request.compute(() => @dependence_of(order)) is some(item) { items.push(item) }
-    spec done += 1
-  })
-
-  Report { items, next }
+  report_on(@orders, request, order => @dependence_of(order))
 }
 
 // An order that has no option at all is listed too, since it's worse off than any of the others.
@@ -117,22 +107,12 @@ fn report_discontinuation(
 fn Survey.impacts(self, request: http.Request, number: Str) -> Report<Impact> {
   claim if succeeds {
     any count in 0..=@orders.size {
-      @ends_page_after(count, result.next)
+      ends_page_after(@orders, count, result.next)
         and result.items == @orders[..count].filter_map(order => @impact_on(order, number))
     }
   }
 
-  var items = List<Impact>()
-  spec var done = 0
-  next = go_through(@orders, usual_budget, order => {
-    invariant 0 <= done <= @orders.size
-      and items == @orders[..done].filter_map(earlier => @impact_on(earlier, number))
-
-    if request.compute(() => @impact_on(order, number)) is some(item) { items.push(item) }
-    spec done += 1
-  })
-
-  Report { items, next }
+  report_on(@orders, request, order => @impact_on(order, number))
 }
 
 fn Survey.impact_on(self, order: OpenOrder, number: Str) -> Impact? {
@@ -189,11 +169,36 @@ fn survey_after(edit tx: Tx, after: Int) -> Survey {
 
 // Whether `next` leads on from a page that has looked at that many orders, with none skipped or
 // repeated. A page mustn't use up the survey's spare order, since there may be others beyond it.
-spec fn Survey.ends_page_after(self, count: Int, next: Int?) -> Bool {
+spec fn ends_page_after(orders: [OpenOrder], count: Int, next: Int?) -> Bool {
   count <= usual_budget.orders and match next {
-    none => count == @orders.size
-    some(id) => 1 <= count < @orders.size and id == @orders[count - 1].id
+    none => count == orders.size
+    some(id) => 1 <= count < orders.size and id == orders[count - 1].id
   }
+}
+
+// Returns one page, with the items of those orders that have one.
+fn report_on<T: Copy + Owned>(
+  orders: [OpenOrder],
+  request: http.Request,
+  item_for: pure fn(OpenOrder) -> T?,
+) -> Report<T> {
+  claim if succeeds {
+    any count in 0..=orders.size {
+      ends_page_after(orders, count, result.next)
+        and identical(result.items, orders[..count].filter_map(item_for))
+    }
+  }
+
+  var items = List<T>()
+  spec var done = 0
+  next = go_through(orders, usual_budget, order => {
+    invariant 0 <= done <= orders.size and identical(items, orders[..done].filter_map(item_for))
+
+    if request.compute(() => item_for(order)) is some(item) { items.push(item) }
+    spec done += 1
+  })
+
+  Report { items, next }
 }
 
 // Examines orders until the budget is spent, and returns the last one's id if others are left. It
