@@ -14,6 +14,7 @@ import ./accounts
 import ./approvals
 import ./coefficients
 import ./database
+import ./failing_approvals
 import ./options
 import ./orders
 import ./parts
@@ -37,6 +38,7 @@ fn add_routes(edit router: http.Router<Text>) {
   options.add_routes(edit router)
   approvals.add_routes(edit router)
   reports.add_routes(edit router)
+  failing_approvals.add_routes(edit router)
   router.health("/healthz", () => true)
 }
 

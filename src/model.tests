@@ -57,6 +57,7 @@ data Order {
   is_open: Bool = true,
   seen: Seen? = none,
   approved_parts: List<Text> = [],  // Empty unless an approval is in force.
+  approved_price: Int = 0,
   approval_ids: List<Int> = [],
   history: List<Text> = [],  // The grounds of each approval, as they were first sent.
 }
@@ -100,6 +101,13 @@ fn price_of(parts: [Part]) -> Int { parts.sum(part => part.price) }
 
 fn Model.needs(self, order: Order, number: Str) -> Bool {
   @options(order).all(parts => parts.any(part => part.number == number))
+}
+
+// The option that changes the fewest of the approved parts. The sort keeps ties as they rank.
+fn Model.replacement_for(self, order: Order) -> List<Part>? {
+  @options(order)
+    .sorted_by(parts => parts.count(part => not order.approved_parts.has(part.number)))
+    .first()
 }
 
 // The codes that an approval may be refused with. It has to be saved if there are none.
@@ -229,8 +237,7 @@ fn Model.switch_traffic(edit self, team: Team, at: Int) {
 fn Model.look(edit self, team: Team, at: Int, edit rng: Rng) {
   combinations = @combinations()
   parts = rng.choice(combinations) else return
-  query = parts.map(part => "{part.kind}={part.number}").join("&")
-  verdict = team.engineer.get("/orders/{@orders[at].id}/check?{query}")
+  verdict = check(team, @orders[at], parts)
   expect (verdict.int_at("faults.size") == 0) == parts.all(part => @suits(@orders[at], part))
   @orders[at].seen = Seen {
     parts,
@@ -240,6 +247,11 @@ fn Model.look(edit self, team: Team, at: Int, edit rng: Rng) {
     selection: verdict.json_at("selection"),
     figures: verdict.json_at("figures"),
   }
+}
+
+fn check(team: Team, order: Order, parts: [Part]) -> Reply {
+  query = parts.map(part => "{part.kind}={part.number}").join("&")
+  team.engineer.get("/orders/{order.id}/check?{query}")
 }
 
 // Sends one order the selection that was last seen for `seen_at`, which may be another.
@@ -274,6 +286,7 @@ fn Order.expect_approved_unless(edit self, objections: [Str], seen: Seen, reply:
   }
 
   @approved_parts = seen.parts.map(part => part.number)
+  @approved_price = price_of(seen.parts)
   @approval_ids.push(reply.int_at("id"))
   @history.push(reply.json_at("grounds"))
 }
@@ -356,6 +369,23 @@ fn Model.compare_reports(self, team: Team, number: Str) {
   expect lines_of(what_if, "items", ["order_id", "effect", "is_in_approval"]) == impacts
 }
 
+fn Model.compare_failing_approvals(self, team: Team) {
+  failing = @orders.filter(order => @objection_to_closing(order, "complete") == "approval_fails")
+  report = team.sales.get("/reports/failing-approvals")
+  expect lines_of(report, "items", ["order_id", "approval_id"])
+    == failing.map(order => "{order.id} {order.approval_ids[order.approval_ids.size - 1]}")
+
+  for i, order in failing {
+    (replacement, price_change) = match @replacement_for(order) {
+      none => ("null", "null")
+      some(parts) => (check(team, order, parts).body, "{price_of(parts) - order.approved_price}.00")
+    }
+
+    expect report.json_at("items.{i}.replacement") == replacement
+    expect report.json_at("items.{i}.price_change") == price_change
+  }
+}
+
 // Adds a second part of each kind, and a second order, to the samples.
 fn start_model(team: Team) -> Model {
   parts: List<Part> = [
@@ -387,6 +417,7 @@ test "the server agrees with a plain model" (seed: Seed) {
       model.step(team, edit rng)
       for order in model.orders.last_items(2) { model.compare_order(team, order) }
       model.compare_reports(team, model.parts[rng.below(model.parts.size)].number)
+      model.compare_failing_approvals(team)
     }
 
     for order in model.orders { model.compare_order(team, order) }

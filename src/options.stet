@@ -219,6 +219,23 @@ spec fn Verdict.outranks(self, other: Verdict) -> Bool {
   mine.brake.number < theirs.brake.number
 }
 
+// ## The option that keeps the most of some parts
+
+pub fn closest(basis: Basis, catalog: Catalog, numbers: [Text]) -> Verdict? {
+  claim (result is not none) == search.has_option(basis.demand, catalog, none)
+  claim if result is some(option) { option.is_closest(basis, catalog, numbers) }
+
+  choice = try search.closest_option(basis.demand, catalog, numbers)
+  basis.verdict_on(combination_at(catalog, choice))
+}
+
+pub spec fn Verdict.is_closest(self, basis: Basis, catalog: Catalog, numbers: [Text]) -> Bool {
+  @faults.is_empty() and any choice: Choice {
+    search.is_closest(basis.demand, catalog, choice, numbers)
+      and @describes(basis, combination_at(catalog, choice))
+  }
+}
+
 // ## One combination
 
 pub data Numbers is http.Query { motor: parts.Number, gearbox: parts.Number, brake: parts.Number }

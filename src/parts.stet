@@ -232,3 +232,28 @@ spec fn have_distinct_numbers(parts: [Part]) -> Bool {
 pub fn Part.listed<R>(self, take rating: R) -> Listed<R> {
   Listed { number: @number.value, revision: @revision, price: @price, rating }
 }
+
+// ## The inventory
+
+// The parts that are in production and some that aren't, all at their latest revisions. An approval
+// is judged by any of them, but only the catalog's can be in an option.
+pub type Inventory { pub readonly by_number: Map<Text, Part>, pub readonly catalog: Catalog }
+  claim has_exactly(@catalog, still_made(@by_number))
+
+fn Inventory.of(take by_number: Map<Text, Part>) -> Inventory {
+  Inventory { catalog: catalog_of(still_made(by_number)), by_number }
+}
+
+fn still_made(by_number: Map<Text, Part>) -> List<Part> {
+  by_number.values().filter(part => not part.is_discontinued)
+}
+
+pub spec fn Inventory.rating_of(self, number: Str) -> Rating? {
+  @by_number.get(number)?.rating.value
+}
+
+// There's no limit on discontinued parts, so it only reads those that have one of these numbers.
+pub fn inventory(edit tx: Tx, numbers: [Text]) -> Inventory {
+  rows = at_latest_revision().where("not is_discontinued or number = any({Set.of(numbers)})")
+  Inventory.of(Map.of(tx.all<Part>("select * from {rows}"), part => (part.number.value, part)))
+}

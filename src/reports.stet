@@ -8,7 +8,7 @@ import server/http { SignedIn }
 import server/verbs { Verbs }
 import ./access
 import ./coefficients
-import ./inputs { Coefficients, Duty }
+import ./inputs { Coefficients, Duty, Hundredths }
 import ./options
 import ./parts
 import ./search { Catalog, Effect }
@@ -21,12 +21,12 @@ pub fn add_routes(edit router: http.Router<Text>) {
   })
 }
 
-data Start is http.Query { after: Int = 0 }
+pub data Start is http.Query { after: Int = 0 }
 
 // If `next` isn't null, there are orders that haven't been looked at. It's the `after` for the
 // rest.
-data Report<T> { items: List<T>, next: Int? }
-Report<T: Json> is Json { writes_null = true }
+pub data Report<T> { items: List<T>, next: Int? }
+pub Report<T: Json> is Json { writes_null = true }
 
 data Dependence is Json { order_id: Int, reference: Text, has_option: Bool, sole_parts: List<Text> }
 
@@ -119,10 +119,10 @@ fn Survey.impact_on(self, order: OpenOrder, number: Str) -> Impact? {
   spec demand = Demand { duty: order.duty, coefficients: @coefficients }
   spec has_now = search.has_option(demand, @catalog, none)
   spec has_after = search.has_option(demand, @catalog, number)
-  claim (result is none) == (has_after and not order.approved_parts.has(number))
+  claim (result is none) == (has_after and not order.approved_parts().has(number))
   claim if result is some(found) {
     (found.order_id, found.reference) == (order.id, order.reference)
-      and found.is_in_approval == order.approved_parts.has(number)
+      and found.is_in_approval == order.approved_parts().has(number)
       and match found.effect {
         :loses_last_option => has_now and not has_after
         :already_without_option => not has_now
@@ -130,7 +130,7 @@ fn Survey.impact_on(self, order: OpenOrder, number: Str) -> Impact? {
       }
   }
 
-  is_in_approval = order.approved_parts.has(number)
+  is_in_approval = order.approved_parts().has(number)
   effect = try search.effect_of_losing(@demand_of(order), @catalog, number, is_in_approval)
   Impact { order_id: order.id, reference: order.reference, effect, is_in_approval }
 }
@@ -142,34 +142,81 @@ data Budget { orders: Int, time: Duration } where orders >= 1
 
 const usual_budget = Budget { orders: 10_000, time: 3s }
 
-data OpenOrder is Row { id: Int, reference: Text, duty: Duty, approved_parts: List<Text> }
+pub data OpenOrder { id: Int, reference: Text, revision: Int, duty: Duty, approval: Approved? }
 
-// All that a report needs, as it was at one moment.
+// The approval that's in force.
+pub data Approved {
+  id: Int,
+  price: Hundredths,
+  motor_number: Text,
+  gearbox_number: Text,
+  brake_number: Text,
+}
+
+pub fn OpenOrder.approved_parts(self) -> List<Text> {
+  approved = @approval else return []
+  [approved.motor_number, approved.gearbox_number, approved.brake_number]
+}
+
+// All that one of purchasing's reports needs, as it was at one moment.
 data Survey { orders: List<OpenOrder>, coefficients: Coefficients, catalog: Catalog }
 
 fn Survey.demand_of(self, order: OpenOrder) -> Demand {
   Demand { duty: order.duty, coefficients: @coefficients }
 }
 
-// It reads one order more than a page can have, to tell whether there's another page.
 fn survey_after(edit tx: Tx, after: Int) -> Survey {
   Survey {
     coefficients: coefficients.in_force(edit tx).coefficients.value,
     catalog: parts.catalog(edit tx),
-    orders: tx.all<OpenOrder>("""
-      select sales_order.*,
-        array_remove(array[motor_number, gearbox_number, brake_number], null) as approved_parts
-      from {access.orders()}
-      left join {access.approvals()} on order_id = sales_order.id and withdrawn_at is null
-      where status = 'open' and sales_order.id > {after}
-      order by sales_order.id limit {usual_budget.orders + 1}
-      """),
+    orders: open_orders_after(edit tx, after),
+  }
+}
+
+// It reads one order more than a page can have, to tell whether there's another page.
+pub fn open_orders_after(edit tx: Tx, after: Int) -> List<OpenOrder> {
+  rows = tx.all<OrderRow>("""
+    select sales_order.*, approval.id as approval_id, price, motor_number, gearbox_number, brake_number
+    from {access.orders()}
+    left join {access.approvals()} on order_id = sales_order.id and withdrawn_at is null
+    where status = 'open' and sales_order.id > {after}
+    order by sales_order.id limit {usual_budget.orders + 1}
+    """)
+  rows.map(row => OpenOrder {
+    id: row.id,
+    reference: row.reference,
+    revision: row.revision,
+    duty: row.duty,
+    approval: row.approval(),
+  })
+}
+
+// A row can't hold an optional record, so the approval's columns are each null if there's none.
+data OrderRow is Row {
+  id: Int,
+  reference: Text,
+  revision: Int,
+  duty: Duty,
+  approval_id: Int?,
+  price: Hundredths?,
+  motor_number: Text?,
+  gearbox_number: Text?,
+  brake_number: Text?,
+}
+
+fn OrderRow.approval(self) -> Approved? {
+  Approved {
+    id: try @approval_id,
+    price: try @price,
+    motor_number: try @motor_number,
+    gearbox_number: try @gearbox_number,
+    brake_number: try @brake_number,
   }
 }
 
 // Whether `next` leads on from a page that has looked at that many orders, with none skipped or
 // repeated. A page mustn't use up the survey's spare order, since there may be others beyond it.
-spec fn ends_page_after(orders: [OpenOrder], count: Int, next: Int?) -> Bool {
+pub spec fn ends_page_after(orders: [OpenOrder], count: Int, next: Int?) -> Bool {
   count <= usual_budget.orders and match next {
     none => count == orders.size
     some(id) => 1 <= count < orders.size and id == orders[count - 1].id
@@ -177,7 +224,7 @@ spec fn ends_page_after(orders: [OpenOrder], count: Int, next: Int?) -> Bool {
 }
 
 // Returns one page, with the items of those orders that have one.
-fn report_on<T: Copy + Owned>(
+pub fn report_on<T: Copy + Owned>(
   orders: [OpenOrder],
   request: http.Request,
   item_for: pure fn(OpenOrder) -> T?,

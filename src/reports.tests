@@ -95,7 +95,8 @@ test "an approval that has the part needs replacing, even once the part has gone
 
 // Each order takes a second, and the even ones are reported.
 fn page_of(ids: [Int], budget: Budget) -> (List<Int>, Int?) {
-  orders = ids.map(id => OpenOrder { id, reference: "", duty: samples.duty, approved_parts: [] })
+  orders =
+    ids.map(id => OpenOrder { id, reference: "", revision: 1, duty: samples.duty, approval: none })
   var reported = List<Int>()
   next = go_through(orders, budget, order => {
     _ = tasks.sleep(1s)

@@ -1,0 +1,66 @@
+// What open orders and their approvals are judged by, read once for a whole page of them.
+import server/db { Tx }
+import ./coefficients
+import ./inputs { Coefficients }
+import ./options { Basis, Combination, Verdict }
+import ./parts { Inventory, Part }
+import ./reports { OpenOrder }
+import ./sizing { Demand }
+
+pub data Facts { coefficients_revision: Int, coefficients: Coefficients, inventory: Inventory }
+
+// Reads all that's needed to judge those orders.
+pub fn read_for(edit tx: Tx, orders: [OpenOrder]) -> Facts {
+  in_force = coefficients.in_force(edit tx)
+  Facts {
+    coefficients_revision: in_force.revision,
+    coefficients: in_force.coefficients.value,
+    inventory: parts.inventory(edit tx, orders.flat_map(order => order.approved_parts())),
+  }
+}
+
+pub fn Facts.basis_of(self, order: OpenOrder) -> Basis {
+  claim (result.order_id, result.order_revision, result.demand.duty)
+    == (order.id, order.revision, order.duty)
+  claim (result.coefficients_revision, result.demand.coefficients)
+    == (@coefficients_revision, @coefficients)
+
+  Basis {
+    order_id: order.id,
+    order_revision: order.revision,
+    coefficients_revision: @coefficients_revision,
+    demand: Demand { duty: order.duty, coefficients: @coefficients },
+  }
+}
+
+// Judges the approved parts as completing the order does. It's none if the order has no approval.
+pub fn Facts.verdict_on_approval(self, order: OpenOrder) -> Verdict? {
+  claim (result is none) == (order.approval is none)
+  claim @has_approval_that(order, passes: true)
+    == (result is some(verdict) and verdict.faults.is_empty())
+  claim @has_approval_that(order, passes: false)
+    == (result is some(verdict) and not verdict.faults.is_empty())
+
+  approved = try order.approval
+  @basis_of(order).verdict_on(
+    Combination.of(
+      @approved_part(approved.motor_number),
+      @approved_part(approved.gearbox_number),
+      @approved_part(approved.brake_number),
+    )
+  )
+}
+
+fn Facts.approved_part(self, number: Str) -> Part {
+  @inventory.by_number.get(number) else panic("each of the orders' approved parts was read")
+}
+
+// Whether the order is approved, and its three parts pass by these ratings, or don't.
+pub spec fn Facts.has_approval_that(self, order: OpenOrder, passes: Bool) -> Bool {
+  order.approval is some(approved)
+    and @inventory.rating_of(approved.motor_number) is some(:motor(motor))
+    and @inventory.rating_of(approved.gearbox_number) is some(:gearbox(gearbox))
+    and @inventory.rating_of(approved.brake_number) is some(:brake(brake))
+    and Demand { duty: order.duty, coefficients: @coefficients }.passes(motor, gearbox, brake)
+      == passes
+}
