@@ -5,7 +5,8 @@ import ./inputs { Coefficients }
 import ./options { Basis, Combination, Verdict }
 import ./parts { Inventory, Part }
 import ./reports { OpenOrder }
-import ./sizing { Demand }
+import ./search
+import ./sizing { Demand, Fault }
 
 pub data Facts { coefficients_revision: Int, coefficients: Coefficients, inventory: Inventory }
 
@@ -33,6 +34,10 @@ pub fn Facts.basis_of(self, order: OpenOrder) -> Basis {
   }
 }
 
+pub fn Facts.has_option(self, order: OpenOrder) -> Bool {
+  search.find_option(@basis_of(order).demand, @inventory.catalog, none) is not none
+}
+
 // Judges the approved parts as completing the order does. It's none if the order has no approval.
 pub fn Facts.verdict_on_approval(self, order: OpenOrder) -> Verdict? {
   claim (result is none) == (order.approval is none)
@@ -49,6 +54,11 @@ pub fn Facts.verdict_on_approval(self, order: OpenOrder) -> Verdict? {
       @approved_part(approved.brake_number),
     )
   )
+}
+
+// An order that has no approval has no faults.
+pub fn Facts.faults_of(self, order: OpenOrder) -> List<Fault> {
+  @verdict_on_approval(order)?.faults else []
 }
 
 fn Facts.approved_part(self, number: Str) -> Part {

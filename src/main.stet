@@ -18,6 +18,7 @@ import ./failing_approvals
 import ./options
 import ./orders
 import ./parts
+import ./previews
 import ./reports
 
 // The claims on `approve` would say nothing of another route that wrote an approval.
@@ -39,6 +40,7 @@ fn add_routes(edit router: http.Router<Text>) {
   approvals.add_routes(edit router)
   reports.add_routes(edit router)
   failing_approvals.add_routes(edit router)
+  previews.add_routes(edit router)
   router.health("/healthz", () => true)
 }
 

@@ -6,9 +6,7 @@ import random { Rng }
 import server/scenarios { Reply }
 import ./inputs { Brake, Coefficients, Duty, Gearbox, Kind, Motor, Rating, TrafficFactors }
 import ./samples { brake, gearbox, motor }
-import ./scenes {
-  Team, add_order, add_part, replace_approval, revise_coefficients, revise_part, with_samples,
-}
+import ./scenes { Team, add_order, add_part, replace_approval, revision_body, with_samples }
 
 with scenarios
 
@@ -148,6 +146,26 @@ fn Model.objection_to_closing(self, order: Order, verb: Str) -> Str? {
   if now.all(part => @suits(order, part)) { none } else { "approval_fails" }
 }
 
+fn Model.is_failing(self, order: Order) -> Bool {
+  @objection_to_closing(order, "complete") == "approval_fails"
+}
+
+fn Model.effects_since(self, before: Model, order: Order) -> List<Text> {
+  if not order.is_open { return [] }
+  of_approval: List<Text> = match (before.is_failing(order), @is_failing(order)) {
+    (false, true) => ["approval_breaks"]
+    (true, false) => ["approval_recovers"]
+    else => []
+  }
+
+  match (before.options(order).size, @options(order).size) {
+    (0, 0) => of_approval
+    (_, 0) => of_approval + ["loses_last_option"]
+    (0, _) => of_approval + ["gains_first_option"]
+    else => of_approval
+  }
+}
+
 // ## Steps
 
 // A step is for one of the last two orders, so that closed ones get some too.
@@ -199,8 +217,10 @@ fn Model.change_something(edit self, team: Team, order: Int, edit rng: Rng) {
 
 fn Model.revise(edit self, team: Team, at: Int, grade: Grade, price: Int) {
   part = Part { ..@parts[at], revision: @parts[at].revision + 1, grade, price }
-  expect revise_part(team.engineer, part.number, part.rating(), inputs.Price(price)).status() == 201
+  before = copy self
   @parts[at] = part
+  body = revision_body(part.number, part.rating(), inputs.Price(price))
+  @preview_and_save(team, before, "/parts/{part.number}/revisions", body)
 }
 
 fn Model.set_discontinued(edit self, team: Team, at: Int, is_discontinued: Bool) {
@@ -210,6 +230,7 @@ fn Model.set_discontinued(edit self, team: Team, at: Int, is_discontinued: Bool)
 }
 
 fn Model.change_coefficients(edit self, team: Team) {
+  before = copy self
   @coefficients_revision += 1
   traffic_factors = TrafficFactors {
     light: 1,
@@ -217,10 +238,23 @@ fn Model.change_coefficients(edit self, team: Team) {
     heavy: if @has_heavy_margin() { 1.5 } else { 1.2 },
   }
 
-  expect revise_coefficients(team.engineer, Coefficients {
-    ..samples.coefficients,
-    traffic_factors,
-  }).status() == 201
+  body = json.encode(Coefficients { ..samples.coefficients, traffic_factors })
+  @preview_and_save(team, before, "/coefficients/revisions", body)
+}
+
+// The model has made the revision already, so the preview has to tell how it differs from before.
+fn Model.preview_and_save(self, team: Team, before: Model, path: Str, body: Str) {
+  affected = @orders.filter(order => not @effects_since(before, order).is_empty())
+  preview = team.engineer.post("{path}/preview", body)
+  expect lines_of(preview, "items", ["order_id", "effects"])
+    == affected.map(order => "{order.id} {json.encode(@effects_since(before, order))}")
+  expect team.engineer.post(path, body).status() == 201
+
+  failing = lines_of(team.sales.get("/reports/failing-approvals"), "items", ["order_id", "faults"])
+  for i, order in affected {
+    faults = preview.json_at("items.{i}.faults")
+    expect if @is_failing(order) { failing.has("{order.id} {faults}") } else { faults == "[]" }
+  }
 }
 
 fn Model.switch_traffic(edit self, team: Team, at: Int) {
@@ -370,7 +404,7 @@ fn Model.compare_reports(self, team: Team, number: Str) {
 }
 
 fn Model.compare_failing_approvals(self, team: Team) {
-  failing = @orders.filter(order => @objection_to_closing(order, "complete") == "approval_fails")
+  failing = @orders.filter(order => @is_failing(order))
   report = team.sales.get("/reports/failing-approvals")
   expect lines_of(report, "items", ["order_id", "approval_id"])
     == failing.map(order => "{order.id} {order.approval_ids[order.approval_ids.size - 1]}")

@@ -90,7 +90,7 @@ fn list_revisions(
 }
 
 data NewPart is Json { number: Number, name: Name, price: Price, rating: Rating }
-data NewRevision is Json { name: Name, price: Price, rating: Rating }
+pub data NewRevision is Json { name: Name, price: Price, rating: Rating }
 
 fn add_part(engineer: Engineer, edit tx: Tx, new: NewPart) -> Created<Part> {
   _ = tx.execute_one<Text>("""
@@ -105,16 +105,28 @@ fn add_part(engineer: Engineer, edit tx: Tx, new: NewPart) -> Created<Part> {
 }
 
 fn revise(engineer: Engineer, edit tx: Tx, number: Number, new: NewRevision) -> Created<Part> {
+  revision = part_to_revise(edit tx, number, new).revision + 1
+  tx.must_change(
+    "update {access.parts_for(engineer)} set revision = {revision} where number = {number}"
+  )
+  Created(add_revision(engineer, edit tx, number, revision, new))
+}
+
+fn part_to_revise(edit tx: Tx, number: Str, new: NewRevision) -> Part {
   part = error.found(find(edit tx, number))
   if new.rating.kind() != part.rating.value.kind() {
     fail error.conflict("A part can't change its kind.", code: "wrong_kind")
   }
 
-  revision = part.revision + 1
-  tx.must_change(
-    "update {access.parts_for(engineer)} set revision = {revision} where number = {number}"
-  )
-  Created(add_revision(engineer, edit tx, number, revision, new))
+  part
+}
+
+// Fails as `revise` would, and saves nothing.
+pub fn check_revision(edit tx: Tx, number: Str, new: NewRevision) {
+  _ = part_to_revise(edit tx, number, new)
+
+  // Text that the database can't store, such as a NUL, is only refused once it's sent.
+  _ = tx.one<Bool>("select {new.name}::text is null or {json.AsText(new.rating)}::jsonb is null")
 }
 
 fn add_revision(
@@ -256,4 +268,26 @@ pub spec fn Inventory.rating_of(self, number: Str) -> Rating? {
 pub fn inventory(edit tx: Tx, numbers: [Text]) -> Inventory {
   rows = at_latest_revision().where("not is_discontinued or number = any({Set.of(numbers)})")
   Inventory.of(Map.of(tx.all<Part>("select * from {rows}"), part => (part.number.value, part)))
+}
+
+// The inventory as it would be after a revision of that part. It may not have the part, if that's
+// discontinued.
+pub fn Inventory.with_rating(self, number: Str, rating: Rating) -> Inventory {
+  claim result.is_rerated(self, number, rating)
+
+  var by_number = copy @by_number
+  if edit by_number.get(number) is some(part) { part.rating = json.AsText(rating) }
+  Inventory.of(by_number)
+}
+
+// Whether that part has that rating, and all else is as before, including what's discontinued.
+pub spec fn Inventory.is_rerated(self, before: Inventory, number: Str, rating: Rating) -> Bool {
+  every key: Text {
+    match (before.by_number.get(key), @by_number.get(key)) {
+      (none, none) => true
+      (some(was), some(part)) => part == Part { ..was, rating: part.rating }
+        and part.rating.value == if key == number { rating } else { was.rating.value }
+      else => false
+    }
+  }
 }

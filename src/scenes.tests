@@ -34,9 +34,12 @@ pub fn add_part(by: TestClient, number: Str, rating: Rating, price: Price = 100)
   by.post("/parts", body.put("rating", rating).finish())
 }
 
+pub fn revision_body(number: Str, rating: Rating, price: Price = 100) -> Text {
+  json.object().put("name", "Revised {number}").put("price", price).put("rating", rating).finish()
+}
+
 pub fn revise_part(by: TestClient, number: Str, rating: Rating, price: Price = 100) -> Reply {
-  body = json.object().put("name", "Revised {number}").put("price", price).put("rating", rating)
-  by.post("/parts/{number}/revisions", body.finish())
+  by.post("/parts/{number}/revisions", revision_body(number, rating, price))
 }
 
 pub fn add_order(by: TestClient, reference: Str, duty: Duty = samples.duty) -> Reply {

@@ -289,7 +289,7 @@ pub spec fn has_option(demand: Demand, catalog: Catalog, without: Str?) -> Bool 
 }
 
 // Returns any one option that does without the part of that number.
-fn find_option(demand: Demand, catalog: Catalog, without: Str?) -> Choice? {
+pub fn find_option(demand: Demand, catalog: Catalog, without: Str?) -> Choice? {
   claim if result is some(choice) { is_option_without(demand, catalog, choice, without) }
   claim (result is not none) == has_option(demand, catalog, without)
 
