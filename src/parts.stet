@@ -257,17 +257,31 @@ fn Inventory.of(take by_number: Map<Text, Part>) -> Inventory {
 }
 
 fn still_made(by_number: Map<Text, Part>) -> List<Part> {
-  by_number.values().filter(part => not part.is_discontinued)
+  by_number.filter_map((_, part) => if part.is_discontinued { none } else { part })
 }
 
 pub spec fn Inventory.rating_of(self, number: Str) -> Rating? {
   @by_number.get(number)?.rating.value
 }
 
+// A page's approvals can have 30,000 parts, and decoding that many at once nears a request's CPU
+// limit.
+const batch_size = 2_000
+
 // There's no limit on discontinued parts, so it only reads those that have one of these numbers.
 pub fn inventory(edit tx: Tx, numbers: [Text]) -> Inventory {
-  rows = at_latest_revision().where("not is_discontinued or number = any({Set.of(numbers)})")
-  Inventory.of(Map.of(tx.all<Part>("select * from {rows}"), part => (part.number.value, part)))
+  var by_number =
+    Map.of(tx.all<Part>("select * from {in_production()}"), part => (part.number.value, part))
+  others = Set.of(numbers.filter(number => not by_number.has(number))).keys()
+  for batch in others.chunks(batch_size) {
+    // With `= any`, Postgres may compare every part with the whole batch.
+    rows = at_latest_revision().where("number in (select unnest({batch}::text[]))")
+    for part in take tx.all<Part>("select * from {rows}") {
+      by_number.put(copy part.number.value, part)
+    }
+  }
+
+  Inventory.of(by_number)
 }
 
 // The inventory as it would be after a revision of that part. It may not have the part, if that's

@@ -1,0 +1,132 @@
+#!/usr/bin/env python3
+"""Previews, revises, reports and replaces with more than a page of approved orders, each on three
+discontinued parts of its own. That's the most parts that a page can read.
+
+With a small catalog every order is listed, which is the longest reply. Then the catalog is filled,
+which makes the longest searches."""
+import os
+import subprocess
+import time
+
+from harness import call, hire, running_server
+
+PARTS = 200
+ORDERS = 10_050
+REPORT = "/reports/failing-approvals"
+MOUNT = "X" * 40
+RATINGS = {
+    "M": {"kind": "motor", "torque_nm": 110, "speed_rpm": 960, "inertia_kg_m2": 0.9,
+          "gearbox_mount": MOUNT, "brake_mount": MOUNT},
+    "G": {"kind": "gearbox", "ratio": 70, "efficiency": 0.9, "max_output_torque_nm": 9000, "motor_mount": MOUNT},
+    "B": {"kind": "brake", "torque_nm": 105, "motor_mount": MOUNT},
+}
+DUTY = {"height_m": 4.5, "width_m": 1, "speed_m_s": 0.5, "traffic": "light"}
+
+
+def coefficients(max_m):
+    return {
+        "sprocket_radius_m": 0.35, "steps_kg_per_m2": 400, "passengers_kg_per_m2": 600, "friction": 0.02,
+        "traffic_factors": {"light": 1, "medium": 1.2, "heavy": 1.5}, "speed_tolerance": 0.05,
+        "stop_ranges": [{"up_to_speed_m_s": (451 + n) / 1000, "min_m": 0.2, "max_m": max_m} for n in range(50)],
+    }
+
+
+def number(prefix, n):
+    return f"{prefix}{n:039}"
+
+
+def revision(prefix, price, **changes):
+    return {"name": "n" * 200, "price": price, "rating": {**RATINGS[prefix], **changes}}
+
+
+def page(path, body=None, after=0):
+    started, method = time.monotonic(), "GET" if body is None else "POST"
+    reply = call(engineer, method, f"{path}?after={after}", body)
+    print(f"{time.monotonic() - started:6.2f} s  {len(reply['items']):5} items  {method} {path}", flush=True)
+    return reply
+
+
+def all_pages(path, body=None, after=0):
+    items = []
+    while after is not None:
+        reply = page(path, body, after)
+        items += reply["items"]
+        after = reply["next"]
+    return items
+
+
+def expect_every_order(items, field, value):
+    assert [item["order_id"] for item in items] == list(range(1, ORDERS + 1))
+    assert all(item[field] == value for item in items)
+
+
+def sql(statements):
+    subprocess.run(["psql", "--quiet", os.environ["DATABASE_URL"], "--command", statements], check=True)
+
+
+def copy_first_order():
+    """Gives each copy of the order a copy of its approval, on copies of its three parts."""
+    copies = f"generate_series(2, {ORDERS}) n"
+    suffix = "'-' || lpad(n::text, 38, '0')"
+    originals = f"part_revision where number in {tuple(number(prefix, 0) for prefix in 'MGB')}"
+    sql(f"""
+        insert into part (number, revision) select left(number, 1) || {suffix}, 1 from {copies}, {originals};
+        insert into part_revision (number, revision, name, price, rating, made_by)
+        select left(number, 1) || {suffix}, 1, name, price, rating, made_by from {copies}, {originals};
+        insert into sales_order (reference, height_m, width_m, speed_m_s, traffic, made_by)
+        select lpad(n::text, 100, 'r'), height_m, width_m, speed_m_s, traffic, made_by
+        from sales_order, {copies} order by n;
+        analyze part, part_revision, sales_order;
+        insert into approval
+        select nextval('approval_id_seq'), n, 1, 1, 'M' || {suffix}, 1, 'G' || {suffix}, 1, 'B' || {suffix}, 1,
+          height_m, width_m, speed_m_s, traffic, price, needed_torque_nm, delivered_torque_nm,
+          running_speed_m_s, empty_stop_m, loaded_stop_m, min_stop_m, max_stop_m, approved_by
+        from approval, {copies};
+        analyze approval""")
+
+
+def produce_only(count):
+    """Discontinues all but that many parts of each kind, and all that were approved at the start."""
+    numbers = tuple(number(prefix, n) for prefix in "MGB" for n in range(1, count + 1))
+    sql(f"update part set is_discontinued = not is_discontinued where is_discontinued = (number in {numbers})")
+
+
+with running_server():
+    engineer, sales = hire("engineer"), hire("sales")
+    call(engineer, "POST", "/coefficients/revisions", coefficients(max_m=1))
+    for prefix in "MGB":
+        call(engineer, "POST", "/parts", {"number": number(prefix, 0), **revision(prefix, 1000)})
+    call(sales, "POST", "/orders", {"reference": "first", "duty": DUTY})
+    call(engineer, "POST", "/orders/1/approval", call(engineer, "GET", "/orders/1/options")["options"][0]["selection"])
+    for prefix in "MGB":
+        call(engineer, "POST", f"/parts/{number(prefix, 0)}/discontinue")
+
+    # Prices fall as the numbers rise, so that a search keeps finding better options.
+    for n in range(1, PARTS + 1):
+        for prefix, changes in [("M", {}), ("G", {}), ("B", {"torque_nm": 115})]:
+            call(engineer, "POST", "/parts", {"number": number(prefix, n), **revision(prefix, 1000 - n, **changes)})
+    copy_first_order()
+    produce_only(1)
+    assert all_pages(REPORT) == []
+
+    # The approved brakes stop in 0.593 m, and those in production are stronger.
+    stricter = coefficients(max_m=0.55)
+    expect_every_order(all_pages("/coefficients/revisions/preview", stricter), "effects", ["approval_breaks"])
+    call(engineer, "POST", "/coefficients/revisions", stricter)
+    expect_every_order(all_pages(REPORT), "price_change", -3)
+    preview_brake = f"/parts/{number('B', 1)}/revisions/preview"
+    expect_every_order(all_pages(preview_brake, revision("B", 1)), "effects", ["loses_last_option"])
+
+    # All 8,000,000 combinations pass, and none keeps an approved part.
+    produce_only(PARTS)
+    failing = page(REPORT)["items"][0]
+    assert failing["order_id"] == 1 and failing["price_change"] == -3 * PARTS
+    body = {"replaces": failing["approval_id"], "selection": failing["replacement"]["selection"]}
+    assert call(engineer, "POST", "/orders/1/approval/replacement", body)["grounds"]["price"] == 3 * (1000 - PARTS)
+
+    # Now every motor suits every gearbox, and every brake is too weak, before a preview and after.
+    last_two = ORDERS - 2
+    call(engineer, "POST", "/coefficients/revisions", coefficients(max_m=0.3))
+    assert all_pages(preview_brake, revision("B", 1), last_two) == []
+    assert all_pages("/coefficients/revisions/preview", coefficients(max_m=0.31), last_two) == []
+    assert [item["replacement"] for item in all_pages(REPORT, after=last_two)] == [None, None]
