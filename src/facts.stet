@@ -12,6 +12,14 @@ pub data Facts { coefficients_revision: Int, coefficients: Coefficients, invento
 
 // Reads all that's needed to judge those orders.
 pub fn read_for(edit tx: Tx, orders: [OpenOrder]) -> Facts {
+  claim if succeeds {
+    last coefficients.in_force(_) returned current
+      and (result.coefficients_revision, result.coefficients)
+        == (current.revision, current.coefficients.value)
+      and last parts.inventory(_, _) returned inventory
+      and result.inventory == inventory
+  }
+
   in_force = coefficients.in_force(edit tx)
   Facts {
     coefficients_revision: in_force.revision,

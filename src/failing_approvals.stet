@@ -5,7 +5,7 @@ import server/http { SignedIn }
 import server/verbs { Verbs }
 import ./facts { Facts }
 import ./inputs { Hundredths }
-import ./options { Verdict }
+import ./options { Selection, Verdict }
 import ./reports { OpenOrder, Report, Start }
 import ./search
 import ./sizing { Fault, Figures }
@@ -58,6 +58,14 @@ fn failure_of(order: OpenOrder, now: Facts) -> Failing? {
           and approved.price + change == option.price
           and option.is_closest(now.basis_of(order), now.inventory.catalog, order.approved_parts())
       }
+  }
+
+  // Nobody is told to buy a part that's discontinued, or is shown an old revision of one.
+  claim if result is some(found) and found.replacement is some(option) {
+    Selection { motor, gearbox, brake, .. } = option.selection
+    now.inventory.can_supply(motor.number, motor.revision)
+      and now.inventory.can_supply(gearbox.number, gearbox.revision)
+      and now.inventory.can_supply(brake.number, brake.revision)
   }
 
   approved = try order.approval

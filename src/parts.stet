@@ -257,7 +257,17 @@ fn Inventory.of(take by_number: Map<Text, Part>) -> Inventory {
 }
 
 fn still_made(by_number: Map<Text, Part>) -> List<Part> {
+  claim every part in result { not part.is_discontinued and by_number.values().has(part) }
+  claim every _, part in by_number { part.is_discontinued or result.has(part) }
+
   by_number.filter_map((_, part) => if part.is_discontinued { none } else { part })
+}
+
+// Whether a part is in production, and that's its latest revision.
+pub spec fn Inventory.can_supply(self, number: Str, revision: Int) -> Bool {
+  any part in @by_number.values() {
+    not part.is_discontinued and part.number.value == number and part.revision == revision
+  }
 }
 
 pub spec fn Inventory.rating_of(self, number: Str) -> Rating? {

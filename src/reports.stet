@@ -154,6 +154,12 @@ pub data Approved {
 }
 
 pub fn OpenOrder.approved_parts(self) -> List<Text> {
+  claim every number: Text {
+    result.has(number)
+      == (@approval is some(it)
+        and (number == it.motor_number or number == it.gearbox_number or number == it.brake_number))
+  }
+
   approved = @approval else return []
   [approved.motor_number, approved.gearbox_number, approved.brake_number]
 }

@@ -174,11 +174,11 @@ fn kept<R>(part: Listed<R>, numbers: [Text]) -> Int {
 }
 
 // How many of a choice's three parts have one of those numbers.
-pub spec fn count_kept(catalog: Catalog, choice: Choice, numbers: [Text]) -> Int {
+spec fn count_kept(catalog: Catalog, choice: Choice, numbers: [Text]) -> Int {
   motor = catalog.motors.get(choice.motor) else return 0
   gearbox = catalog.gearboxes.get(choice.gearbox) else return 0
   brake = catalog.brakes.get(choice.brake) else return 0
-  kept(motor, numbers) + kept(gearbox, numbers) + kept(brake, numbers)
+  [motor.number, gearbox.number, brake.number].count(number => numbers.has(number))
 }
 
 // Whether a choice is the option that keeps the most of those parts. A tie goes as in the ranking.
