@@ -43,5 +43,5 @@ None.
 - An order's reference is unique, and never changes.
 - The admin manages accounts and can read everything, but can't do another role's job. An account's role never changes.
 - A write that's under way when its token is replaced or revoked can still be saved, up to a few seconds later.
-- A write that keeps colliding with others gets 503, saves nothing and can be sent again. That includes a completion or a replacement, but it takes hundreds of revisions a second.
+- A write that keeps colliding with others gets 503, saves nothing and can be sent again. That includes a completion, but it takes hundreds of revisions a second.
 - Nothing is ever deleted.

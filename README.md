@@ -1,6 +1,6 @@
 # Escalator Drive Combinations
 
-An HTTP service on Postgres that ranks the motor, gearbox and brake combinations for an escalator, records which one an engineer approved, and tells purchasing which open orders would have no option if a part were discontinued. The ratings and formulas are invented, and are no substitute for a safety standard's calculation. NOTES.md has the rules.
+An HTTP service on Postgres that ranks the motor, gearbox and brake combinations for an escalator, records which one an engineer approved, shows which approvals a revision breaks, and tells purchasing which open orders would have no option if a part were discontinued. The ratings and formulas are invented, and are no substitute for a safety standard's calculation. NOTES.md has the rules.
 
 ## Running it
 
@@ -44,6 +44,21 @@ api "$EVE" /orders/1/approval --json "$(api "$EVE" /orders/1/options | jq '.opti
 api "$PAT" '/reports/discontinuation?part=B1'              # Mall: loses_last_option
 ```
 
+Now both brakes are re-rated. Eve previews B1's revision, saves it, finds the approval that it broke, and replaces that.
+
+```sh
+brake() { echo "{\"name\": \"$1\", \"price\": $2,
+  \"rating\": {\"kind\": \"brake\", \"torque_nm\": $3, \"motor_mount\": \"B20\"}}"; }
+api "$EVE" /parts/B2/revisions --json "$(brake 'Large drum brake' 520 100)"
+
+api "$EVE" /parts/B1/revisions/preview --json "$(brake 'Drum brake' 450 80)"  # Mall: approval_breaks
+api "$EVE" /parts/B1/revisions --json "$(brake 'Drum brake' 450 80)"
+api "$EVE" /reports/failing-approvals  # Mall: brake_too_weak. M1, G1 and B2 cost 70.00 more
+api "$EVE" /orders/1/approval/replacement --json "$(api "$EVE" /reports/failing-approvals |
+  jq '.items[0] | {replaces: .approval_id, selection: .replacement.selection}')"
+api "$SAM" /orders/1/complete -X POST
+```
+
 ## Routes
 
 Every route but `/healthz` takes a bearer token. A route with no role beside it is for anyone who has one.
@@ -54,9 +69,11 @@ Every route but `/healthz` takes a bearer token. A route with no role beside it 
 | `POST`, `DELETE /accounts/:id/token` | admin | Replaces or revokes a token. For account 1, change `ADMIN_TOKEN` and restart instead |
 | `GET /coefficients`, `/coefficients/revisions` | | The coefficients in force, or all that there have been |
 | `POST /coefficients/revisions` | engineer | Puts new coefficients in force |
+| `POST /coefficients/revisions/preview` | engineer | Open orders that those coefficients would affect. It saves nothing |
 | `GET /parts?kind=`, `/parts/:number`, `/parts/:number/revisions` | | Parts at their latest revision, or one's history |
 | `POST /parts` | engineer | Adds a part |
 | `POST /parts/:number/revisions` | engineer | Gives it a new `name`, `price` and `rating` |
+| `POST /parts/:number/revisions/preview` | engineer | Open orders that this revision would affect. It saves nothing |
 | `POST /parts/:number/discontinue`, `/reinstate` | engineer, purchasing | Takes it out of production, or puts it back |
 | `GET /orders?status=&reference=`, `/orders/:id` | | Orders |
 | `POST /orders`, `PUT /orders/:id/duty` | sales | Enters an order, or changes its escalator |
@@ -64,15 +81,32 @@ Every route but `/healthz` takes a bearer token. A route with no role beside it 
 | `GET /orders/:id/options?limit=` | | The combinations that pass, cheapest first: 20, or up to 1,000. `has_more` says if others do |
 | `GET /orders/:id/check?motor=&gearbox=&brake=` | | One combination's figures and `faults` |
 | `POST`, `DELETE /orders/:id/approval` | engineer | Approves the `selection` of one of that order's options, or withdraws the approval |
+| `POST /orders/:id/approval/replacement` | engineer | Withdraws the approval whose id is `replaces` and approves the `selection`, in one step |
 | `GET /orders/:id/approval`, `/approvals` | | The approval in force, or all that there have been |
 | `GET /reports/sole-parts` | | Open orders that can't do without some part, or have no option at all |
 | `GET /reports/discontinuation?part=` | | Open orders that would be affected if that part went |
+| `GET /reports/failing-approvals` | | Open orders whose completion would get `approval_fails`, each with a replacement |
 
-**Completing judges the approved parts again,** as `check` does, at their latest revisions and under the coefficients in force. A discontinued part is judged like any other. If they have any fault, the answer is 409 `approval_fails`, its `error` names each fault, and nothing changes. An engineer can then withdraw the approval and approve another selection, or sales can cancel.
+**Completing judges the approved parts again,** as `check` does, at their latest revisions and under the coefficients in force. A discontinued part is judged like any other. If they have any fault, the answer is 409 `approval_fails`, its `error` names each fault, and nothing changes. An engineer can then replace the approval, or sales can cancel.
+
+**The report of failing approvals** gives each order's `order_id`, `reference` and `approval_id`, and the `faults` and `figures` of its approved parts as they're judged now. Its `replacement` is the option that keeps the most of those three parts, however far down it ranks, and a tie goes as in the ranking. `price_change` is its price less the one that the approval recorded. Both are null if the order has no option.
+
+**A preview** takes the revision's own body, and refuses what the revision would. A discontinued part stays discontinued in it. It lists each open order that would have any of these `effects`, in this order, with the `faults` that its approved parts would then have, if it has any:
+
+| Effect | Now | After the revision |
+|-|-|-|
+| `approval_breaks` | Its approval passes | It would fail |
+| `approval_recovers` | Its approval fails | It would pass |
+| `loses_last_option` | It has an option | It would have none |
+| `gains_first_option` | It has none | It would have one |
+
+A revision is accepted however many approvals it breaks, and withdraws none.
+
+**Any approval in force can be replaced,** failing or not, by any of the order's options. The answer is 201 with the new approval, and the old one stays in the history, withdrawn by that engineer. It's refused with 409 `order_closed`, then `not_approved`, then `approval_changed` if `replaces` isn't the order's approval in force, and then as approving that selection would be. A refusal changes nothing.
 
 An `effect` in the discontinuation report is `loses_last_option`, `already_without_option`, or `needs_new_approval` if the order has other options but was approved with that part.
 
-**Lists and reports come in pages.** While a reply has a `next` that isn't null, pass it as `after` for the rest. A report's page ends after 10,000 orders or 3 seconds, so it can be empty and still have a `next`.
+**Lists, reports and previews come in pages.** While a reply has a `next` that isn't null, pass it as `after` in the query for the rest, with the same body for a preview. Reports and previews go by order id, and get 409 `no_coefficients` until there are some. Their pages end after 10,000 orders or 3 seconds, so one can be empty and still have a `next`.
 
 A refusal is `{"error": …}`, often with a `code` or a `field`. A write can be repeated safely under an `Idempotency-Key` header. src/inputs.stet has each number's range and decimal places.
 
@@ -105,8 +139,11 @@ These take π as 355/113. A stop is worked out from the exact speed, but the tol
 - A ranking has only combinations that pass, each with its own revisions, price and figures, cheapest first. One is left out only if the list is full, has none that's dearer and says `has_more`.
 - As long as no two parts share a number, which the database sees to, a tie goes by part number, no option is listed twice, and `has_more` is only true if one was left out.
 - The sole-parts report lists an order exactly when it has no option or can't do without some part, and names just those parts. The discontinuation report lists one exactly when it would have no option or its approval has the part, with the right `effect`.
-- A report's page goes through the loaded orders in turn. It has a `next` exactly when it stopped short of their end, and that's the last order that it looked at.
+- The report of failing approvals lists an order exactly when it has an approval whose three parts' ratings don't pass for its duty, which is the test that completing makes. There's a `replacement` exactly when the order has an option. It passes, has only parts that are in production, and names the revisions that were read. No option keeps more of the approved parts, and none that keeps as many is cheaper, or costs the same and comes earlier in the catalog. `price_change` is its price less the approval's.
+- A preview compares what was read with a copy in which just that part's rating, or just the coefficients, are the new ones, so a discontinued part stays out of the options. An order has each effect exactly when the table above says, is listed exactly when it has one, and has `faults` exactly when its approval would fail. The compiler checks that a preview saves nothing.
+- A report's or a preview's page goes through the loaded orders in turn. It has a `next` exactly when it stopped short of their end, and that's the last order that it looked at.
 - The check before an approval accepts a selection exactly when it passes and names the order and the revisions that were read. What's sent to be saved has that order, those revisions, and their price and figures, and none of the parts was read as discontinued. Only approving and withdrawing can write to approvals.
+- Replacing only withdraws after it has read the approval that `replaces` names as the order's one in force, and only succeeds if approving the selection did.
 - Closing an order as completed always follows reading its approval, that approval's three parts and the coefficients in the same transaction, and those ratings pass for its duty. The only other writes to orders enter one or change its duty.
 - Once an order has been read as open, the check before completing it only refuses if it has no approval, those ratings fail, or a read fails.
 
@@ -121,10 +158,13 @@ A proof doesn't see what a SQL statement does, or how a reply is written as JSON
 The database doesn't stop a write that goes around the service from setting a part back to an older revision, deleting an order that was never approved, or completing one whose approved parts now fail. No route does any of those.
 
 **Only tested:**
-- The SQL that loads the current parts, coefficients, open orders and approvals, and the replies' JSON. Besides examples, src/model.tests takes random steps on the server and on a plain model, and compares the two after each.
+- The SQL that loads the current parts, coefficients, open orders and approvals, the pairing of each open order with its approval and each part with its number, and the replies' JSON. Besides examples, src/model.tests takes random steps on the server and on a plain model, and compares the two after each.
 - That the formulas agree with a textbook's, in floats.
 - Which `faults` a failing combination is given, and that a refused completion names each. It's proved only that the combination gets at least one.
+- That the report of failing approvals shows the approved parts' `figures`, and the order of a preview's `effects`.
+- That a preview refuses what the revision would, and agrees with what saving it then does. The model previews each revision before it saves it.
+- That a suggested replacement is accepted, which code a refused one gets, and that a refusal undoes the withdrawal, which rests on their being one transaction.
 - Who may do what, and that a replaced or revoked token stops working.
-- Requests that race. src/races.tests and test/overtaken.py race an approval, and a completion, against the changes that it rests on.
+- Requests that race. src/races.tests and test/overtaken.py race an approval, a replacement and a completion against the changes that each rests on, and two replacements against each other.
 
-With the most parts allowed, and all 8,000,000 combinations passing, a ranking takes a second or two.
+With the most parts allowed, and all 8,000,000 combinations passing, a ranking takes a second or two. A replacement that keeps two parts is found in about a millisecond. The slowest order is one for which every motor suits every gearbox and no brake will do, which takes about a second in a report and two in a preview.

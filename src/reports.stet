@@ -1,5 +1,6 @@
 // Purchasing's questions: which open orders depend on a part that has no alternative, and what
-// would happen to them if a part were discontinued.
+// would happen to them if a part were discontinued. The report of failing approvals and the
+// previews share its way of going through the open orders.
 import error
 import json { Json }
 import sql { Row }
