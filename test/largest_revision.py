@@ -124,6 +124,18 @@ with running_server():
     body = {"replaces": failing["approval_id"], "selection": failing["replacement"]["selection"]}
     assert call(engineer, "POST", "/orders/1/approval/replacement", body)["grounds"]["price"] == 3 * (1000 - PARTS)
 
+    # The dearest motor and gearbox are kept, though millions of options outrank any that has both.
+    dearest = f"motor={number('M', 1)}&gearbox={number('G', 1)}&brake={number('B', 1)}"
+    body = {
+        "replaces": call(engineer, "GET", f"/orders/{ORDERS}/approval")["id"],
+        "selection": call(engineer, "GET", f"/orders/{ORDERS}/check?{dearest}")["selection"],
+    }
+    call(engineer, "POST", f"/orders/{ORDERS}/approval/replacement", body)
+    call(engineer, "POST", f"/parts/{number('B', 1)}/revisions", revision("B", 1))
+    [failing] = all_pages(REPORT, after=ORDERS - 1)
+    suggested = [failing["replacement"]["selection"][kind]["number"] for kind in ["motor", "gearbox", "brake"]]
+    assert suggested == [number("M", 1), number("G", 1), number("B", PARTS)]
+
     # Now every motor suits every gearbox, and every brake is too weak, before a preview and after.
     last_two = ORDERS - 2
     call(engineer, "POST", "/coefficients/revisions", coefficients(max_m=0.3))

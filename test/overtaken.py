@@ -39,10 +39,10 @@ def locked(table, row_id):
         yield
 
 
-def wait_until_held_up():
+def wait_until_held_up(requests=1):
     query = "select count(*) from pg_stat_activity where datname = current_database() and wait_event_type = 'Lock'"
     deadline = time.monotonic() + 30
-    while int(subprocess.check_output([*PSQL, "--command", query])) == 0:
+    while int(subprocess.check_output([*PSQL, "--command", query])) < requests:
         assert time.monotonic() < deadline, "the request never reached the lock"
         time.sleep(0.01)
 
@@ -83,6 +83,25 @@ def replace_during(name, change):
     assert call(sales, "GET", f"{order}/approval") == (reply if status == 201 else first)
     print(f"{name}: {status} {reply.get('code', '')}", flush=True)
     return status, reply.get("code")
+
+
+def replace_twice_at_once():
+    """Has two engineers both find the approval in force before either can withdraw it."""
+    order = "/orders/{id}".format(**call(sales, "POST", "/orders", {"reference": "twice", "duty": DUTY}))
+    seen = call(approver, "GET", f"{order}/options")["options"][0]["selection"]
+    first = call(approver, "POST", f"{order}/approval", seen)
+    with concurrent.futures.ThreadPoolExecutor() as threads:
+        with locked("approval", first["id"]):
+            body = {"replaces": first["id"], "selection": seen}
+            sent = [
+                threads.submit(send, engineer, "POST", f"{order}/approval/replacement", body)
+                for engineer in [approver, colleague]
+            ]
+            wait_until_held_up(2)
+        replies = dict(request.result() for request in sent)
+
+    assert sorted(replies) == [201, 409] and replies[409]["code"] == "approval_changed"
+    assert call(sales, "GET", f"{order}/approvals")["items"][1:] == [replies[201]]
 
 
 def complete_during(name, path, revision):
@@ -151,6 +170,7 @@ with running_server():
     assert replace_during(
         "replace another part", lambda _: call(colleague, "POST", "/parts/B2/revisions", part("B1"))
     ) == (201, None)
+    replace_twice_at_once()
 
     # The second revision of each puts the first right, and doesn't stop the completion that it overtakes.
     for path, failing, passing in [
