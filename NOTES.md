@@ -2,7 +2,8 @@
 
 ## Open questions about the spec
 
-None.
+- **Should a part that an approval has be removable?** The ticket for removal makes no exception, but deleting that part's revisions would break rule 5, and leave rules 9, 10 and 12 with nothing to judge. So it's refused with 409 `part_approved`, even if the approval was withdrawn or its order is closed. Such a part can only be discontinued, and its number stays taken.
+- **May a part under a reused number start above revision 1?** The ticket has a freed number behave as one that was never entered. But a selection names a part by number and revision, so starting again at 1 would let one that was seen for the removed part approve the new one, against rule 6. So the new part's revisions go on from the last that was removed under exactly that spelling.
 
 ## Rules that must always hold
 
@@ -11,14 +12,16 @@ None.
 3. No combination that passes is overlooked, and none is ranked below a dearer one.
 4. Purchasing is told of every open order that would have no option without a part, and of no false ones.
 5. An approval keeps the part revisions and figures on which it was approved, whatever changes later, and whether completion succeeds or is refused.
-6. An engineer approves only what they saw, for the order that they saw it for: never a part, a coefficient or an order that has changed since, nor a discontinued part. Once such a change has been answered, no approval that it makes stale is saved, even one that was sent earlier. An order has at most one approval in force, and it's for the escalator that the order describes.
-7. Only engineers change ratings and coefficients, preview such a change, or approve or replace an approval, and only sales staff change orders.
+6. An engineer approves only what they saw, for the order that they saw it for: never a part, a coefficient or an order that has changed since, nor a discontinued or removed part, nor another that has taken its number. Once such a change has been answered, no approval that it makes stale is saved, even one that was sent earlier. An order has at most one approval in force, and it's for the escalator that the order describes.
+7. Only engineers change ratings and coefficients, preview such a change, remove a part, or approve or replace an approval, and only sales staff change orders.
 8. Once a token's replacement or revocation has been answered, no new request can use it.
 9. An order is completed only if its approved parts pass at that moment, by their latest ratings and the coefficients in force. Once a revision of a part or of the coefficients has been answered, no completion that it makes fail is saved, even one that was sent earlier.
 10. An open order whose approved parts pass is never refused completion because something has changed, even if one of them is discontinued.
 11. A preview changes nothing, and says exactly what saving that revision at that moment would do. So it also refuses whatever the revision would refuse.
 12. The report of failing approvals lists an order exactly when completing it would get `approval_fails`. A replacement that it suggests is accepted as it stands, until something changes.
 13. Replacing an approval happens whole or not at all. Nobody sees the order unapproved in between, a refusal leaves the old approval in force, and of two engineers who replace the same approval only one succeeds. Rule 6 holds for the new approval.
+14. Once a removal has been answered, no new request lists, offers or suggests the removed part, and a part that takes its number shows none of its revisions.
+15. Removing a part changes no other part.
 
 ## Other rules
 
@@ -31,7 +34,7 @@ None.
 - A stopping distance is null if the escalator never stops, or is still moving after a kilometer.
 - A number with more decimal places than its field has is refused, not rounded.
 - Mounting codes are compared as they were typed, so case and spaces count.
-- A part's number has up to 40 letters, digits, hyphens or underscores, and can't differ from another only by case. A part keeps its number and its kind.
+- A part's number has up to 40 letters, digits, hyphens or underscores, and can't differ from another only by case. A part keeps its number and its kind until it's removed.
 - Up to 200 parts of each kind can be in production at once. Discontinued ones don't count.
 - Options and reports go by the latest revisions and coefficients, even for an order that was approved on older ones.
 - Revising or discontinuing a part doesn't withdraw an approval that has it. If that approval now fails, the report of failing approvals lists its order.
@@ -44,4 +47,5 @@ None.
 - The admin manages accounts and can read everything, but can't do another role's job. An account's role never changes.
 - A write that's under way when its token is replaced or revoked can still be saved, up to a few seconds later.
 - A write that keeps colliding with others gets 503, saves nothing and can be sent again. That includes a completion, but it takes hundreds of revisions a second.
-- Nothing is ever deleted.
+- A read that's under way when a part is removed is as of the moment that it began, so it can still show the part.
+- Nothing is ever deleted but a removed part and its revisions. Only its number and the number of its last revision are kept, and no route shows them.
