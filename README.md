@@ -72,6 +72,7 @@ Every route but `/healthz` takes a bearer token. A route with no role beside it 
 | `POST /coefficients/revisions/preview` | engineer | Open orders that those coefficients would affect. It saves nothing |
 | `GET /parts?kind=`, `/parts/:number`, `/parts/:number/revisions` | | Parts at their latest revision, or one's history |
 | `POST /parts` | engineer | Adds a part |
+| `DELETE /parts/:number` | engineer | Removes a part that no approval has, with all its revisions. It can't be undone |
 | `POST /parts/:number/revisions` | engineer | Gives it a new `name`, `price` and `rating` |
 | `POST /parts/:number/revisions/preview` | engineer | Open orders that this revision would affect. It saves nothing |
 | `POST /parts/:number/discontinue`, `/reinstate` | engineer, purchasing | Takes it out of production, or puts it back |
@@ -103,6 +104,8 @@ Every route but `/healthz` takes a bearer token. A route with no role beside it 
 A revision is accepted however many approvals it breaks, and withdraws none.
 
 **Any approval in force can be replaced,** failing or not, by any of the order's options. The answer is 201 with the new approval, and the old one stays in the history, withdrawn by that engineer. It's refused with 409 `order_closed`, then `not_approved`, then `approval_changed` if `replaces` isn't the order's approval in force, and then as approving that selection would be. A refusal changes nothing.
+
+**Removing a part** is for one that was entered by mistake, whether it's in production or discontinued. The answer is 204, and every route then treats its number as one that was never entered. A part that any approval has, even a withdrawn one or a closed order's, gets 409 `part_approved`, and can only be discontinued. A new part can take a removed one's number. If it's spelled exactly the same, its first `revision` is one more than the removed part's last, so a selection that was seen for the removed part can't approve it.
 
 An `effect` in the discontinuation report is `loses_last_option`, `already_without_option`, or `needs_new_approval` if the order has other options but was approved with that part.
 

@@ -132,6 +132,15 @@ pub fn part_revisions_for(_: Engineer) -> sql.Writable<PartRevisions, sql.Everyo
   PartRevisions.rows()
 }
 
+pub type RemovedParts {}
+RemovedParts is tables.Shared { name = "removed_part" }
+
+pub fn removed_parts() -> sql.Rows<RemovedParts> { RemovedParts.rows().read_only() }
+
+pub fn removed_parts_for(_: Engineer) -> sql.Writable<RemovedParts, sql.Everyone> {
+  RemovedParts.rows()
+}
+
 pub type Orders {}
 
 Orders is tables.Shared {

@@ -237,5 +237,46 @@ pub Migrations is db.Schema {
           check (id <> 1 or token_hash is null)
         """,
     ),
+    // All that's left of a removed part. A selection names a part by its number and revision, so no
+    // later part may have the same two.
+    db.step(
+      "create_removed_part",
+      """
+        create table removed_part (
+          number text not null,
+          last_revision bigint not null,
+          primary key (number, last_revision))
+        """,
+    ),
+    db_rules.on_update("removals_never_change", "removed_part", "false"),
+    db_rules.on_delete("removals_are_kept", "removed_part", "false"),
+    db_rules.on_insert(
+      "removed_revisions_are_not_reused",
+      "part_revision",
+      "not exists (select 1 from removed_part where number = new.number and last_revision >= new.revision)",
+    ),
+    // An approval's foreign keys keep the revisions that it has, and so their parts.
+    db_rules.on_delete(
+      "revisions_only_go_with_their_part",
+      "part_revision",
+      """
+        not exists (select 1 from part where number = old.number)
+        and exists (select 1 from removed_part where number = old.number and last_revision >= old.revision)
+        """,
+    ),
+    db_rules.drop("part_revisions_are_kept"),
+    // Without these, deleting each revision would read every approval.
+    db.step(
+      "index_approval_by_motor",
+      "create index concurrently if not exists approval_by_motor on approval (motor_number, motor_revision)",
+    ),
+    db.step(
+      "index_approval_by_gearbox",
+      "create index concurrently if not exists approval_by_gearbox on approval (gearbox_number, gearbox_revision)",
+    ),
+    db.step(
+      "index_approval_by_brake",
+      "create index concurrently if not exists approval_by_brake on approval (brake_number, brake_revision)",
+    ),
   ]
 }

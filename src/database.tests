@@ -131,3 +131,58 @@ test "an order's revision goes up whenever its duty changes, and never goes back
     expect database_refusal("update sales_order set height_m = 5, revision = 2") is none
   })
 }
+
+// Deletes all of a part, and records a removal up to that revision.
+fn refusal_of_removal(number: Str, last_revision: Int) -> Text? {
+  database_refusal("""
+    with recorded as (insert into removed_part values ({number}, {last_revision})),
+      revisions as (delete from part_revision where number = {number})
+    delete from part where number = {number}
+    """)
+}
+
+fn is_for(refusal: Text?, cause: Str) -> Bool { refusal is some(reason) and reason.contains(cause) }
+
+test "revisions are only deleted with their part, on record, and if no approval has it" {
+  with_old_approval(team => {
+    _ = add_part(team.engineer, "B2", :brake(brake))
+    _ = revise_part(team.engineer, "B2", :brake(brake))
+    for number in ["M1", "G1", "B1"] {
+      expect is_for(refusal_of_removal(number, 1), "a link to another record")
+    }
+
+    only_the_first = database_refusal("""
+      with recorded as (insert into removed_part values ('B2', 1))
+      delete from part_revision where number = 'B2' and revision = 1
+      """)
+    expect is_for(only_the_first, "revisions_only_go_with_their_part")
+    expect is_for(refusal_of_removal("B2", 1), "revisions_only_go_with_their_part")
+    expect refusal_of_removal("B2", 2) is none
+  })
+}
+
+fn refusal_of_new_b1(revision: Int) -> Text? {
+  database_refusal("""
+    with added as (insert into part values ('B1', {revision}))
+    insert into part_revision (number, revision, name, price, rating, made_by)
+    values ('B1', {revision}, 'Brake', 1, {json.AsText(inputs.Rating.brake(brake))}, 1)
+    """)
+}
+
+test "a removed part's number never has one of its revisions again" {
+  with_samples(team => {
+    _ = revise_part(team.engineer, "B1", :brake(brake))
+    expect team.engineer.delete("/parts/B1").status() == 204
+    expect is_for(database_refusal("delete from removed_part"), "removals_are_kept")
+    expect is_for(
+      database_refusal("update removed_part set last_revision = 0"),
+      "removals_never_change",
+    )
+
+    for revision in [1, 2] {
+      expect is_for(refusal_of_new_b1(revision), "removed_revisions_are_not_reused")
+    }
+
+    expect refusal_of_new_b1(3) is none
+  })
+}

@@ -16,6 +16,15 @@ fn replace_with_best(engineer: TestClient, order: Int, approval: Reply) {
   expect replace_approval(engineer, approval.int_at("id"), selection, order).status() == 201
 }
 
+// Removes one part, and leaves another that can be removed, since it's too dear to be approved.
+fn add_spares(engineer: TestClient, name: Str) {
+  for number in ["kept-{name}", "removed-{name}"] {
+    _ = add_part(engineer, number, :brake(samples.brake), 200)
+  }
+
+  expect engineer.delete("/parts/removed-{name}").status() == 204
+}
+
 // Takes a team through each route once. Teams share everything, as they work for one company.
 fn set_up_team(name: Str) -> Customer {
   engineer = hire("{name} the engineer", :engineer)
@@ -31,6 +40,7 @@ fn set_up_team(name: Str) -> Customer {
   _ = revise_part(engineer, "B-{name}", :brake(samples.brake))
   _ = purchasing.post("/parts/M-{name}/discontinue", "")
   _ = purchasing.post("/parts/M-{name}/reinstate", "")
+  add_spares(engineer, name)
 
   orders =
     ["waiting", "approved", "done"].map(state => add_order(sales, "{name} {state}").int_at("id"))
@@ -48,6 +58,7 @@ fn set_up_team(name: Str) -> Customer {
       ([sales, purchasing], "select * from part_revision"),
       ([sales, purchasing], "select * from coefficient_revision"),
       ([sales, purchasing], "select * from approval"),
+      ([sales, purchasing], "select * from removed_part"),
       ([sales], "select * from part"),
       ([engineer, purchasing], "select * from sales_order"),
       ([engineer, sales, purchasing], "select id, name, role, token_hash::text from account"),
@@ -88,6 +99,7 @@ test "no sequence of requests breaks a rule of the database, or gets a 500" {
 fn set_up_approvals(name: Str) -> Customer {
   engineer = hire("{name} the engineer", :engineer)
   sales = hire("{name} in sales", :sales)
+  add_spares(engineer, name)
 
   orders =
     ["waiting", "approved", "done"].map(state => add_order(sales, "{name} {state}").int_at("id"))
@@ -102,6 +114,6 @@ fn with_catalog(scene: fn()) { with_samples(_ => scene()) }
 
 test "no sequence of requests around approvals breaks a rule, or gets a 500" {
   set_time_limit(10m)
-  never_saved = admin_only + ["POST /parts", "POST /coefficients/revisions", replacement]
+  never_saved = admin_only + ["POST /coefficients/revisions", replacement]
   request_search.run(with_catalog, each(1, 2), set_up_approvals, except: never_saved, requests: 400)
 }

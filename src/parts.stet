@@ -1,4 +1,5 @@
-// Engineers maintain the parts. Each change is a new revision, and the old ones stay.
+// Engineers maintain the parts. Each change is a new revision, and the old ones stay unless the
+// whole part is removed.
 import error
 import json { Json }
 import sql { Row }
@@ -16,6 +17,7 @@ pub fn add_routes(edit router: http.Router<Text>) {
   router.read("GET /parts", list_parts)
   router.change("POST /parts", add_part)
   router.query("GET /parts/:number", show_part)
+  router.change("DELETE /parts/:number", remove)
   router.query("GET /parts/:number/revisions", list_revisions)
   router.change("POST /parts/:number/revisions", revise)
   router.change("POST /parts/:number/discontinue", discontinue)
@@ -93,15 +95,26 @@ data NewPart is Json { number: Number, name: Name, price: Price, rating: Rating 
 pub data NewRevision is Json { name: Name, price: Price, rating: Rating }
 
 fn add_part(engineer: Engineer, edit tx: Tx, new: NewPart) -> Created<Part> {
+  revision = first_revision(edit tx, new.number)
   _ = tx.execute_one<Text>("""
     insert into {access.parts_for(engineer)} (number, revision)
-    values ({new.number}, 1) on conflict do nothing returning number
+    values ({new.number}, {revision}) on conflict do nothing returning number
     """)
     else fail error.conflict("Another part has that number.", code: "number_taken")
 
   require_room(edit tx, new.rating.kind())
   first = NewRevision { name: new.name, price: new.price, rating: new.rating }
-  Created(add_revision(engineer, edit tx, new.number, 1, first))
+  Created(add_revision(engineer, edit tx, new.number, revision, first))
+}
+
+// It's 1 unless the number has been removed. If it started again, a selection that was seen for the
+// removed part would approve the new one. A selection has the exact spelling, so only that counts.
+fn first_revision(edit tx: Tx, number: Str) -> Int {
+  row.required(
+    tx.one<Int>(
+      "select coalesce(max(last_revision), 0) + 1 from {access.removed_parts()} where number = {number}"
+    )
+  )
 }
 
 fn revise(engineer: Engineer, edit tx: Tx, number: Number, new: NewRevision) -> Created<Part> {
@@ -154,6 +167,32 @@ fn reinstate(caller: EngineerOrPurchasing, edit tx: Tx, number: Number) -> Part 
   if part.is_discontinued { require_room(edit tx, part.rating.value.kind()) }
   tx.must_change(access.set_discontinued(caller, number, false))
   Part { ..part, is_discontinued: false }
+}
+
+fn remove(engineer: Engineer, edit tx: Tx, number: Number) {
+  part = error.found(find(edit tx, number))
+  if was_ever_approved(edit tx, number) {
+    fail error.conflict(
+      "An approval has that part, so it can only be discontinued.",
+      code: "part_approved",
+    )
+  }
+
+  tx.execute("""
+    insert into {access.removed_parts_for(engineer)} (number, last_revision)
+    values ({number}, {part.revision})
+    """)
+  tx.execute("delete from {access.part_revisions_for(engineer)} where number = {number}")
+  tx.must_change("delete from {access.parts_for(engineer)} where number = {number}")
+}
+
+// An approval keeps its parts' revisions for good, even once it's withdrawn or its order is closed.
+fn was_ever_approved(edit tx: Tx, number: Str) -> Bool {
+  tx.one<Int>("""
+    select id from {access.approvals()}
+    where motor_number = {number} or gearbox_number = {number} or brake_number = {number} limit 1
+    """)
+    is not none
 }
 
 fn in_production() -> sql.Rows<Part> { at_latest_revision().where("not is_discontinued") }
