@@ -111,6 +111,14 @@ pub Parts is row_ids.Table {
   fn column() -> row_ids.Column { Parts.whole().ids_in("number") }
 }
 
+// The same rows, by a key that a later part can't take.
+pub type PartsById {}
+
+pub PartsById is row_ids.Table {
+  Key = Int
+  fn column() -> row_ids.Column { Parts.whole().ids_in("id") }
+}
+
 pub fn parts() -> sql.Rows<Parts> { Parts.rows().read_only() }
 pub fn parts_for(_: Engineer) -> sql.Writable<Parts, sql.Everyone> { Parts.rows() }
 

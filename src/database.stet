@@ -278,5 +278,17 @@ pub Migrations is db.Schema {
       "index_approval_by_brake",
       "create index concurrently if not exists approval_by_brake on approval (brake_number, brake_revision)",
     ),
+    // Unlike its number, a part's id is never reused. It takes three steps, since adding a
+    // bigserial would rewrite the table.
+    db.step(
+      "add_part_id",
+      """
+        alter table part add column id bigint unique;
+        create sequence part_id_seq owned by part.id;
+        alter table part alter column id set default nextval('part_id_seq')
+        """,
+    ),
+    db.step("fill_part_id", "update part set id = default where id is null"),
+    db.step("require_part_id", "alter table part alter column id set not null"),
   ]
 }

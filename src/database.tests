@@ -1,8 +1,12 @@
 // No route should ever break these rules, so the tests write to the database directly.
 import json
 import sql
+import server/db { Schema }
 import server/scenarios
+import server/test_db
+import ./database
 import ./inputs { Brake, Gearbox }
+import ./main
 import ./samples { brake, gearbox, motor }
 import ./scenes {
   Team, add_part, approve_best, database_refusal, revise_coefficients, revise_part, with_samples,
@@ -185,4 +189,29 @@ test "a removed part's number never has one of its revisions again" {
 
     expect refusal_of_new_b1(3) is none
   })
+}
+
+// How many migrations there were before parts could be removed.
+const steps_before_removal = 21
+
+const old_parts: Sql = """
+  with added as (insert into part values ('B1', 1), ('B2', 1) returning number)
+  insert into part_revision (number, revision, name, price, rating, made_by)
+  select number, 1, 'Brake', 1, jsonb_build_object('kind', 'brake', 'torque_nm', 105, 'motor_mount', 'B20'), 1
+  from added
+  """
+
+test "a part that an older build entered can be removed" {
+  test_db.run(
+    main.main,
+    database.Migrations.steps[..steps_before_removal],
+    settings: ["ADMIN_TOKEN={scenes.admin_token}"],
+    inserts: [old_parts],
+    () => {
+      eve = scenes.hire("eve", :engineer)
+      expect eve.delete("/parts/B1").status() == 204
+      expect add_part(eve, "B1", :motor(motor)).int_at("revision") == 2
+      expect eve.get("/parts/B2").text_at("name") == "Brake"
+    },
+  )
 }

@@ -9,7 +9,7 @@ import server/owned
 import server/row
 import server/row_ids { Id }
 import server/verbs { Verbs }
-import ./access { Engineer, EngineerOrPurchasing, Parts }
+import ./access { Engineer, EngineerOrPurchasing, Parts, PartsById }
 import ./inputs { Kind, Price, Rating }
 import ./search { Catalog, Listed }
 
@@ -37,7 +37,8 @@ pub type Number = Text
 type Name = Text where 1 <= it.char_count() <= 200
 
 // A part as it was at one revision. Only `is_discontinued` is as it is now.
-pub data Part is Json, Row {
+pub data Part is Row {
+  id: Id<PartsById>?,  // Every part has one, but a field that JSON skips has to be optional.
   number: Id<Parts>,
   revision: Int,
   name: Text,
@@ -48,18 +49,21 @@ pub data Part is Json, Row {
   is_discontinued: Bool,
 }
 
+// The id is only there so that a repeated write doesn't show a removed part, even once another has
+// its number.
+pub Part is Json { skip id }
 Part is row_ids.Searchable { skip rating }
 
 fn at_every_revision() -> sql.Rows<Part> {
   """
-    select part_revision.*, part.is_discontinued
+    select part_revision.*, part.id, part.is_discontinued
     from {access.parts()} join {access.part_revisions()} on part_revision.number = part.number
     """
 }
 
 fn at_latest_revision() -> sql.Rows<Part> {
   """
-    select part_revision.*, part.is_discontinued
+    select part_revision.*, part.id, part.is_discontinued
     from {access.parts()} join {access.part_revisions()}
       on part_revision.number = part.number and part_revision.revision = part.revision
     """

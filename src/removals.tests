@@ -1,5 +1,5 @@
 // Removing a part, and what the other routes then make of its number.
-import server/scenarios { Reply, anonymous }
+import server/scenarios { Reply, TestClient, anonymous }
 import ./inputs { Brake, Price, Rating }
 import ./samples { brake, gearbox, motor }
 import ./scenes {
@@ -205,4 +205,32 @@ test "a selection that was seen for a removed part never approves one that takes
     expect approved.text_at("grounds.{rating.kind()}_number") == number
     expect remove(team, number).text_at("code") == "part_approved"
   })
+}
+
+// ## Repeated requests
+
+test "a repeat neither shows a removed part, nor removes one that has taken its number" {
+  with_mall_approved(team => {
+    keyed = ["add", "revise", "discontinue", "reinstate", "remove"].map(
+      key => team.engineer.with_header("idempotency-key", key)
+    )
+    expect write_b3(keyed) == [201, 201, 200, 200]
+    expect write_b3(keyed) == [201, 201, 200, 200]
+    expect keyed[4].delete("/parts/B3").status() == 204
+    expect write_b3(keyed) == [409, 409, 409, 409]
+
+    added = add_brake(team, "B3")
+    expect write_b3(keyed) == [409, 409, 409, 409]
+    expect keyed[4].delete("/parts/B3").status() == 204
+    expect team.sales.get("/parts/B3").body == added.body
+  })
+}
+
+fn write_b3(by: [TestClient]) -> List<Int> {
+  [
+    add_part(by[0], "B3", :motor(motor)).status(),
+    revise_part(by[1], "B3", :motor(motor)).status(),
+    by[2].post("/parts/B3/discontinue", "").status(),
+    by[3].post("/parts/B3/reinstate", "").status(),
+  ]
 }
