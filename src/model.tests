@@ -1,4 +1,4 @@
-// Takes random steps on the server and on a plain model of rules 1 to 6 and 9 to 13, and compares
+// Takes random steps on the server and on a plain model of rules 1 to 6 and 9 to 15, and compares
 // the two after each step. The model has no formulas. It knows by heart which of its few ratings
 // suit an order.
 import json
@@ -22,7 +22,11 @@ data Part {
   grade: Grade,
   price: Int = 100,
   is_discontinued: Bool = false,
+  is_removed: Bool = false,
+  predecessors: Int = 0,  // How many removed parts have had its number.
 }
+
+fn Part.is_offered(self) -> Bool { not @is_discontinued and not @is_removed }
 
 fn Part.rating(self) -> Rating {
   match (@kind, @grade) {
@@ -56,6 +60,7 @@ data Order {
   seen: Seen? = none,
   approved_parts: List<Text> = [],  // Empty unless an approval is in force.
   approved_price: Int = 0,
+  ever_approved_parts: List<Text> = [],
   approval_ids: List<Int> = [],
   history: List<Text> = [],  // The grounds of each approval, as they were first sent.
 }
@@ -77,8 +82,7 @@ fn Model.suits(self, order: Order, part: Part) -> Bool {
 
 // In order of part number.
 fn Model.combinations(self) -> List<List<Part>> {
-  of_kind =
-    Kind.all.map(kind => @parts.filter(part => part.kind == kind and not part.is_discontinued))
+  of_kind = Kind.all.map(kind => @parts.filter(part => part.kind == kind and part.is_offered()))
   var found = List<List<Part>>()
   for m in of_kind[0] {
     for g in of_kind[1] {
@@ -116,12 +120,14 @@ fn Model.objections(self, order: Order, seen: Seen) -> List<Str> {
   is_stale = order.revision != seen.order_revision
     or @coefficients_revision != seen.coefficients_revision
     or now.map(part => part.revision) != seen.parts.map(part => part.revision)
+    or now.map(part => part.predecessors) != seen.parts.map(part => part.predecessors)
 
   var codes = List<Str>()
   if order.id != seen.order_id { codes.push("wrong_order") }
   if not order.is_open { codes.push("order_closed") }
   if order.is_approved() { codes.push("order_approved") }
   if now.any(part => part.is_discontinued) { codes.push("part_discontinued") }
+  if now.any(part => part.is_removed) { codes.push("unknown_part") }
   if is_stale { codes.push("stale_selection") }
   if not now.all(part => @suits(order, part)) { codes.push("combination_fails") }
   codes
@@ -173,7 +179,7 @@ fn Model.step(edit self, team: Team, edit rng: Rng) {
   order = @orders.size - 1 - rng.below(2)
   match rng.below(25) {
     0..=1 => @change_something(team, order, edit rng)
-    2..=3 => @set_discontinued(team, rng.below(@parts.size), false)
+    2..=3 => @bring_back(team, rng.below(@parts.size), edit rng)
     4 => @approve(team, order, order)
     5..=10 => {
       @look(team, order, edit rng)
@@ -202,7 +208,7 @@ fn Model.step(edit self, team: Team, edit rng: Rng) {
 
 fn Model.change_something(edit self, team: Team, order: Int, edit rng: Rng) {
   part = rng.below(@parts.size)
-  match rng.below(7) {
+  match rng.below(9) {
     0..=2 => @revise(
       team,
       part,
@@ -211,22 +217,64 @@ fn Model.change_something(edit self, team: Team, order: Int, edit rng: Rng) {
     )
     3..=4 => @set_discontinued(team, part, true)
     5 => @change_coefficients(team)
-    else => @switch_traffic(team, order)
+    6 => @switch_traffic(team, order)
+    else => {
+      @remove(team, part)
+      if @parts[part].is_removed and rng.below(3) > 0 { @bring_back(team, part, edit rng) }
+    }
   }
 }
 
 fn Model.revise(edit self, team: Team, at: Int, grade: Grade, price: Int) {
   part = Part { ..@parts[at], revision: @parts[at].revision + 1, grade, price }
+  body = revision_body(part.number, part.rating(), inputs.Price(price))
+  if part.is_removed {
+    for path in ["revisions/preview", "revisions"] {
+      expect team.engineer.post("/parts/{part.number}/{path}", body).status() == 404
+    }
+
+    return
+  }
+
   before = copy self
   @parts[at] = part
-  body = revision_body(part.number, part.rating(), inputs.Price(price))
   @preview_and_save(team, before, "/parts/{part.number}/revisions", body)
 }
 
 fn Model.set_discontinued(edit self, team: Team, at: Int, is_discontinued: Bool) {
   verb = if is_discontinued { "discontinue" } else { "reinstate" }
-  expect team.purchasing.post("/parts/{@parts[at].number}/{verb}", "").status() == 200
-  @parts[at].is_discontinued = is_discontinued
+  status = team.purchasing.post("/parts/{@parts[at].number}/{verb}", "").status()
+  expect status == if @parts[at].is_removed { 404 } else { 200 }
+  if status == 200 { @parts[at].is_discontinued = is_discontinued }
+}
+
+fn Model.remove(edit self, team: Team, at: Int) {
+  part = @parts[at]
+  is_kept = @orders.any(order => order.ever_approved_parts.has(part.number))
+  status = team.engineer.delete("/parts/{part.number}").status()
+  expect status == if part.is_removed { 404 } else if is_kept { 409 } else { 204 }
+  if status == 204 {
+    @parts[at] = Part { ..part, is_removed: true, is_discontinued: false }
+  }
+}
+
+// Reinstates a part. If it was removed, a new one then takes its number.
+fn Model.bring_back(edit self, team: Team, at: Int, edit rng: Rng) {
+  @set_discontinued(team, at, false)
+  removed = copy @parts[at]
+  if not removed.is_removed { return }
+
+  part = Part {
+    number: removed.number,
+    kind: removed.kind,
+    revision: removed.revision + 1,
+    grade: [Grade.light, :strong][rng.below(2)],
+    predecessors: removed.predecessors + 1,
+  }
+
+  added = add_part(team.engineer, part.number, part.rating())
+  expect team.sales.get("/parts/{part.number}/revisions").json_at("items") == "[{added.body}]"
+  @parts[at] = part
 }
 
 fn Model.change_coefficients(edit self, team: Team) {
@@ -307,7 +355,8 @@ fn Model.replace(edit self, team: Team, at: Int, edit rng: Rng) {
 
 fn Order.expect_approved_unless(edit self, objections: [Str], seen: Seen, reply: Reply) {
   if not objections.is_empty() {
-    expect reply.status() == 409 and objections.has(reply.text_at("code"))
+    code = reply.text_at("code")
+    expect objections.has(code) and reply.status() == if code == "unknown_part" { 400 } else { 409 }
     return
   }
 
@@ -320,6 +369,7 @@ fn Order.expect_approved_unless(edit self, objections: [Str], seen: Seen, reply:
   }
 
   @approved_parts = seen.parts.map(part => part.number)
+  @ever_approved_parts.extend(@approved_parts)
   @approved_price = price_of(seen.parts)
   @approval_ids.push(reply.int_at("id"))
   @history.push(reply.json_at("grounds"))
@@ -400,7 +450,18 @@ fn Model.compare_reports(self, team: Team, number: Str) {
   report = team.purchasing.get("/reports/sole-parts")
   expect lines_of(report, "items", ["order_id", "has_option", "sole_parts"]) == dependences
   what_if = team.purchasing.get("/reports/discontinuation?part={number}")
-  expect lines_of(what_if, "items", ["order_id", "effect", "is_in_approval"]) == impacts
+  if @parts.any(part => part.number == number and part.is_removed) {
+    expect what_if.status() == 404
+  } else {
+    expect lines_of(what_if, "items", ["order_id", "effect", "is_in_approval"]) == impacts
+  }
+}
+
+fn Model.compare_parts(self, team: Team) {
+  left = @parts.filter(part => not part.is_removed).sorted_by(part => part.number[..])
+  expect lines_of(team.sales.get("/parts"), "items", [
+    "number", "revision", "price", "is_discontinued",
+  ]) == left.map(it => "\"{it.number}\" {it.revision} {it.price}.00 {it.is_discontinued}")
 }
 
 fn Model.compare_failing_approvals(self, team: Team) {
@@ -452,6 +513,7 @@ test "the server agrees with a plain model" (seed: Seed) {
       for order in model.orders.last_items(2) { model.compare_order(team, order) }
       model.compare_reports(team, model.parts[rng.below(model.parts.size)].number)
       model.compare_failing_approvals(team)
+      model.compare_parts(team)
     }
 
     for order in model.orders { model.compare_order(team, order) }
