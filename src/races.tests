@@ -142,3 +142,54 @@ test "a completion isn't refused for a replacement that overlaps it, and is then
     expect replacement.body == completed_on or replacement.text_at("code") == "order_closed"
   })
 }
+
+// ## Removing a part (rules 5, 6 and 14)
+
+test "of an approval and the removal of one of its parts, just one is taken" {
+  set_time_limit(5m)
+  with_samples(team => {
+    (seen, colleague) = (best_selection(team.engineer), hire("ed", :engineer))
+    (approval, removal) = simulate(
+      only: [],
+      () => tasks.all(
+        () => team.engineer.post("/orders/1/approval", seen),
+        () => colleague.delete("/parts/B1"),
+      ),
+    )
+
+    if removal.status() == 204 {
+      expect approval.text_at("code") == "unknown_part"
+      expect team.sales.get("/orders/1/approvals").int_at("items.size") == 0
+    } else {
+      expect approval.status() == 201 and removal.text_at("code") == "part_approved"
+      expect team.sales.post("/orders/1/complete", "").status() == 200
+    }
+  })
+}
+
+test "a revision or a new part that overlaps a removal keeps nothing of the removed part" {
+  set_time_limit(5m)
+  with_samples(team => {
+    eve = team.engineer
+    (removal, revision, addition) = simulate(
+      only: [],
+      () => tasks.all(
+        () => eve.delete("/parts/B1"),
+        () => revise_part(eve, "B1", :brake(brake)),
+        () => scenes.add_part(eve, "B1", :motor(motor)),
+      ),
+    )
+
+    expect removal.status() == 204
+    was_revised = revision.status() == 201
+    expect was_revised or revision.status() == 404 or revision.text_at("code") == "wrong_kind"
+
+    history = eve.get("/parts/B1/revisions")
+    if addition.status() == 201 {
+      expect history.json_at("items") == "[{addition.body}]"
+      expect addition.int_at("revision") == if was_revised { 3 } else { 2 }
+    } else {
+      expect addition.text_at("code") == "number_taken" and history.status() == 404
+    }
+  })
+}

@@ -12,7 +12,7 @@ ADMIN_TOKEN = secrets.token_hex(16)
 
 
 def send(token, method, path, body=None):
-    """Returns the reply's status and its JSON."""
+    """Returns the reply's status and its JSON, which a 204 doesn't have."""
     request = urllib.request.Request(
         os.environ["URL"] + path,
         method=method,
@@ -21,7 +21,7 @@ def send(token, method, path, body=None):
     )
     try:
         with urllib.request.urlopen(request, timeout=60) as reply:
-            return reply.status, json.load(reply)
+            return reply.status, None if reply.status == 204 else json.load(reply)
     except urllib.error.HTTPError as refusal:
         return refusal.code, json.load(refusal)
 

@@ -3,7 +3,7 @@
 discontinued parts of its own. That's the most parts that a page can read.
 
 With a small catalog every order is listed, which is the longest reply. Then the catalog is filled,
-which makes the longest searches."""
+which makes the longest searches. Last, a part with a long history is removed from among all those."""
 import os
 import subprocess
 import time
@@ -12,6 +12,7 @@ from harness import call, hire, running_server
 
 PARTS = 200
 ORDERS = 10_050
+REVISIONS = 10_000
 REPORT = "/reports/failing-approvals"
 MOUNT = "X" * 40
 RATINGS = {
@@ -142,3 +143,15 @@ with running_server():
     assert all_pages(preview_brake, revision("B", 1), last_two) == []
     assert all_pages("/coefficients/revisions/preview", coefficients(max_m=0.31), last_two) == []
     assert [item["replacement"] for item in all_pages(REPORT, after=last_two)] == [None, None]
+
+    # Each revision that's deleted is checked against the approvals.
+    mistake = number("B", 2)
+    sql(f"""
+        insert into part_revision (number, revision, name, price, rating, made_by)
+        select number, n, name, price, rating, made_by
+        from part_revision, generate_series(2, {REVISIONS}) n where number = '{mistake}';
+        update part set revision = {REVISIONS} where number = '{mistake}'""")
+    started = time.monotonic()
+    call(engineer, "DELETE", f"/parts/{mistake}")
+    print(f"{time.monotonic() - started:6.2f} s  to remove {REVISIONS} revisions", flush=True)
+    assert call(engineer, "POST", "/parts", {"number": mistake, **revision("B", 1)})["revision"] == REVISIONS + 1

@@ -1,6 +1,6 @@
 #!/usr/bin/env python3
-"""Holds up an approval, a replacement or a completion that has passed its checks, and meanwhile changes
-something that it rests on. It then has to be judged by that change, even though it began first."""
+"""Holds up an approval, a replacement, a completion or a removal that has passed its checks, and meanwhile
+changes something that it rests on. It then has to be judged by that change, even though it began first."""
 import concurrent.futures
 import contextlib
 import os
@@ -36,6 +36,14 @@ def locked(table, row_id):
     with subprocess.Popen(PSQL, stdin=subprocess.PIPE, stdout=subprocess.PIPE, text=True) as psql:
         print(f"begin; select id from {table} where id = {row_id} for update;", file=psql.stdin, flush=True)
         assert psql.stdout.readline().strip() == str(row_id)
+        yield
+
+
+@contextlib.contextmanager
+def writes_locked(table):
+    with subprocess.Popen(PSQL, stdin=subprocess.PIPE, stdout=subprocess.PIPE, text=True) as psql:
+        print(f"begin; lock {table} in share mode; select 1;", file=psql.stdin, flush=True)
+        assert psql.stdout.readline().strip() == "1"
         yield
 
 
@@ -123,6 +131,30 @@ def complete_during(name, path, revision):
     return status, reply.get("code"), call(sales, "GET", order)["status"]
 
 
+def add_cheapest_brake(number):
+    call(colleague, "POST", "/parts", {"number": number, **part("B1"), "price": 1})
+
+
+def remove_during(name, change):
+    """Removes a new brake, calls `change` with its number meanwhile, and returns how the removal ends."""
+    add_cheapest_brake(name)
+    with concurrent.futures.ThreadPoolExecutor() as threads:
+        with writes_locked("removed_part"):
+            removal = threads.submit(send, colleague, "DELETE", f"/parts/{name}")
+            wait_until_held_up()
+            change(name)
+        status, reply = removal.result()
+
+    print(f"{name}: {status} {reply or ''}", flush=True)
+    return status, reply and reply.get("code"), send(sales, "GET", f"/parts/{name}/revisions")[0]
+
+
+def approve_new_order(brake):
+    order = "/orders/{id}".format(**call(sales, "POST", "/orders", {"reference": brake, "duty": DUTY}))
+    seen = call(approver, "GET", f"{order}/check?motor=M1&gearbox=G1&brake={brake}")["selection"]
+    call(approver, "POST", f"{order}/approval", seen)
+
+
 with running_server():
     approver, colleague, sales = hire("engineer"), hire("engineer"), hire("sales")
     call(colleague, "POST", "/coefficients/revisions", COEFFICIENTS)
@@ -182,3 +214,21 @@ with running_server():
         assert complete_during(f"failing {path}", path, failing) == (409, "approval_fails", "open")
         call(colleague, "POST", path, passing)
         assert complete_during(f"passing {path}", path, passing) == (200, None, "completed")
+
+    def remove_b3(_):
+        call(colleague, "DELETE", "/parts/B3")
+
+    def enter_b3_again(order):
+        remove_b3(order)
+        add_cheapest_brake("B3")
+
+    add_cheapest_brake("B3")
+    assert approve_during("enter B3 again", enter_b3_again) == stale
+    assert approve_during("remove B3", remove_b3) == (400, "unknown_part", 0)
+
+    # The revision goes too, and a part that takes the number comes after it.
+    assert remove_during(
+        "revised", lambda number: call(approver, "POST", f"/parts/{number}/revisions", part("B1"))
+    ) == (204, None, 404)
+    assert call(approver, "POST", "/parts", {"number": "revised", **part("B1")})["revision"] == 3
+    assert remove_during("approved", approve_new_order) == (409, "part_approved", 200)
