@@ -111,7 +111,7 @@ An `effect` in the discontinuation report is `loses_last_option`, `already_witho
 
 **Lists, reports and previews come in pages.** While a reply has a `next` that isn't null, pass it as `after` in the query for the rest, with the same body for a preview. Reports and previews go by order id, and get 409 `no_coefficients` until there are some. Their pages end after 10,000 orders or 3 seconds, so one can be empty and still have a `next`.
 
-A refusal is `{"error": …}`, often with a `code` or a `field`. A write can be repeated safely under an `Idempotency-Key` header. src/inputs.stet has each number's range and decimal places.
+A refusal is `{"error": …}`, often with a `code` or a `field`. A write can be repeated safely under an `Idempotency-Key` header, and gets 409 if its reply had a part that has since been removed. src/inputs.stet has each number's range and decimal places.
 
 ## The calculation
 
@@ -149,11 +149,13 @@ These take π as 355/113. A stop is worked out from the exact speed, but the tol
 - Replacing only withdraws after it has read the approval that `replaces` names as the order's one in force, and only succeeds if approving the selection did.
 - Closing an order as completed always follows reading its approval, that approval's three parts and the coefficients in the same transaction, and those ratings pass for its duty. The only other writes to orders enter one or change its duty.
 - Once an order has been read as open, the check before completing it only refuses if it has no approval, those ratings fail, or a read fails.
+- Only the engineers' route for removing a part can record a removal.
 
 A proof doesn't see what a SQL statement does, or how a reply is written as JSON.
 
 **Checked by the database** at every write, even one that goes around the service:
 - Revisions of parts and coefficients never change. An order's revision goes up when its duty changes, and a closed order never changes.
+- A part's revision is only deleted along with the whole part, with that removal on record, and never if an approval has that part. The record never changes, and that number never has one of those revisions again.
 - A new approval is for an open order, and has the latest revisions of that order, of the coefficients and of three parts that are in production. That also holds if one of those changes while the approval is being saved.
 - Its parts are of the right kinds, their mounting codes match, and their prices add up to its own. Its torques, speed and stops are within the limits that its gearbox and coefficients set. The database doesn't work those figures out again.
 - An approval can only be withdrawn. An order has at most one in force and matches it, and a completed order has one.
@@ -167,7 +169,8 @@ The database doesn't stop a write that goes around the service from setting a pa
 - That the report of failing approvals shows the approved parts' `figures`, and the order of a preview's `effects`.
 - That a preview refuses what the revision would, and agrees with what saving it then does. The model previews each revision before it saves it.
 - That a suggested replacement is accepted, which code a refused one gets, and that a refusal undoes the withdrawal, which rests on their being one transaction.
+- That a removed part is gone from every route, that no other part changes, and that its number is free again.
 - Who may do what, and that a replaced or revoked token stops working.
-- Requests that race. src/races.tests and test/overtaken.py race an approval, a replacement and a completion against the changes that each rests on, and two replacements against each other.
+- Requests that race. src/races.tests and test/overtaken.py race an approval, a replacement and a completion against the changes that each rests on, two replacements against each other, and a removal against an approval, a revision and a new part under its number.
 
-With the most parts allowed, and all 8,000,000 combinations passing, a ranking takes a second or two. A replacement that keeps two parts is found in about a millisecond. The slowest order is one for which every motor suits every gearbox and no brake will do, which takes about a second in a report and two in a preview.
+With the most parts allowed, and all 8,000,000 combinations passing, a ranking takes a second or two. A replacement that keeps two parts is found in about a millisecond. The slowest order is one for which every motor suits every gearbox and no brake will do, which takes about a second in a report and two in a preview. Removing a part that has 10,000 revisions takes a second or two.

@@ -24,6 +24,9 @@ import ./reports
 // The claims on `approve` would say nothing of another route that wrote an approval.
 claim never uses access.approvals_for except [approvals.approve, approvals.withdraw]
 
+// The database only lets a revision be deleted once its part's removal is on record.
+claim never uses access.removed_parts_for except [parts.remove]
+
 // Whichever route completes an order has found that its approved parts pass, in that transaction.
 claim never uses access.orders_for except [orders.add_order, orders.change_duty, orders.close]
 
