@@ -133,25 +133,27 @@ The motor's `gearbox_mount` and `brake_mount` also have to equal those parts' `m
 - One that passes has matching mounting codes, runs at the ordered speed within the tolerance, carries a full load, and stops within the allowed range going down, when it's empty, full or anywhere between. A loaded stop going up isn't judged. Rounding a torque or a distance never lets a bad one through.
 - One that does all of that is never refused, unless its motor has less than 0.1 N·m to spare.
 - Each torque, speed and stop that's shown is its formula's value, rounded by less than its last place. A combination passes exactly when its codes match and those figures are within their limits.
-- The calculation and the searches never overflow or crash.
+- The calculation and the searches never overflow or crash. The routes that call them have no such proof.
 
 These take π as 355/113. A stop is worked out from the exact speed, but the tolerance is applied to the speed as it's shown.
 
-**Proved about replies, approvals and completions,** given the rows that the database returned:
-- Sorting the loaded parts into a catalog puts each under its own kind, and adds no others.
-- A ranking has only combinations that pass, each with its own revisions, price and figures, cheapest first. One is left out only if the list is full, has none that's dearer and says `has_more`.
-- As long as no two parts share a number, which the database sees to, a tie goes by part number, no option is listed twice, and `has_more` is only true if one was left out.
-- The sole-parts report lists an order exactly when it has no option or can't do without some part, and names just those parts. The discontinuation report lists one exactly when it would have no option or its approval has the part, with the right `effect`.
-- The report of failing approvals lists an order exactly when it has an approval whose three parts' ratings don't pass for its duty, which is the test that completing makes. There's a `replacement` exactly when the order has an option. It passes, has only parts that are in production, and names the revisions that were read. No option keeps more of the approved parts, and none that keeps as many is cheaper, or costs the same and comes earlier in the catalog. `price_change` is its price less the approval's.
-- A preview compares what was read with a copy in which just that part's rating, or just the coefficients, are the new ones, so a discontinued part stays out of the options. An order has each effect exactly when the table above says, is listed exactly when it has one, and has `faults` exactly when its approval would fail. The compiler checks that a preview saves nothing.
-- A report's or a preview's page goes through the loaded orders in turn. It has a `next` exactly when it stopped short of their end, and that's the last order that it looked at.
-- The check before an approval accepts a selection exactly when it passes and names the order and the revisions that were read. What's sent to be saved has that order, those revisions, and their price and figures, and none of the parts was read as discontinued. Only approving and withdrawing can write to approvals.
-- Replacing only withdraws after it has read the approval that `replaces` names as the order's one in force, and only succeeds if approving the selection did.
-- Closing an order as completed always follows reading its approval, that approval's three parts and the coefficients in the same transaction, and those ratings pass for its duty. The only other writes to orders enter one or change its duty.
-- Once an order has been read as open, the check before completing it only refuses if it has no approval, those ratings fail, or a read fails.
-- Only the engineers' route for removing a part can record a removal.
+**Proved about rankings, reports and previews,** for the orders, parts and coefficients that were loaded:
+- A ranking has only combinations that pass, cheapest first, each with its own revisions, price and figures. One is left out only if the list is full, has none that's dearer and says `has_more`.
+- In a ranking, a tie goes by part number, no option is listed twice, and `has_more` is only true if one was left out. That rests on part numbers being unique, which the database sees to.
+- The sole-parts report lists an order exactly when it has no option or can't do without some part, and names just those parts.
+- The discontinuation report lists an order exactly when it would have no option or its approval has the part, with the right `effect`.
+- The report of failing approvals lists an order exactly when its approved parts don't pass, which is the test that completing makes.
+- There's a `replacement` exactly when the order has an option. It passes, and has only parts that are in production. No option keeps more of the approved parts, and none that keeps as many is cheaper. `price_change` is its price less the approval's.
+- A preview changes just that part's rating, or just the coefficients, so a discontinued part stays out of the options. It lists exactly the orders and effects that the table above says, with `faults` exactly when the approval would fail. The compiler checks that it saves nothing.
+- A page of a report or a preview skips none of the loaded orders. If it stops before their end, `next` is the last one that it looked at.
 
-A proof doesn't see what a SQL statement does, or how a reply is written as JSON.
+**Proved about approving and completing,** up to the point of saving:
+- A selection is only approved if it passes, has no discontinued part, and names that order and the current revisions. What's sent to be saved has those revisions, and their price and figures.
+- Replacing only withdraws the approval that `replaces` names, and only succeeds if approving the new selection does.
+- A request to complete an order only goes on to close it if its approved parts pass, by the ratings and coefficients that it loaded in the same transaction.
+- An open order is only refused completion if it has no approval, its approved parts fail, or a read fails.
+
+**No proof covers loading, saving or writing a reply as JSON.** That goes for the code around the SQL too. A slip that left a part or an order out of what's loaded, or saved the wrong status, would break no proof.
 
 **Checked by the database** at every write, even one that goes around the service:
 - Revisions of parts and coefficients never change. An order's revision goes up when its duty changes, and a closed order never changes.
@@ -163,14 +165,15 @@ A proof doesn't see what a SQL statement does, or how a reply is written as JSON
 The database doesn't stop a write that goes around the service from setting a part back to an older revision, deleting an order that was never approved, or completing one whose approved parts now fail. No route does any of those.
 
 **Only tested:**
-- The SQL that loads the current parts, coefficients, open orders and approvals, the pairing of each open order with its approval and each part with its number, and the replies' JSON. Besides examples, src/model.tests takes random steps on the server and on a plain model, and compares the two after each.
+- That the current parts, coefficients, open orders and approvals are all loaded, that each route saves what it should and nothing else, and the replies' JSON. Besides examples, src/model.tests takes random steps on the server and on a plain model, and compares the two after each.
 - That the formulas agree with a textbook's, in floats.
-- Which `faults` a failing combination is given, and that a refused completion names each. It's proved only that the combination gets at least one.
-- That the report of failing approvals shows the approved parts' `figures`, and the order of a preview's `effects`.
+- That `check` and the report of failing approvals show the `figures` and `faults` of the parts that they judged.
+- Which `faults` a failing combination is given, and that a refused completion names each.
+- That a tie between replacements goes by part number, and the order of a preview's `effects`.
 - That a preview refuses what the revision would, and agrees with what saving it then does. The model previews each revision before it saves it.
-- That a suggested replacement is accepted, which code a refused one gets, and that a refusal undoes the withdrawal, which rests on their being one transaction.
-- That a removed part is gone from every route, that no other part changes, and that its number is free again.
+- That an option or a suggested replacement is accepted for approval, which code a refusal has, and that a refused replacement leaves the old approval in force.
+- That only its own route removes a part, that it's then gone from every route, that no other part changes, and that its number is free again.
 - Who may do what, and that a replaced or revoked token stops working.
 - Requests that race. src/races.tests and test/overtaken.py race an approval, a replacement and a completion against the changes that each rests on, two replacements against each other, and a removal against an approval, a revision and a new part under its number.
 
-With the most parts allowed, and all 8,000,000 combinations passing, a ranking takes a second or two. A replacement that keeps two parts is found in about a millisecond. The slowest order is one for which every motor suits every gearbox and no brake will do, which takes about a second in a report and two in a preview. Removing a part that has 10,000 revisions takes a second or two.
+With the most parts allowed, and all 8,000,000 combinations passing, a ranking takes a second or two. A replacement that keeps two parts is found in about a millisecond. The slowest orders are those for which every motor suits every gearbox and few or no brakes will do. Each can take a few seconds in a report or a preview. Removing a part that has 10,000 revisions takes a second or two.
