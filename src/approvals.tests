@@ -44,7 +44,7 @@ test "nobody but an engineer approves or withdraws" {
   with_samples(team => {
     for other in [admin(), team.sales, team.purchasing] {
       expect approve_best(other).status() == 403
-      expect other.delete("/orders/1/approval").status() == 403
+      expect other.delete("/orders/1/approval?seen=1").status() == 403
     }
   })
 }
@@ -96,8 +96,8 @@ test "an approved order can't change until the approval is withdrawn, and that s
     expect approve_best(team.engineer).text_at("code") == "order_approved"
     expect team.sales.put("/orders/1/duty", taller).text_at("code") == "order_approved"
 
-    expect team.engineer.delete("/orders/1/approval").status() == 204
-    expect team.engineer.delete("/orders/1/approval").status() == 404
+    expect team.engineer.delete("/orders/1/approval?seen=1").status() == 204
+    expect team.engineer.delete("/orders/1/approval?seen=1").status() == 404
     expect team.sales.put("/orders/1/duty", taller).status() == 200
     expect approve_best(team.engineer).json_at("grounds.duty") == taller
 
@@ -123,7 +123,7 @@ test "the database itself keeps an approval as it was" {
     expect database_refuses("update sales_order set height_m = 9")
     expect database_refuses("update sales_order set height_m = 9, revision = 2")
 
-    _ = team.engineer.delete("/orders/1/approval")
+    _ = team.engineer.delete("/orders/1/approval?seen=1")
     expect database_refuses("update approval set withdrawn_at = null")
   })
 }
@@ -145,7 +145,7 @@ test "the database itself refuses a second approval, or one whose figures fail" 
     _ = approve_best(team.engineer)
     expect database_refuses(copy_with(6_000, 0.2, 1))
 
-    _ = team.engineer.delete("/orders/1/approval")
+    _ = team.engineer.delete("/orders/1/approval?seen=1")
     expect database_refuses(copy_with(5_000, 0.2, 1))
     expect database_refuses(copy_with(6_000, 0.19, 1))
     expect database_refuses(copy_with(6_000, 0.2, 1.01))
@@ -216,7 +216,7 @@ test "an approval is only replaced by a fresh selection that passes, even of the
     second = scenes.replace_approval(eve, 1, best_selection(eve))
     expect second.status() == 201 and second.json_at("grounds.price") == "4900.00"
 
-    expect eve.delete("/orders/1/approval").status() == 204
+    expect scenes.withdraw_approval(eve).status() == 204
     expect refusal_of(team, second.int_at("id"), best_selection(eve)) == "not_approved"
   })
 }
@@ -236,7 +236,7 @@ test "a replacement that has several things wrong is refused for the first" {
       == "unknown_part"
     expect scenes.replace_approval(eve, 1, selection, order: 9).status() == 404
 
-    expect eve.delete("/orders/1/approval").status() == 204
+    expect eve.delete("/orders/1/approval?seen=1").status() == 204
     expect refusal_of(team, 2, stations) == "not_approved"
     expect team.sales.post("/orders/1/cancel", "").status() == 200
     expect refusal_of(team, 2, stations) == "order_closed"

@@ -11,8 +11,10 @@ test "an engineer revises the coefficients, and the old ones stay" {
   with_server(() => {
     (eve, sam) = (hire("eve", :engineer), hire("sam", :sales))
     expect sam.get("/coefficients").status() == 404
-    expect eve.post("/coefficients/revisions", sample).int_at("revision") == 1
-    expect eve.post("/coefficients/revisions", sample.replace("600", "700")).int_at("revision") == 2
+    expect eve.post("/coefficients/revisions?seen=0", sample).int_at("revision") == 1
+    expect eve.post("/coefficients/revisions?seen=1", sample.replace("600", "700"))
+        .int_at("revision")
+      == 2
 
     expect sam.get("/coefficients").int_at("coefficients.passengers_kg_per_m2") == 700
     expect sam.get("/coefficients/revisions").json_at("items.0.coefficients") == sample
@@ -25,7 +27,7 @@ test "an engineer revises the coefficients, and the old ones stay" {
 test "nobody else revises them" {
   with_server(() => {
     for other in [admin(), hire("sam", :sales), hire("pat", :purchasing)] {
-      expect other.post("/coefficients/revisions", sample).status() == 403
+      expect other.post("/coefficients/revisions?seen=0", sample).status() == 403
     }
   })
 }
@@ -42,7 +44,7 @@ test "coefficients that make no sense are refused" {
       (`"up_to_speed_m_s":0.650`, `"up_to_speed_m_s":0.5`),
       (`"up_to_speed_m_s":0.650`, `"up_to_speed_m_s":0.8`),
     ] {
-      expect eve.post("/coefficients/revisions", sample.replace(good, bad)).status() == 400
+      expect eve.post("/coefficients/revisions?seen=0", sample.replace(good, bad)).status() == 400
     }
   })
 }
@@ -51,7 +53,7 @@ test "revisions that arrive together are all kept" {
   with_server(() => {
     eve = hire("eve", :engineer)
     revisions =
-      tasks.map_index(3, _ => eve.post("/coefficients/revisions", sample).int_at("revision"))
+      tasks.map_index(3, _ => eve.post("/coefficients/revisions?seen=0", sample).int_at("revision"))
     expect revisions.sorted() == [1, 2, 3]
   })
 }

@@ -18,7 +18,7 @@ with scenarios
 fn with_old_approval(scene: fn(Team)) {
   with_samples(team => {
     expect approve_best(team.engineer).status() == 201
-    expect team.engineer.delete("/orders/1/approval").status() == 204
+    expect team.engineer.delete("/orders/1/approval?seen=1").status() == 204
     scene(team)
   })
 }
@@ -176,7 +176,7 @@ fn refusal_of_new_b1(revision: Int) -> Text? {
 test "a removed part's number never has one of its revisions again" {
   with_samples(team => {
     _ = revise_part(team.engineer, "B1", :brake(brake))
-    expect team.engineer.delete("/parts/B1").status() == 204
+    expect team.engineer.delete("/parts/B1?seen=2").status() == 204
     expect is_for(database_refusal("delete from removed_part"), "removals_are_kept")
     expect is_for(
       database_refusal("update removed_part set last_revision = 0"),
@@ -209,7 +209,7 @@ test "a part that an older build entered can be removed" {
     inserts: [old_parts],
     () => {
       eve = scenes.hire("eve", :engineer)
-      expect eve.delete("/parts/B1").status() == 204
+      expect eve.delete("/parts/B1?seen=1").status() == 204
       expect add_part(eve, "B1", :motor(motor)).int_at("revision") == 2
       expect eve.get("/parts/B2").text_at("name") == "Brake"
     },

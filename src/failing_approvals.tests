@@ -92,7 +92,7 @@ test "the report goes by order id, and leaves out an order that has no approval 
   with_mall_approved(team => {
     for reference in ["Depot", "Station", "Airport"] { _ = add_order(team.sales, reference) }
     for order in [4, 3] { expect approve_best(team.engineer, order).status() == 201 }
-    expect team.engineer.delete("/orders/3/approval").status() == 204
+    expect scenes.withdraw_approval(team.engineer, 3).status() == 204
     crowded = Coefficients { ..samples.coefficients, passengers_kg_per_m2: 800 }
     expect revise_coefficients(team.engineer, crowded).status() == 201
 

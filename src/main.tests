@@ -5,8 +5,8 @@ import server/scenarios { Reply, TestClient }
 import server/test_db
 import ./samples
 import ./scenes {
-  add_order, add_part, approve_best, best_selection, hire, replace_approval, revise_coefficients,
-  revise_part, with_samples, with_server,
+  add_order, add_part, approve_best, best_selection, hire, remove_part, replace_approval,
+  revise_coefficients, revise_part, with_samples, with_server, withdraw_approval,
 }
 
 with scenarios
@@ -22,7 +22,7 @@ fn add_spares(engineer: TestClient, name: Str) {
     _ = add_part(engineer, number, :brake(samples.brake), 200)
   }
 
-  expect engineer.delete("/parts/removed-{name}").status() == 204
+  expect remove_part(engineer, "removed-{name}", seen: 1).status() == 204
 }
 
 // Takes a team through each route once. Teams share everything, as they work for one company.
@@ -31,13 +31,14 @@ fn set_up_team(name: Str) -> Customer {
   sales = hire("{name} in sales", :sales)
   purchasing = hire("{name} in purchasing", :purchasing)
 
-  _ = revise_coefficients(engineer, samples.coefficients)
+  seen = engineer.get("/coefficients/revisions").int_at("items.size")
+  expect revise_coefficients(engineer, samples.coefficients, seen).status() == 201
   _ = add_part(engineer, "M-{name}", :motor(samples.motor))
   _ = add_part(engineer, "G-{name}", :gearbox(samples.gearbox))
   _ = add_part(engineer, "B-{name}", :brake(samples.brake))
-  _ = revise_part(engineer, "M-{name}", :motor(samples.motor))
-  _ = revise_part(engineer, "G-{name}", :gearbox(samples.gearbox))
-  _ = revise_part(engineer, "B-{name}", :brake(samples.brake))
+  _ = revise_part(engineer, "M-{name}", :motor(samples.motor), seen: 1)
+  _ = revise_part(engineer, "G-{name}", :gearbox(samples.gearbox), seen: 1)
+  _ = revise_part(engineer, "B-{name}", :brake(samples.brake), seen: 1)
   _ = purchasing.post("/parts/M-{name}/discontinue", "")
   _ = purchasing.post("/parts/M-{name}/reinstate", "")
   add_spares(engineer, name)
@@ -45,7 +46,7 @@ fn set_up_team(name: Str) -> Customer {
   orders =
     ["waiting", "approved", "done"].map(state => add_order(sales, "{name} {state}").int_at("id"))
   _ = approve_best(engineer, orders[0])
-  _ = engineer.delete("/orders/{orders[0]}/approval")
+  expect withdraw_approval(engineer, orders[0]).status() == 204
   replace_with_best(engineer, orders[1], approve_best(engineer, orders[1]))
   _ = approve_best(engineer, orders[2])
   _ = sales.post("/orders/{orders[2]}/complete", "")
@@ -104,7 +105,7 @@ fn set_up_approvals(name: Str) -> Customer {
   orders =
     ["waiting", "approved", "done"].map(state => add_order(sales, "{name} {state}").int_at("id"))
   for order in orders { expect approve_best(engineer, order).status() == 201 }
-  _ = engineer.delete("/orders/{orders[0]}/approval")
+  expect withdraw_approval(engineer, orders[0]).status() == 204
   replace_with_best(engineer, orders[1], engineer.get("/orders/{orders[1]}/approval"))
   _ = sales.post("/orders/{orders[2]}/complete", "")
   Customer { people: [engineer, sales] }

@@ -226,11 +226,12 @@ fn Model.change_something(edit self, team: Team, order: Int, edit rng: Rng) {
 }
 
 fn Model.revise(edit self, team: Team, at: Int, grade: Grade, price: Int) {
-  part = Part { ..@parts[at], revision: @parts[at].revision + 1, grade, price }
+  seen = @parts[at].revision
+  part = Part { ..@parts[at], revision: seen + 1, grade, price }
   body = revision_body(part.number, part.rating(), inputs.Price(price))
   if part.is_removed {
     for path in ["revisions/preview", "revisions"] {
-      expect team.engineer.post("/parts/{part.number}/{path}", body).status() == 404
+      expect team.engineer.post("/parts/{part.number}/{path}?seen={seen}", body).status() == 404
     }
 
     return
@@ -238,7 +239,7 @@ fn Model.revise(edit self, team: Team, at: Int, grade: Grade, price: Int) {
 
   before = copy self
   @parts[at] = part
-  @preview_and_save(team, before, "/parts/{part.number}/revisions", body)
+  @preview_and_save(team, before, "/parts/{part.number}/revisions", seen, body)
 }
 
 fn Model.set_discontinued(edit self, team: Team, at: Int, is_discontinued: Bool) {
@@ -251,7 +252,7 @@ fn Model.set_discontinued(edit self, team: Team, at: Int, is_discontinued: Bool)
 fn Model.remove(edit self, team: Team, at: Int) {
   part = @parts[at]
   is_kept = @orders.any(order => order.ever_approved_parts.has(part.number))
-  status = team.engineer.delete("/parts/{part.number}").status()
+  status = team.engineer.delete("/parts/{part.number}?seen={part.revision}").status()
   expect status == if part.is_removed { 404 } else if is_kept { 409 } else { 204 }
   if status == 204 {
     @parts[at] = Part { ..part, is_removed: true, is_discontinued: false }
@@ -287,16 +288,16 @@ fn Model.change_coefficients(edit self, team: Team) {
   }
 
   body = json.encode(Coefficients { ..samples.coefficients, traffic_factors })
-  @preview_and_save(team, before, "/coefficients/revisions", body)
+  @preview_and_save(team, before, "/coefficients/revisions", before.coefficients_revision, body)
 }
 
 // The model has made the revision already, so the preview has to tell how it differs from before.
-fn Model.preview_and_save(self, team: Team, before: Model, path: Str, body: Str) {
+fn Model.preview_and_save(self, team: Team, before: Model, path: Str, seen: Int, body: Str) {
   affected = @orders.filter(order => not @effects_since(before, order).is_empty())
-  preview = team.engineer.post("{path}/preview", body)
+  preview = team.engineer.post("{path}/preview?seen={seen}", body)
   expect lines_of(preview, "items", ["order_id", "effects"])
     == affected.map(order => "{order.id} {json.encode(@effects_since(before, order))}")
-  expect team.engineer.post(path, body).status() == 201
+  expect team.engineer.post("{path}?seen={seen}", body).status() == 201
 
   failing = lines_of(team.sales.get("/reports/failing-approvals"), "items", ["order_id", "faults"])
   for i, order in affected {
@@ -377,7 +378,8 @@ fn Order.expect_approved_unless(edit self, objections: [Str], seen: Seen, reply:
 
 fn Model.withdraw(edit self, team: Team, at: Int) {
   edit order = @orders[at]
-  status = team.engineer.delete("/orders/{order.id}/approval").status()
+  seen = order.approval_ids.last() else 1
+  status = team.engineer.delete("/orders/{order.id}/approval?seen={seen}").status()
   expect status == if not order.is_open { 409 } else if order.is_approved() { 204 } else { 404 }
   if status == 204 { order.approved_parts = [] }
 }

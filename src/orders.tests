@@ -80,7 +80,7 @@ test "only an approved order is completed, and its approval is then final" {
     _ = approve_best(team.engineer)
     expect team.sales.post("/orders/1/complete", "").text_at("status") == "completed"
     expect team.sales.post("/orders/1/cancel", "").text_at("code") == "order_closed"
-    expect team.engineer.delete("/orders/1/approval").text_at("code") == "order_closed"
+    expect team.engineer.delete("/orders/1/approval?seen=1").text_at("code") == "order_closed"
     expect database_refuses("update approval set withdrawn_at = now()")
   })
 }
@@ -92,7 +92,7 @@ test "an order isn't completed while its approval is being withdrawn" {
       only: [],
       () => tasks.all(
         () => team.sales.post("/orders/1/complete", "").status(),
-        () => team.engineer.delete("/orders/1/approval").status(),
+        () => team.engineer.delete("/orders/1/approval?seen=1").status(),
       ),
     )
     expect statuses == (200, 409) or statuses == (409, 204)
@@ -171,7 +171,7 @@ test "an order whose brake no longer bolts on is completed with a new approval" 
     expect_mall_refused(team, [:brake_mount_differs])
 
     rerate_brake(team, "B2", 100)
-    expect team.engineer.delete("/orders/1/approval").status() == 204
+    expect team.engineer.delete("/orders/1/approval?seen=1").status() == 204
     expect approve_best(team.engineer).text_at("grounds.brake_number") == "B2"
     expect_mall_completed(team)
   })

@@ -85,7 +85,8 @@ test "revisions of a part that arrive together are all kept" {
   with_server(() => {
     eve = hire("eve", :engineer)
     _ = scenes.add_part(eve, "M1", :motor(motor))
-    revisions = tasks.map_index(3, _ => revise_part(eve, "M1", :motor(motor)).int_at("revision"))
+    revisions =
+      tasks.map_index(3, _ => revise_part(eve, "M1", :motor(motor), seen: 1).int_at("revision"))
     expect revisions.sorted() == [2, 3, 4]
   })
 }

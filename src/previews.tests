@@ -18,7 +18,8 @@ fn lines_of(reply: Reply) -> List<Text> {
 }
 
 fn preview(by: TestClient, number: Str, rating: Rating) -> Reply {
-  by.post("/parts/{number}/revisions/preview", revision_body(number, rating))
+  path = "/parts/{number}"
+  by.post("{path}/revisions/preview?seen={scenes.seen_at(path)}", revision_body(number, rating))
 }
 
 fn with_brake_at(team: Team, number: Str, torque_nm: Torque) -> List<Text> {
@@ -31,7 +32,7 @@ fn with_passengers_at(
   query: Str = "",
 ) -> List<Text> {
   new = Coefficients { ..samples.coefficients, passengers_kg_per_m2 }
-  lines_of(team.engineer.post("{coefficients_path}{query}", json.encode(new)))
+  lines_of(team.engineer.post("{coefficients_path}?seen=1{query}", json.encode(new)))
 }
 
 test "a preview lists an approval that would break, and saves nothing" {
@@ -87,7 +88,7 @@ test "new coefficients are previewed on every open order, approved or not" {
       "Mall: approval_breaks loses_last_option (motor_too_weak brake_too_weak)",
       "Station: loses_last_option ()",
     ]
-    expect with_passengers_at(team, 800, "?after=1") == ["Station: loses_last_option ()"]
+    expect with_passengers_at(team, 800, "&after=1") == ["Station: loses_last_option ()"]
     expect with_passengers_at(team, 500) == ["Airport: gains_first_option ()"]
     expect team.sales.get("/coefficients").int_at("revision") == 1
   })
@@ -97,7 +98,8 @@ test "nobody but an engineer previews" {
   with_mall_approved(team => {
     for other in [admin(), team.sales, team.purchasing] {
       expect preview(other, "B1", :brake(brake)).status() == 403
-      expect other.post(coefficients_path, json.encode(samples.coefficients)).status() == 403
+      expect other.post("{coefficients_path}?seen=1", json.encode(samples.coefficients)).status()
+        == 403
     }
   })
 }
@@ -120,8 +122,10 @@ test "a preview is refused just as the revision is" {
       ("/coefficients/revisions", coefficients.replace("600", "0"), 400),
       ("/coefficients/revisions", good, 400),
     ] {
-      (previewed, saved) =
-        (team.engineer.post("{path}/preview", body), team.engineer.post(path, body))
+      (previewed, saved) = (
+        team.engineer.post("{path}/preview?seen=1", body),
+        team.engineer.post("{path}?seen=1", body),
+      )
       expect previewed.status() == status and saved.status() == status
       expect previewed.body == saved.body
     }
@@ -144,7 +148,7 @@ test "there's no preview until there are coefficients" {
     expect add_part(eve, "B1", :brake(brake)).status() == 201
     for refused in [
       preview(eve, "B1", :brake(brake)),
-      eve.post(coefficients_path, json.encode(samples.coefficients)),
+      eve.post("{coefficients_path}?seen=0", json.encode(samples.coefficients)),
     ] {
       expect refused.status() == 409 and refused.text_at("code") == "no_coefficients"
     }

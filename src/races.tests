@@ -26,14 +26,15 @@ table Change          | refusal: Str {
 // After any of these, the sample combination may no longer be approved.
 fn Change.make(self, team: Team, engineer: TestClient) -> Reply {
   match self {
-    :revise_motor => revise_part(engineer, "M1", :motor(Motor { ..motor, torque_nm: 50 }))
-    :revise_gearbox => revise_part(engineer, "G1", :gearbox(Gearbox { ..gearbox, ratio: 50 }))
-    :revise_brake => revise_part(engineer, "B1", :brake(Brake { ..brake, torque_nm: 160 }))
+    :revise_motor => revise_part(engineer, "M1", :motor(Motor { ..motor, torque_nm: 50 }), seen: 1)
+    :revise_gearbox =>
+      revise_part(engineer, "G1", :gearbox(Gearbox { ..gearbox, ratio: 50 }), seen: 1)
+    :revise_brake => revise_part(engineer, "B1", :brake(Brake { ..brake, torque_nm: 160 }), seen: 1)
     :discontinue_motor => team.purchasing.post("/parts/M1/discontinue", "")
     :discontinue_gearbox => team.purchasing.post("/parts/G1/discontinue", "")
     :discontinue_brake => team.purchasing.post("/parts/B1/discontinue", "")
     :new_coefficients =>
-      revise_coefficients(engineer, Coefficients { ..samples.coefficients, friction: 0.2 })
+      revise_coefficients(engineer, Coefficients { ..samples.coefficients, friction: 0.2 }, seen: 1)
     :cancel_order => team.sales.post("/orders/1/cancel", "")
   }
 }
@@ -153,7 +154,7 @@ test "of an approval and the removal of one of its parts, just one is taken" {
       only: [],
       () => tasks.all(
         () => team.engineer.post("/orders/1/approval", seen),
-        () => colleague.delete("/parts/B1"),
+        () => colleague.delete("/parts/B1?seen=1"),
       ),
     )
 
@@ -174,8 +175,8 @@ test "a revision or a new part that overlaps a removal keeps nothing of the remo
     (removal, revision, addition) = simulate(
       only: [],
       () => tasks.all(
-        () => eve.delete("/parts/B1"),
-        () => revise_part(eve, "B1", :brake(brake)),
+        () => eve.delete("/parts/B1?seen=1"),
+        () => revise_part(eve, "B1", :brake(brake), seen: 1),
         () => scenes.add_part(eve, "B1", :motor(motor)),
       ),
     )

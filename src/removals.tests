@@ -23,7 +23,7 @@ fn with_b3(scene: fn(Team)) {
   })
 }
 
-fn remove(team: Team, number: Str) -> Reply { team.engineer.delete("/parts/{number}") }
+fn remove(team: Team, number: Str) -> Reply { scenes.remove_part(team.engineer, number) }
 
 // The parts and the price of the verdict at that place in a reply.
 fn summary(reply: Reply, at: Str) -> Text {
@@ -68,8 +68,8 @@ test "every route answers for a removed part as for a number that was never ente
       for reply in [
         eve.get("/parts/{number}"),
         eve.get("/parts/{number}/revisions"),
-        eve.post("/parts/{number}/revisions", revision),
-        eve.post("/parts/{number}/revisions/preview", revision),
+        eve.post("/parts/{number}/revisions?seen=2", revision),
+        eve.post("/parts/{number}/revisions/preview?seen=2", revision),
         eve.post("/parts/{number}/discontinue", ""),
         eve.post("/parts/{number}/reinstate", ""),
         eve.get("/reports/discontinuation?part={number}"),
@@ -92,10 +92,10 @@ test "every route answers for a removed part as for a number that was never ente
 test "only an engineer removes a part, and only by its exact number" {
   with_b3(team => {
     for other in [team.sales, team.purchasing, admin()] {
-      expect other.delete("/parts/B3").status() == 403
+      expect other.delete("/parts/B3?seen=1").status() == 403
     }
 
-    expect anonymous().delete("/parts/B3").status() == 401
+    expect anonymous().delete("/parts/B3?seen=1").status() == 401
     for number in ["b3", "B9"] { expect remove(team, number).status() == 404 }
     expect malls_options(team)[0] == "M1 G1 B3 4445.00"
   })
@@ -133,7 +133,8 @@ test "the reports and previews go by the parts that are left" {
     expect team.purchasing.get("/reports/sole-parts").json_at("items")
       == `[{"order_id":1,"reference":"Mall","has_option":false,"sole_parts":[]}]`
 
-    preview = team.engineer.post("/parts/B2/revisions/preview", revision_body("B2", lighter_brake))
+    preview =
+      team.engineer.post("/parts/B2/revisions/preview?seen=1", revision_body("B2", lighter_brake))
     expect preview.json_at("items.0.effects") == `["gains_first_option"]`
   })
 }
@@ -161,7 +162,7 @@ test "a part that an approval has isn't removed, whatever has happened since" {
       :nothing => eve.get("/orders/1")
       :revised => revise_part(eve, "B1", lighter_brake)
       :discontinued => eve.post("/parts/B1/discontinue", "")
-      :withdrawn => eve.delete("/orders/1/approval")
+      :withdrawn => eve.delete("/orders/1/approval?seen=1")
       :completed => team.sales.post("/orders/1/complete", "")
       :canceled => team.sales.post("/orders/1/cancel", "")
     }
@@ -216,12 +217,12 @@ test "a repeat neither shows a removed part, nor removes one that has taken its 
     )
     expect write_b3(keyed) == [201, 201, 200, 200]
     expect write_b3(keyed) == [201, 201, 200, 200]
-    expect keyed[4].delete("/parts/B3").status() == 204
+    expect keyed[4].delete("/parts/B3?seen=2").status() == 204
     expect write_b3(keyed) == [409, 409, 409, 409]
 
     added = add_brake(team, "B3")
     expect write_b3(keyed) == [409, 409, 409, 409]
-    expect keyed[4].delete("/parts/B3").status() == 204
+    expect keyed[4].delete("/parts/B3?seen=2").status() == 204
     expect team.sales.get("/parts/B3").body == added.body
   })
 }
@@ -229,7 +230,7 @@ test "a repeat neither shows a removed part, nor removes one that has taken its 
 fn write_b3(by: [TestClient]) -> List<Int> {
   [
     add_part(by[0], "B3", :motor(motor)).status(),
-    revise_part(by[1], "B3", :motor(motor)).status(),
+    revise_part(by[1], "B3", :motor(motor), seen: 1).status(),
     by[2].post("/parts/B3/discontinue", "").status(),
     by[3].post("/parts/B3/reinstate", "").status(),
   ]

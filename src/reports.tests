@@ -88,7 +88,7 @@ test "an approval that has the part needs replacing, even once the part has gone
     _ = team.purchasing.post("/parts/M1/discontinue", "")
     expect impacts(team, "M1") == ["Mall: needs_new_approval"]
 
-    _ = team.engineer.delete("/orders/1/approval")
+    _ = team.engineer.delete("/orders/1/approval?seen=1")
     expect impacts(team, "M1").is_empty()
   })
 }

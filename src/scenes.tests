@@ -38,8 +38,27 @@ pub fn revision_body(number: Str, rating: Rating, price: Price = 100) -> Text {
   json.object().put("name", "Revised {number}").put("price", price).put("rating", rating).finish()
 }
 
-pub fn revise_part(by: TestClient, number: Str, rating: Rating, price: Price = 100) -> Reply {
-  by.post("/parts/{number}/revisions", revision_body(number, rating, price))
+// The `seen` of someone who has just read that path. It's 0 if there's nothing there. The helpers
+// that take a `seen` send this unless they're given another.
+pub fn seen_at(path: Str, field: Str = "revision") -> Int {
+  reply = admin().get(path)
+  if reply.status() == 404 { 0 } else { reply.int_at(field) }
+}
+
+pub fn revise_part(
+  by: TestClient,
+  number: Str,
+  rating: Rating,
+  price: Price = 100,
+  seen: Int? = none,
+) -> Reply {
+  path = "/parts/{number}"
+  by.post("{path}/revisions?seen={seen else seen_at(path)}", revision_body(number, rating, price))
+}
+
+pub fn remove_part(by: TestClient, number: Str, seen: Int? = none) -> Reply {
+  path = "/parts/{number}"
+  by.delete("{path}?seen={seen else seen_at(path)}")
 }
 
 pub fn add_order(by: TestClient, reference: Str, duty: Duty = samples.duty) -> Reply {
@@ -67,8 +86,13 @@ pub fn with_samples(scene: fn(Team)) {
   })
 }
 
-pub fn revise_coefficients(by: TestClient, coefficients: inputs.Coefficients) -> Reply {
-  by.post("/coefficients/revisions", json.encode(coefficients))
+pub fn revise_coefficients(
+  by: TestClient,
+  coefficients: inputs.Coefficients,
+  seen: Int? = none,
+) -> Reply {
+  path = "/coefficients"
+  by.post("{path}/revisions?seen={seen else seen_at(path)}", json.encode(coefficients))
 }
 
 // Returns the body that approves an order's best option.
@@ -78,6 +102,11 @@ pub fn best_selection(by: TestClient, order: Int = 1) -> Text {
 
 pub fn approve_best(by: TestClient, order: Int = 1) -> Reply {
   by.post("/orders/{order}/approval", best_selection(by, order))
+}
+
+pub fn withdraw_approval(by: TestClient, order: Int = 1, seen: Int? = none) -> Reply {
+  path = "/orders/{order}/approval"
+  by.delete("{path}?seen={seen else seen_at(path, "id")}")
 }
 
 pub fn replace_approval(by: TestClient, replaces: Int, selection: Str, order: Int = 1) -> Reply {

@@ -33,6 +33,16 @@ def call(token, method, path, body=None):
     return reply
 
 
+def with_seen(path):
+    """Adds the `seen` of someone who has just read the part or the coefficients that the path is for."""
+    status, latest = send(ADMIN_TOKEN, "GET", path.split("/revisions")[0])
+    return f"{path}?seen={0 if status == 404 else latest['revision']}"
+
+
+def revise(token, path, body):
+    return call(token, "POST", with_seen(path), body)
+
+
 def hire(role):
     return call(ADMIN_TOKEN, "POST", "/accounts", {"name": role, "role": role})["token"]
 

@@ -9,7 +9,7 @@ import subprocess
 import sys
 import time
 
-from harness import call, hire, running_server
+from harness import call, hire, revise, running_server
 
 PARTS = 200
 KEPT = int(sys.argv[1]) if len(sys.argv) > 1 else 45
@@ -48,7 +48,7 @@ def duty(height):
 
 with running_server():
     engineer, sales = hire("engineer"), hire("sales")
-    call(engineer, "POST", "/coefficients/revisions", {
+    revise(engineer, "/coefficients/revisions", {
         "sprocket_radius_m": 0.35, "steps_kg_per_m2": 400, "passengers_kg_per_m2": 600, "friction": 0.02,
         "traffic_factors": {"light": 1, "medium": 1.2, "heavy": 1.5}, "speed_tolerance": 0.05,
         "stop_ranges": [{"up_to_speed_m_s": (451 + n) / 1000, "min_m": 0.2, "max_m": 1} for n in range(50)],
@@ -80,9 +80,9 @@ with running_server():
     for n in range(PARTS - KEPT, PARTS - 1):
         for prefix in "GB":
             revision = {"name": "odd", "price": 1, "rating": ratings(n, "Y" * 40)[prefix]}
-            call(engineer, "POST", f"/parts/{prefix}{n:03}/revisions", revision)
+            revise(engineer, f"/parts/{prefix}{n:03}/revisions", revision)
         revision = {"name": "odd", "price": 1, "rating": ratings(n, "Z" * 40)["M"]}
-        call(engineer, "POST", f"/parts/M{n:03}/revisions", revision)
+        revise(engineer, f"/parts/M{n:03}/revisions", revision)
 
     subprocess.run(["psql", "--quiet", os.environ["DATABASE_URL"], "--command", f"""
         insert into sales_order (reference, height_m, width_m, speed_m_s, traffic, made_by)

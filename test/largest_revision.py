@@ -8,7 +8,7 @@ import os
 import subprocess
 import time
 
-from harness import call, hire, running_server
+from harness import call, hire, revise, running_server, with_seen
 
 PARTS = 200
 ORDERS = 10_050
@@ -42,7 +42,8 @@ def revision(prefix, price, **changes):
 
 def page(path, body=None, after=0):
     started, method = time.monotonic(), "GET" if body is None else "POST"
-    reply = call(engineer, method, f"{path}?after={after}", body)
+    target = f"{path}?after={after}" if body is None else f"{with_seen(path)}&after={after}"
+    reply = call(engineer, method, target, body)
     print(f"{time.monotonic() - started:6.2f} s  {len(reply['items']):5} items  {method} {path}", flush=True)
     return reply
 
@@ -94,7 +95,7 @@ def produce_only(count):
 
 with running_server():
     engineer, sales = hire("engineer"), hire("sales")
-    call(engineer, "POST", "/coefficients/revisions", coefficients(max_m=1))
+    revise(engineer, "/coefficients/revisions", coefficients(max_m=1))
     for prefix in "MGB":
         call(engineer, "POST", "/parts", {"number": number(prefix, 0), **revision(prefix, 1000)})
     call(sales, "POST", "/orders", {"reference": "first", "duty": DUTY})
@@ -113,7 +114,7 @@ with running_server():
     # The approved brakes stop in 0.593 m, and those in production are stronger.
     stricter = coefficients(max_m=0.55)
     expect_every_order(all_pages("/coefficients/revisions/preview", stricter), "effects", ["approval_breaks"])
-    call(engineer, "POST", "/coefficients/revisions", stricter)
+    revise(engineer, "/coefficients/revisions", stricter)
     expect_every_order(all_pages(REPORT), "price_change", -3)
     preview_brake = f"/parts/{number('B', 1)}/revisions/preview"
     expect_every_order(all_pages(preview_brake, revision("B", 1)), "effects", ["loses_last_option"])
@@ -132,14 +133,14 @@ with running_server():
         "selection": call(engineer, "GET", f"/orders/{ORDERS}/check?{dearest}")["selection"],
     }
     call(engineer, "POST", f"/orders/{ORDERS}/approval/replacement", body)
-    call(engineer, "POST", f"/parts/{number('B', 1)}/revisions", revision("B", 1))
+    revise(engineer, f"/parts/{number('B', 1)}/revisions", revision("B", 1))
     [failing] = all_pages(REPORT, after=ORDERS - 1)
     suggested = [failing["replacement"]["selection"][kind]["number"] for kind in ["motor", "gearbox", "brake"]]
     assert suggested == [number("M", 1), number("G", 1), number("B", PARTS)]
 
     # Now every motor suits every gearbox, and every brake is too weak, before a preview and after.
     last_two = ORDERS - 2
-    call(engineer, "POST", "/coefficients/revisions", coefficients(max_m=0.3))
+    revise(engineer, "/coefficients/revisions", coefficients(max_m=0.3))
     assert all_pages(preview_brake, revision("B", 1), last_two) == []
     assert all_pages("/coefficients/revisions/preview", coefficients(max_m=0.31), last_two) == []
     assert [item["replacement"] for item in all_pages(REPORT, after=last_two)] == [None, None]
@@ -152,6 +153,6 @@ with running_server():
         from part_revision, generate_series(2, {REVISIONS}) n where number = '{mistake}';
         update part set revision = {REVISIONS} where number = '{mistake}'""")
     started = time.monotonic()
-    call(engineer, "DELETE", f"/parts/{mistake}")
+    call(engineer, "DELETE", f"/parts/{mistake}?seen={REVISIONS}")
     print(f"{time.monotonic() - started:6.2f} s  to remove {REVISIONS} revisions", flush=True)
     assert call(engineer, "POST", "/parts", {"number": mistake, **revision("B", 1)})["revision"] == REVISIONS + 1

@@ -7,7 +7,7 @@ import os
 import subprocess
 import time
 
-from harness import call, hire, running_server, send
+from harness import call, hire, revise, running_server, send, with_seen
 
 PSQL = ["psql", "--quiet", "--tuples-only", "--no-align", os.environ["DATABASE_URL"]]
 
@@ -122,7 +122,7 @@ def complete_during(name, path, revision):
         with locked("sales_order", order_id):
             completion = threads.submit(send, sales, "POST", f"{order}/complete")
             wait_until_held_up()
-            call(colleague, "POST", path, revision)
+            revise(colleague, path, revision)
             assert call(sales, "GET", order)["status"] == "open"
         status, reply = completion.result()
 
@@ -140,7 +140,7 @@ def remove_during(name, change):
     add_cheapest_brake(name)
     with concurrent.futures.ThreadPoolExecutor() as threads:
         with writes_locked("removed_part"):
-            removal = threads.submit(send, colleague, "DELETE", f"/parts/{name}")
+            removal = threads.submit(send, colleague, "DELETE", f"/parts/{name}?seen=1")
             wait_until_held_up()
             change(name)
         status, reply = removal.result()
@@ -157,7 +157,7 @@ def approve_new_order(brake):
 
 with running_server():
     approver, colleague, sales = hire("engineer"), hire("engineer"), hire("sales")
-    call(colleague, "POST", "/coefficients/revisions", COEFFICIENTS)
+    revise(colleague, "/coefficients/revisions", COEFFICIENTS)
     for number in RATINGS:
         call(colleague, "POST", "/parts", {"number": number, **part(number)})
 
@@ -165,7 +165,7 @@ with running_server():
     for number in RATINGS:
         path = f"/parts/{number}"
         assert approve_during(
-            f"revise {number}", lambda _: call(colleague, "POST", f"{path}/revisions", part(number))
+            f"revise {number}", lambda _: revise(colleague, f"{path}/revisions", part(number))
         ) == stale
         assert approve_during(
             f"discontinue {number}", lambda _: call(colleague, "POST", f"{path}/discontinue")
@@ -173,7 +173,7 @@ with running_server():
         call(colleague, "POST", f"{path}/reinstate")
 
     assert approve_during(
-        "new coefficients", lambda _: call(colleague, "POST", "/coefficients/revisions", COEFFICIENTS)
+        "new coefficients", lambda _: revise(colleague, "/coefficients/revisions", COEFFICIENTS)
     ) == stale
     assert approve_during(
         "new duty", lambda order: call(sales, "PUT", f"{order}/duty", {**DUTY, "height_m": 4.6})
@@ -188,8 +188,8 @@ with running_server():
     ) == (201, None, 1)
 
     for path, body, code in [
-        ("/parts/B1/revisions", part("B1"), "stale_selection"),
-        ("/coefficients/revisions", COEFFICIENTS, "stale_selection"),
+        (with_seen("/parts/B1/revisions"), part("B1"), "stale_selection"),
+        (with_seen("/coefficients/revisions"), COEFFICIENTS, "stale_selection"),
         ("/parts/B1/discontinue", None, "part_discontinued"),
     ]:
         assert replace_during(f"replace {path}", lambda _: call(colleague, "POST", path, body)) == (409, code)
@@ -200,7 +200,7 @@ with running_server():
             f"replace {verb}", lambda order: call(sales, "POST", f"{order}/{verb}")
         ) == (409, "order_closed")
     assert replace_during(
-        "replace another part", lambda _: call(colleague, "POST", "/parts/B2/revisions", part("B1"))
+        "replace another part", lambda _: revise(colleague, "/parts/B2/revisions", part("B1"))
     ) == (201, None)
     replace_twice_at_once()
 
@@ -212,11 +212,11 @@ with running_server():
         ("/coefficients/revisions", {**COEFFICIENTS, "passengers_kg_per_m2": 800}, COEFFICIENTS),
     ]:
         assert complete_during(f"failing {path}", path, failing) == (409, "approval_fails", "open")
-        call(colleague, "POST", path, passing)
+        revise(colleague, path, passing)
         assert complete_during(f"passing {path}", path, passing) == (200, None, "completed")
 
     def remove_b3(_):
-        call(colleague, "DELETE", "/parts/B3")
+        call(colleague, "DELETE", with_seen("/parts/B3"))
 
     def enter_b3_again(order):
         remove_b3(order)
@@ -228,7 +228,7 @@ with running_server():
 
     # The revision goes too, and a part that takes the number comes after it.
     assert remove_during(
-        "revised", lambda number: call(approver, "POST", f"/parts/{number}/revisions", part("B1"))
+        "revised", lambda number: revise(approver, f"/parts/{number}/revisions", part("B1"))
     ) == (204, None, 404)
     assert call(approver, "POST", "/parts", {"number": "revised", **part("B1")})["revision"] == 3
     assert remove_during("approved", approve_new_order) == (409, "part_approved", 200)
