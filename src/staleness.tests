@@ -1,0 +1,62 @@
+// Revisions, removals and withdrawals that were meant for something that has since changed.
+import json
+import server/scenarios { Reply, TestClient }
+import ./inputs { Brake, Coefficients, Price, Torque }
+import ./samples { brake }
+import ./scenes { hire, revision_body, with_mall_approved, with_server }
+
+with scenarios
+
+fn brake_body(torque_nm: Torque, price: Price = 450) -> Text {
+  revision_body("brake", :brake(Brake { ..brake, torque_nm }), price)
+}
+
+fn conflict_of(reply: Reply) -> Text {
+  expect reply.status() == 409
+  reply.text_at("code")
+}
+
+// Sends a revision and its preview.
+fn expect_stale(by: TestClient, path: Str, seen: Int, body: Str) {
+  for route in ["revisions", "revisions/preview"] {
+    expect conflict_of(by.post("{path}/{route}?seen={seen}", body)) == "stale_revision"
+  }
+}
+
+test "a late revision doesn't undo a re-rating" {
+  with_mall_approved(team => {
+    ed = hire("ed", :engineer)
+    rerated = team.engineer.post("/parts/B1/revisions?seen=1", brake_body(80))
+    expect rerated.status() == 201 and rerated.int_at("revision") == 2
+
+    for seen in [1, 3] { expect_stale(ed, "/parts/B1", seen, brake_body(105, 470)) }
+    expect ed.get("/parts/B1/revisions").int_at("items.size") == 2
+    expect conflict_of(team.sales.post("/orders/1/complete", "")) == "approval_fails"
+
+    repriced = ed.post("/parts/B1/revisions?seen=2", brake_body(80, 470))
+    expect repriced.status() == 201 and repriced.int_at("revision") == 3
+  })
+}
+
+test "late coefficients don't undo a colleague's" {
+  with_mall_approved(team => {
+    ed = hire("ed", :engineer)
+    crowded = json.encode(Coefficients { ..samples.coefficients, passengers_kg_per_m2: 750 })
+    saved = team.engineer.post("/coefficients/revisions?seen=1", crowded)
+    expect saved.status() == 201 and saved.int_at("revision") == 2
+
+    rougher = json.encode(Coefficients { ..samples.coefficients, friction: 0.03 })
+    for seen in [1, 0] { expect_stale(ed, "/coefficients", seen, rougher) }
+    expect ed.get("/coefficients").json_at("coefficients") == crowded
+  })
+}
+
+test "the first coefficients follow revision 0" {
+  with_server(() => {
+    (eve, first) = (hire("eve", :engineer), json.encode(samples.coefficients))
+    expect_stale(eve, "/coefficients", 1, first)
+    expect conflict_of(eve.post("/coefficients/revisions/preview?seen=0", first))
+      == "no_coefficients"
+    expect eve.post("/coefficients/revisions?seen=0", first).status() == 201
+  })
+}
