@@ -1,4 +1,4 @@
-// Takes random steps on the server and on a plain model of rules 1 to 6 and 9 to 15, and compares
+// Takes random steps on the server and on a plain model of rules 1 to 6 and 9 to 16, and compares
 // the two after each step. The model has no formulas. It knows by heart which of its few ratings
 // suit an order.
 import json
@@ -397,6 +397,47 @@ fn Model.close(edit self, team: Team, at: Int, verb: Str) {
   @orders.push(Order { id: add_order(team.sales, "Order {@orders.size}").int_at("id") })
 }
 
+// ## Late requests
+
+// Sends a write that was meant for some other state. The model stays as it is, so the server has to
+// as well.
+fn Model.send_late(self, team: Team, edit rng: Rng) {
+  part = @parts[rng.below(@parts.size)]
+  match rng.below(2) {
+    0 => revise_late(team, part, other_than(part.revision, edit rng))
+    else => change_coefficients_late(team, other_than(@coefficients_revision, edit rng))
+  }
+}
+
+// Any number that came before, or the next.
+fn other_than(current: Int, edit rng: Rng) -> Int {
+  drawn = rng.below(current + 1)
+  if drawn == current { current + 1 } else { drawn }
+}
+
+fn is_conflict(reply: Reply, code: Str) -> Bool {
+  reply.status() == 409 and reply.text_at("code") == code
+}
+
+fn Part.expect_too_late(self, reply: Reply) {
+  expect if @is_removed { reply.status() == 404 } else { is_conflict(reply, "stale_revision") }
+}
+
+fn revise_late(team: Team, part: Part, seen: Int) {
+  body = revision_body(part.number, part.rating())
+  for path in ["revisions", "revisions/preview"] {
+    part.expect_too_late(team.engineer.post("/parts/{part.number}/{path}?seen={seen}", body))
+  }
+}
+
+fn change_coefficients_late(team: Team, seen: Int) {
+  body = json.encode(samples.coefficients)
+  for path in ["revisions", "revisions/preview"] {
+    reply = team.engineer.post("/coefficients/{path}?seen={seen}", body)
+    expect is_conflict(reply, "stale_revision")
+  }
+}
+
 // ## Comparing
 
 // Joins the given fields of each item in a reply's list.
@@ -512,6 +553,7 @@ test "the server agrees with a plain model" (seed: Seed) {
     var model = start_model(team), rng = random.new(seed)
     for _ in 0..145 {
       model.step(team, edit rng)
+      if rng.below(3) == 0 { model.send_late(team, edit rng) }
       for order in model.orders.last_items(2) { model.compare_order(team, order) }
       model.compare_reports(team, model.parts[rng.below(model.parts.size)].number)
       model.compare_failing_approvals(team)
