@@ -22,6 +22,7 @@
 13. Replacing an approval happens whole or not at all. Nobody sees the order unapproved in between, a refusal leaves the old approval in force, and of two engineers who replace the same approval only one succeeds. Rule 6 holds for the new approval.
 14. Once a removal has been answered, no new request lists, offers or suggests the removed part, and a part that takes its number shows none of its revisions.
 15. Removing a part changes no other part.
+16. A revision, a removal or a withdrawal is saved only if what its sender saw is still current, even in a race. Of several that name the same revision or approval, at most one is saved.
 
 ## Other rules
 

@@ -20,7 +20,7 @@ api() { token=$1 route=$2; shift 2; curl -s "127.0.0.1:8080$route" -H "Authoriza
 hire() { api "$ADMIN_TOKEN" /accounts --json "{\"name\": \"$1\", \"role\": \"$2\"}" | jq -r .token; }
 EVE=$(hire Eve engineer) SAM=$(hire Sam sales) PAT=$(hire Pat purchasing)
 
-api "$EVE" /coefficients/revisions --json '{
+api "$EVE" '/coefficients/revisions?seen=0' --json '{
   "sprocket_radius_m": 0.35, "steps_kg_per_m2": 400, "passengers_kg_per_m2": 600, "friction": 0.02,
   "traffic_factors": {"light": 1, "medium": 1.2, "heavy": 1.5}, "speed_tolerance": 0.05,
   "stop_ranges": [{"up_to_speed_m_s": 0.5, "min_m": 0.2, "max_m": 1},
@@ -49,10 +49,10 @@ Now both brakes are re-rated. Eve previews B1's revision, saves it, finds the ap
 ```sh
 brake() { echo "{\"name\": \"$1\", \"price\": $2,
   \"rating\": {\"kind\": \"brake\", \"torque_nm\": $3, \"motor_mount\": \"B20\"}}"; }
-api "$EVE" /parts/B2/revisions --json "$(brake 'Large drum brake' 520 100)"
+api "$EVE" '/parts/B2/revisions?seen=1' --json "$(brake 'Large drum brake' 520 100)"
 
-api "$EVE" /parts/B1/revisions/preview --json "$(brake 'Drum brake' 450 80)"  # Mall: approval_breaks
-api "$EVE" /parts/B1/revisions --json "$(brake 'Drum brake' 450 80)"
+api "$EVE" '/parts/B1/revisions/preview?seen=1' --json "$(brake 'Drum brake' 450 80)"  # Mall: approval_breaks
+api "$EVE" '/parts/B1/revisions?seen=1' --json "$(brake 'Drum brake' 450 80)"
 api "$EVE" /reports/failing-approvals  # Mall: brake_too_weak. M1, G1 and B2 cost 70.00 more
 api "$EVE" /orders/1/approval/replacement --json "$(api "$EVE" /reports/failing-approvals |
   jq '.items[0] | {replaces: .approval_id, selection: .replacement.selection}')"

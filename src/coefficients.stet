@@ -9,6 +9,7 @@ import server/row
 import server/verbs { Verbs }
 import ./access { Engineer }
 import ./inputs { Coefficients }
+import ./staleness { Seen }
 
 pub fn add_routes(edit router: http.Router<Text>) {
   router.query("GET /coefficients", show_latest)
@@ -41,10 +42,17 @@ fn list_revisions(_: SignedIn<Text>, paging: owned.Wanted<100>) -> Page<Revision
   db.page<Revision>(access.coefficient_revisions(), "revision", paging.page())
 }
 
-fn revise(engineer: Engineer, edit tx: Tx, new: Coefficients) -> Created<Revision> {
-  revision = (latest(edit tx)?.revision else 0) + 1
+fn revise(engineer: Engineer, edit tx: Tx, seen: Seen, new: Coefficients) -> Created<Revision> {
+  revision = check_revision(edit tx, seen) + 1
   Created(row.required(tx.execute_one<Revision>("""
     insert into {access.coefficient_revisions_for(engineer)} (revision, coefficients, made_by)
     values ({revision}, {json.AsText(new)}, {engineer.account}) returning *
     """)))
+}
+
+// Refuses a stale revision or its preview, and returns the revision in force, or 0 if there's none.
+pub fn check_revision(edit tx: Tx, seen: Seen) -> Int {
+  current = latest(edit tx)?.revision else 0
+  seen.require_revision(current)
+  current
 }

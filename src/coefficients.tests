@@ -1,7 +1,7 @@
 import tasks
 import server/scenarios
 import ./samples
-import ./scenes { admin, database_refuses, hire, with_server }
+import ./scenes { admin, database_refuses, hire, only_fresh_one, with_server }
 
 with scenarios
 
@@ -49,11 +49,16 @@ test "coefficients that make no sense are refused" {
   })
 }
 
-test "revisions that arrive together are all kept" {
+test "of eight revisions that arrive together and follow the same one, just one is saved" {
+  seen = each(0, 1)
   with_server(() => {
     eve = hire("eve", :engineer)
-    revisions =
-      tasks.map_index(3, _ => eve.post("/coefficients/revisions?seen=0", sample).int_at("revision"))
-    expect revisions.sorted() == [1, 2, 3]
+    if seen == 1 { _ = eve.post("/coefficients/revisions?seen=0", sample) }
+    saved = only_fresh_one(tasks.map_index(8, i => {
+      eve.post("/coefficients/revisions?seen={seen}", sample.replace("600", "70{i}"))
+    }))
+
+    expect eve.get("/coefficients/revisions").int_at("items.size") == seen + 1
+    expect eve.get("/coefficients").body == saved.body
   })
 }

@@ -1,4 +1,5 @@
 // These tests find the routes by themselves, so they cover any that are added later.
+import json
 import server/access_test { Customer }
 import server/request_search
 import server/scenarios { Reply, TestClient }
@@ -22,7 +23,19 @@ fn add_spares(engineer: TestClient, name: Str) {
     _ = add_part(engineer, number, :brake(samples.brake), 200)
   }
 
+  expect revise_part(engineer, "kept-{name}", :brake(samples.brake), 200, seen: 1).status() == 201
   expect remove_part(engineer, "removed-{name}", seen: 1).status() == 204
+}
+
+fn preview_revisions(engineer: TestClient, brake: Str) {
+  for (path, body) in [
+    ("/parts/{brake}", scenes.revision_body(brake, :brake(samples.brake))),
+    ("/coefficients", json.encode(samples.coefficients)),
+  ] {
+    expect engineer.post("{path}/revisions/preview?seen={scenes.seen_at(path)}&after=0", body)
+        .status()
+      == 200
+  }
 }
 
 // Takes a team through each route once. Teams share everything, as they work for one company.
@@ -32,7 +45,10 @@ fn set_up_team(name: Str) -> Customer {
   purchasing = hire("{name} in purchasing", :purchasing)
 
   seen = engineer.get("/coefficients/revisions").int_at("items.size")
-  expect revise_coefficients(engineer, samples.coefficients, seen).status() == 201
+  revised = revise_coefficients(engineer, samples.coefficients, seen)
+
+  // A search can only bring a `seen` up to date if it came from a reply, as this one does.
+  _ = revise_coefficients(engineer, samples.coefficients, revised.int_at("revision"))
   _ = add_part(engineer, "M-{name}", :motor(samples.motor))
   _ = add_part(engineer, "G-{name}", :gearbox(samples.gearbox))
   _ = add_part(engineer, "B-{name}", :brake(samples.brake))
@@ -42,6 +58,7 @@ fn set_up_team(name: Str) -> Customer {
   _ = purchasing.post("/parts/M-{name}/discontinue", "")
   _ = purchasing.post("/parts/M-{name}/reinstate", "")
   add_spares(engineer, name)
+  preview_revisions(engineer, "B-{name}")
 
   orders =
     ["waiting", "approved", "done"].map(state => add_order(sales, "{name} {state}").int_at("id"))
@@ -55,6 +72,11 @@ fn set_up_team(name: Str) -> Customer {
 
   Customer {
     people: [engineer, sales, purchasing],
+    // A request to this route only works once, so the queries below can't be run around it.
+    refused: [
+      (sales, "POST /coefficients/revisions"),
+      (purchasing, "POST /coefficients/revisions"),
+    ],
     never_changes: [
       ([sales, purchasing], "select * from part_revision"),
       ([sales, purchasing], "select * from coefficient_revision"),

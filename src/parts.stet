@@ -12,6 +12,7 @@ import server/verbs { Verbs }
 import ./access { Engineer, EngineerOrPurchasing, Parts, PartsById }
 import ./inputs { Kind, Price, Rating }
 import ./search { Catalog, Listed }
+import ./staleness { Seen }
 
 pub fn add_routes(edit router: http.Router<Text>) {
   router.read("GET /parts", list_parts)
@@ -121,29 +122,33 @@ fn first_revision(edit tx: Tx, number: Str) -> Int {
   )
 }
 
-fn revise(engineer: Engineer, edit tx: Tx, number: Number, new: NewRevision) -> Created<Part> {
-  revision = part_to_revise(edit tx, number, new).revision + 1
+fn revise(
+  engineer: Engineer,
+  edit tx: Tx,
+  number: Number,
+  seen: Seen,
+  new: NewRevision,
+) -> Created<Part> {
+  revision = check_revision(edit tx, number, seen, new).revision + 1
   tx.must_change(
     "update {access.parts_for(engineer)} set revision = {revision} where number = {number}"
   )
   Created(add_revision(engineer, edit tx, number, revision, new))
 }
 
-fn part_to_revise(edit tx: Tx, number: Str, new: NewRevision) -> Part {
+// Makes every refusal of a revision and of its preview, and returns the part as it is now.
+pub fn check_revision(edit tx: Tx, number: Str, seen: Seen, new: NewRevision) -> Part {
   part = error.found(find(edit tx, number))
+
+  // Text that the database can't store, such as a NUL, only gets its 400 once it's sent.
+  _ = tx.one<Bool>("select {new.name}::text is null or {json.AsText(new.rating)}::jsonb is null")
+
+  seen.require_revision(part.revision)
   if new.rating.kind() != part.rating.value.kind() {
     fail error.conflict("A part can't change its kind.", code: "wrong_kind")
   }
 
   part
-}
-
-// Fails as `revise` would, and saves nothing.
-pub fn check_revision(edit tx: Tx, number: Str, new: NewRevision) {
-  _ = part_to_revise(edit tx, number, new)
-
-  // Text that the database can't store, such as a NUL, is only refused once it's sent.
-  _ = tx.one<Bool>("select {new.name}::text is null or {json.AsText(new.rating)}::jsonb is null")
 }
 
 fn add_revision(

@@ -2,7 +2,7 @@ import tasks
 import server/scenarios
 import ./inputs { Motor }
 import ./samples { brake, gearbox, motor }
-import ./scenes { admin, database_refuses, hire, revise_part, with_server }
+import ./scenes { admin, database_refuses, hire, only_fresh_one, revise_part, with_server }
 
 with scenarios
 
@@ -81,13 +81,16 @@ test "a revision leaves the earlier ones as they were" {
   })
 }
 
-test "revisions of a part that arrive together are all kept" {
+test "of eight revisions of a part that arrive together and follow the same one, just one is saved" {
   with_server(() => {
     eve = hire("eve", :engineer)
-    _ = scenes.add_part(eve, "M1", :motor(motor))
-    revisions =
-      tasks.map_index(3, _ => revise_part(eve, "M1", :motor(motor), seen: 1).int_at("revision"))
-    expect revisions.sorted() == [2, 3, 4]
+    _ = scenes.add_part(eve, "B1", :brake(brake))
+    saved = only_fresh_one(
+      tasks.map_index(8, i => revise_part(eve, "B1", :brake(brake), inputs.Price(i), seen: 1))
+    )
+
+    expect eve.get("/parts/B1/revisions").int_at("items.size") == 2
+    expect eve.get("/parts/B1").body == saved.body
   })
 }
 

@@ -5,6 +5,7 @@ import server/db
 import server/http
 import server/verbs { Verbs }
 import ./access { Engineer }
+import ./coefficients
 import ./facts { Facts }
 import ./inputs { Coefficients }
 import ./options
@@ -12,6 +13,7 @@ import ./parts { NewRevision }
 import ./reports { OpenOrder, Report, Start }
 import ./search
 import ./sizing { Fault }
+import ./staleness { Seen }
 
 // These are POSTs for the sake of their bodies. As `read` routes, they can't save anything.
 pub fn add_routes(edit router: http.Router<Text>) {
@@ -29,6 +31,7 @@ fn preview_part(
   _: Engineer,
   request: http.Request,
   number: parts.Number,
+  seen: Seen,
   new: NewRevision,
   start: Start,
 ) -> Report<Affected> {
@@ -43,7 +46,7 @@ fn preview_part(
   }
 
   (orders, now) = db.snapshot(tx => {
-    parts.check_revision(edit tx, number, new)
+    _ = parts.check_revision(edit tx, number, seen, new)
     open = reports.open_orders_after(edit tx, start.after)
     (open, facts.read_for(edit tx, open))
   })
@@ -60,6 +63,7 @@ fn preview_part(
 fn preview_coefficients(
   _: Engineer,
   request: http.Request,
+  seen: Seen,
   new: Coefficients,
   start: Start,
 ) -> Report<Affected> {
@@ -74,6 +78,7 @@ fn preview_coefficients(
   }
 
   (orders, now) = db.snapshot(tx => {
+    _ = coefficients.check_revision(edit tx, seen)
     open = reports.open_orders_after(edit tx, start.after)
     (open, facts.read_for(edit tx, open))
   })

@@ -183,7 +183,7 @@ test "a revision or a new part that overlaps a removal keeps nothing of the remo
 
     expect removal.status() == 204
     was_revised = revision.status() == 201
-    expect was_revised or revision.status() == 404 or revision.text_at("code") == "wrong_kind"
+    expect was_revised or revision.status() == 404 or revision.text_at("code") == "stale_revision"
 
     history = eve.get("/parts/B1/revisions")
     if addition.status() == 201 {

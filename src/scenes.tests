@@ -95,6 +95,14 @@ pub fn revise_coefficients(
   by.post("{path}/revisions?seen={seen else seen_at(path)}", json.encode(coefficients))
 }
 
+// Expects all but one of these revisions to have been stale, and returns the one that was saved.
+pub fn only_fresh_one(replies: [Reply]) -> Reply {
+  saved = replies.filter(reply => reply.status() == 201)
+  expect saved.size == 1
+  expect replies.all(reply => reply.status() == 201 or reply.text_at("code") == "stale_revision")
+  saved[0]
+}
+
 // Returns the body that approves an order's best option.
 pub fn best_selection(by: TestClient, order: Int = 1) -> Text {
   by.get("/orders/{order}/options").json_at("options.0.selection")

@@ -60,3 +60,16 @@ test "the first coefficients follow revision 0" {
     expect eve.post("/coefficients/revisions?seen=0", first).status() == 201
   })
 }
+
+test "a repeat of a saved revision gets its first reply, though what it saw is old by then" {
+  with_mall_approved(team => {
+    keyed = team.engineer.with_header("idempotency-key", "k")
+    first = keyed.post("/parts/B2/revisions?seen=1", brake_body(100))
+    expect team.engineer.post("/parts/B2/revisions?seen=2", brake_body(101)).status() == 201
+
+    repeat = keyed.post("/parts/B2/revisions?seen=1", brake_body(100))
+    expect repeat.status() == 201 and repeat.int_at("revision") == 2 and repeat.body == first.body
+    expect team.sales.get("/parts/B2/revisions").int_at("items.size") == 3
+    expect team.sales.get("/parts/B2").json_at("rating.torque_nm") == "101.0"
+  })
+}

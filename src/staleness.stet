@@ -1,0 +1,16 @@
+// A request that could undo a colleague's work says what its sender saw, and is refused unless
+// that's still current. Check it in the transaction that saves, so that it also holds in a race.
+import big
+import error
+import server/http
+
+// An integer that's too long for an Int is stale like any other, and isn't malformed.
+pub data Seen is http.Query { seen: big.Integer }
+
+pub fn Seen.names(self, current: Int) -> Bool { @seen.to_int() == current }
+
+pub fn Seen.require_revision(self, latest: Int) {
+  if not @names(latest) {
+    fail error.conflict("That isn't the latest revision.", code: "stale_revision")
+  }
+}
