@@ -2,8 +2,8 @@
 import json
 import server/scenarios { Reply, TestClient }
 import ./inputs { Brake, Coefficients, Price, Torque }
-import ./samples { brake }
-import ./scenes { hire, revision_body, with_mall_approved, with_server }
+import ./samples { brake, motor }
+import ./scenes { add_part, hire, revision_body, with_mall_approved, with_server }
 
 with scenarios
 
@@ -71,5 +71,26 @@ test "a repeat of a saved revision gets its first reply, though what it saw is o
     expect repeat.status() == 201 and repeat.int_at("revision") == 2 and repeat.body == first.body
     expect team.sales.get("/parts/B2/revisions").int_at("items.size") == 3
     expect team.sales.get("/parts/B2").json_at("rating.torque_nm") == "101.0"
+  })
+}
+
+// ## Removals
+
+test "a late removal doesn't delete the corrected part" {
+  with_mall_approved(team => {
+    eve = team.engineer
+    expect add_part(eve, "B3", :motor(motor)).status() == 201
+    expect eve.delete("/parts/B3?seen=1").status() == 204
+    expect add_part(eve, "B3", :brake(brake)).int_at("revision") == 2
+    expect conflict_of(eve.delete("/parts/B3?seen=1")) == "stale_revision"
+
+    expect eve.post("/parts/B3/revisions?seen=2", brake_body(105)).status() == 201
+    expect eve.delete("/parts/B3?revision=3").status() == 400
+    history = eve.get("/parts/B3/revisions")
+    expect history.int_at("items.0.revision") == 2 and history.int_at("items.1.revision") == 3
+
+    expect eve.post("/parts/B3/discontinue", "").status() == 200
+    expect eve.delete("/parts/B3?seen=3").status() == 204
+    expect eve.delete("/parts/B3?seen=3").status() == 404
   })
 }
