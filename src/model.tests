@@ -403,8 +403,9 @@ fn Model.close(edit self, team: Team, at: Int, verb: Str) {
 // as well.
 fn Model.send_late(self, team: Team, edit rng: Rng) {
   part = @parts[rng.below(@parts.size)]
-  match rng.below(2) {
+  match rng.below(3) {
     0 => revise_late(team, part, other_than(part.revision, edit rng))
+    1 => remove_late(team, part, other_than(part.revision, edit rng))
     else => change_coefficients_late(team, other_than(@coefficients_revision, edit rng))
   }
 }
@@ -428,6 +429,10 @@ fn revise_late(team: Team, part: Part, seen: Int) {
   for path in ["revisions", "revisions/preview"] {
     part.expect_too_late(team.engineer.post("/parts/{part.number}/{path}?seen={seen}", body))
   }
+}
+
+fn remove_late(team: Team, part: Part, seen: Int) {
+  part.expect_too_late(team.engineer.delete("/parts/{part.number}?seen={seen}"))
 }
 
 fn change_coefficients_late(team: Team, seen: Int) {
