@@ -178,8 +178,9 @@ fn reinstate(caller: EngineerOrPurchasing, edit tx: Tx, number: Number) -> Part 
   Part { ..part, is_discontinued: false }
 }
 
-fn remove(engineer: Engineer, edit tx: Tx, number: Number) {
+fn remove(engineer: Engineer, edit tx: Tx, number: Number, seen: Seen) {
   part = error.found(find(edit tx, number))
+  seen.require_revision(part.revision)
   if was_ever_approved(edit tx, number) {
     fail error.conflict(
       "An approval has that part, so it can only be discontinued.",

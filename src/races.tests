@@ -144,7 +144,7 @@ test "a completion isn't refused for a replacement that overlaps it, and is then
   })
 }
 
-// ## Removing a part (rules 5, 6 and 14)
+// ## Removing a part (rules 5, 6, 14 and 16)
 
 test "of an approval and the removal of one of its parts, just one is taken" {
   set_time_limit(5m)
@@ -168,7 +168,7 @@ test "of an approval and the removal of one of its parts, just one is taken" {
   })
 }
 
-test "a revision or a new part that overlaps a removal keeps nothing of the removed part" {
+test "of a revision and a removal just one is saved, and a new part keeps nothing of a removed one" {
   set_time_limit(5m)
   with_samples(team => {
     eve = team.engineer
@@ -181,14 +181,19 @@ test "a revision or a new part that overlaps a removal keeps nothing of the remo
       ),
     )
 
-    expect removal.status() == 204
-    was_revised = revision.status() == 201
-    expect was_revised or revision.status() == 404 or revision.text_at("code") == "stale_revision"
-
     history = eve.get("/parts/B1/revisions")
+    if revision.status() == 201 {
+      expect removal.text_at("code") == "stale_revision"
+      expect addition.text_at("code") == "number_taken"
+      expect history.int_at("items.size") == 2 and history.json_at("items.1") == revision.body
+      return
+    }
+
+    expect removal.status() == 204
+    expect revision.status() == 404 or revision.text_at("code") == "stale_revision"
     if addition.status() == 201 {
       expect history.json_at("items") == "[{addition.body}]"
-      expect addition.int_at("revision") == if was_revised { 3 } else { 2 }
+      expect addition.int_at("revision") == 2
     } else {
       expect addition.text_at("code") == "number_taken" and history.status() == 404
     }

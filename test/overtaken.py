@@ -1,6 +1,6 @@
 #!/usr/bin/env python3
-"""Holds up an approval, a replacement, a completion or a removal that has passed its checks, and meanwhile
-changes something that it rests on. It then has to be judged by that change, even though it began first."""
+"""Holds up a write that has passed its checks, and meanwhile changes something that it rests on. It then
+has to be judged by that change, even though it began first."""
 import concurrent.futures
 import contextlib
 import os
@@ -149,6 +149,15 @@ def remove_during(name, change):
     return status, reply and reply.get("code"), send(sales, "GET", f"/parts/{name}/revisions")[0]
 
 
+def collide(table, *requests):
+    """Has each request pass its checks before any can write to the table, and returns how each ends."""
+    with concurrent.futures.ThreadPoolExecutor(len(requests)) as threads:
+        with writes_locked(table):
+            sent = [threads.submit(send, colleague, *request) for request in requests]
+            wait_until_held_up(len(requests))
+        return [reply["code"] if status == 409 else status for status, reply in (it.result() for it in sent)]
+
+
 def approve_new_order(brake):
     order = "/orders/{id}".format(**call(sales, "POST", "/orders", {"reference": brake, "duty": DUTY}))
     seen = call(approver, "GET", f"{order}/check?motor=M1&gearbox=G1&brake={brake}")["selection"]
@@ -226,9 +235,19 @@ with running_server():
     assert approve_during("enter B3 again", enter_b3_again) == stale
     assert approve_during("remove B3", remove_b3) == (400, "unknown_part", 0)
 
-    # The revision goes too, and a part that takes the number comes after it.
     assert remove_during(
         "revised", lambda number: revise(approver, f"/parts/{number}/revisions", part("B1"))
-    ) == (204, None, 404)
+    ) == (409, "stale_revision", 200)
+    call(colleague, "DELETE", "/parts/revised?seen=2")
     assert call(approver, "POST", "/parts", {"number": "revised", **part("B1")})["revision"] == 3
     assert remove_during("approved", approve_new_order) == (409, "part_approved", 200)
+
+    # Of several that name the same revision, just one is saved.
+    for table, path, body in [("part", "/parts/B2", part("B1")), ("coefficient_revision", "/coefficients", COEFFICIENTS)]:
+        seen = call(sales, "GET", path)["revision"]
+        ends = collide(table, *[("POST", f"{path}/revisions?seen={seen}", body)] * 8)
+        assert ends.count(201) == 1 and ends.count("stale_revision") == 7, ends
+        assert call(sales, "GET", path)["revision"] == seen + 1
+
+    ends = collide("part", ("POST", with_seen("/parts/B2/revisions"), part("B1")), ("DELETE", with_seen("/parts/B2")))
+    assert (*ends, send(sales, "GET", "/parts/B2")[0]) in [(201, "stale_revision", 200), (404, 204, 404)], ends
