@@ -94,3 +94,11 @@ test "a late removal doesn't delete the corrected part" {
     expect eve.delete("/parts/B3?seen=3").status() == 404
   })
 }
+
+test "asking to remove one revision doesn't remove them all, even with a `seen` that's current" {
+  with_mall_approved(team => {
+    expect team.engineer.post("/parts/B2/revisions?seen=1", brake_body(100)).status() == 201
+    expect team.engineer.delete("/parts/B2?revision=2&seen=2").status() == 400
+    expect team.sales.get("/parts/B2/revisions").int_at("items.size") == 2
+  })
+}
