@@ -1,5 +1,6 @@
 // Revisions, removals and withdrawals that were meant for something that has since changed.
 import json
+import random
 import server/scenarios { Reply, TestClient }
 import ./inputs { Brake, Coefficients, Price, Torque }
 import ./samples { brake, motor }
@@ -100,5 +101,20 @@ test "asking to remove one revision doesn't remove them all, even with a `seen` 
     expect team.engineer.post("/parts/B2/revisions?seen=1", brake_body(100)).status() == 201
     expect team.engineer.delete("/parts/B2?revision=2&seen=2").status() == 400
     expect team.sales.get("/parts/B2/revisions").int_at("items.size") == 2
+  })
+}
+
+test "a removal is only carried out if all of its query was understood" {
+  with_mall_approved(team => {
+    var rng = random.new(1)
+    words = ["rev", "revisions", "only", "after", "Seen", "seen2", "_", "%C3%A9"]
+    for _ in 0..50 {
+      name = List.filled_by(1 + rng.below(2), _ => words[rng.below(words.size)]).join("_")
+      other = name + ["", "=", "=1", "=true"][rng.below(4)]
+      query = if rng.below(2) == 0 { "seen=1&{other}" } else { "{other}&seen=1" }
+      expect team.engineer.delete("/parts/B2?{query}").status() == 400
+    }
+
+    expect team.engineer.delete("/parts/B2?seen=1").status() == 204
   })
 }
