@@ -3,6 +3,7 @@
 import error
 import json { Json }
 import sql { Row }
+import url
 import server/db { Page, Tx }
 import server/http { Created, SignedIn }
 import server/owned
@@ -178,7 +179,8 @@ fn reinstate(caller: EngineerOrPurchasing, edit tx: Tx, number: Number) -> Part 
   Part { ..part, is_discontinued: false }
 }
 
-fn remove(engineer: Engineer, edit tx: Tx, number: Number, seen: Seen) {
+fn remove(engineer: Engineer, edit tx: Tx, request: http.Request, number: Number, seen: Seen) {
+  require_only_seen(request)
   part = error.found(find(edit tx, number))
   seen.require_revision(part.revision)
   if was_ever_approved(edit tx, number) {
@@ -194,6 +196,15 @@ fn remove(engineer: Engineer, edit tx: Tx, number: Number, seen: Seen) {
     """)
   tx.execute("delete from {access.part_revisions_for(engineer)} where number = {number}")
   tx.must_change("delete from {access.parts_for(engineer)} where number = {number}")
+}
+
+// The library ignores the rest of a query. But that may have been meant to narrow a removal, as in
+// `?revision=2`, and a removal can't be undone.
+fn require_only_seen(request: http.Request) {
+  (_, query) = request.target().cut('?')
+  if url.parse_query(query else "").any(param => param.name != "seen") {
+    fail error.bad_request("A removal takes the whole part, so its query can only have seen.")
+  }
 }
 
 // An approval keeps its parts' revisions for good, even once it's withdrawn or its order is closed.
