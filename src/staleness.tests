@@ -4,7 +4,10 @@ import random
 import server/scenarios { Reply, TestClient }
 import ./inputs { Brake, Coefficients, Price, Torque }
 import ./samples { brake, motor }
-import ./scenes { add_part, hire, revision_body, with_mall_approved, with_server }
+import ./scenes {
+  add_part, approve_best, best_selection, hire, replace_approval, revision_body, with_mall_approved,
+  with_server,
+}
 
 with scenarios
 
@@ -116,5 +119,23 @@ test "a removal is only carried out if all of its query was understood" {
     }
 
     expect team.engineer.delete("/parts/B2?seen=1").status() == 204
+  })
+}
+
+// ## Withdrawals
+
+test "a late withdrawal doesn't take away a new approval" {
+  with_mall_approved(team => {
+    (eve, ed) = (team.engineer, hire("ed", :engineer))
+    expect replace_approval(eve, 1, best_selection(eve)).int_at("id") == 2
+    expect conflict_of(ed.delete("/orders/1/approval?seen=1")) == "approval_changed"
+    expect ed.get("/orders/1/approval").int_at("id") == 2
+
+    expect ed.delete("/orders/1/approval?seen=2").status() == 204
+    expect ed.delete("/orders/1/approval?seen=2").status() == 404
+
+    expect approve_best(eve).status() == 201
+    expect team.sales.post("/orders/1/complete", "").status() == 200
+    expect conflict_of(ed.delete("/orders/1/approval?seen=1")) == "order_closed"
   })
 }
