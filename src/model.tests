@@ -403,9 +403,11 @@ fn Model.close(edit self, team: Team, at: Int, verb: Str) {
 // as well.
 fn Model.send_late(self, team: Team, edit rng: Rng) {
   part = @parts[rng.below(@parts.size)]
-  match rng.below(3) {
+  order = @orders[@orders.size - 1 - rng.below(2)]
+  match rng.below(4) {
     0 => revise_late(team, part, other_than(part.revision, edit rng))
     1 => remove_late(team, part, other_than(part.revision, edit rng))
+    2 => withdraw_late(team, order, other_than(order.approval_ids.last() else 0, edit rng))
     else => change_coefficients_late(team, other_than(@coefficients_revision, edit rng))
   }
 }
@@ -433,6 +435,16 @@ fn revise_late(team: Team, part: Part, seen: Int) {
 
 fn remove_late(team: Team, part: Part, seen: Int) {
   part.expect_too_late(team.engineer.delete("/parts/{part.number}?seen={seen}"))
+}
+
+// It may name one of the order's earlier approvals, or another order's.
+fn withdraw_late(team: Team, order: Order, seen: Int) {
+  reply = team.engineer.delete("/orders/{order.id}/approval?seen={seen}")
+  expect match (order.is_open, order.is_approved()) {
+    (false, _) => is_conflict(reply, "order_closed")
+    (true, false) => reply.status() == 404
+    (true, true) => is_conflict(reply, "approval_changed")
+  }
 }
 
 fn change_coefficients_late(team: Team, seen: Int) {
