@@ -15,11 +15,12 @@ import ./options { Basis, Combination, Numbers, Selection }
 import ./orders { Order }
 import ./parts { Part }
 import ./sizing { Demand, Fault, Figures }
+import ./staleness { Seen }
 
 pub fn add_routes(edit router: http.Router<Text>) {
   router.query("GET /orders/:id/approval", show_in_force)
   router.change("POST /orders/:id/approval", approve)
-  router.change("DELETE /orders/:id/approval", withdraw)
+  router.change("DELETE /orders/:id/approval", withdraw_approval)
   router.change("POST /orders/:id/approval/replacement", replace_approval)
   router.query("GET /orders/:id/approvals", list_history)
 }
@@ -162,8 +163,18 @@ fn grounds_for(basis: Basis, chosen: Combination, seen: Selection) -> Grounds {
   }
 }
 
-fn withdraw(engineer: Engineer, edit tx: Tx, id: Int) {
+fn withdraw_approval(engineer: Engineer, edit tx: Tx, id: Int, seen: Seen) {
   _ = orders.get_open(edit tx, id)
+  approval = error.found(in_force(edit tx, id))
+  if not seen.names(approval.id.value) { fail approval_changed() }
+  withdraw(engineer, edit tx, id)
+}
+
+fn approval_changed() -> error.Error {
+  error.conflict("That isn't the order's approval in force.", code: "approval_changed")
+}
+
+fn withdraw(engineer: Engineer, edit tx: Tx, id: Int) {
   tx.must_change("""
     update {access.approvals_for(engineer)} set withdrawn_by = {engineer.account}, withdrawn_at = now()
     where order_id = {id} and withdrawn_at is null
@@ -197,9 +208,7 @@ fn replace_approval(
   _ = orders.get_open(edit tx, id)
   replaced = in_force(edit tx, id)
     else fail error.conflict("The order has no approval to replace.", code: "not_approved")
-  if replaced.id != wanted.replaces {
-    fail error.conflict("That isn't the order's approval in force.", code: "approval_changed")
-  }
+  if replaced.id != wanted.replaces { fail approval_changed() }
 
   withdraw(engineer, edit tx, id)
   approve(engineer, edit tx, id, wanted.selection)

@@ -123,6 +123,29 @@ test "of two engineers who replace the same approval one succeeds, and it's neve
   })
 }
 
+test "of a withdrawal and a replacement of the same approval, just one is saved" {
+  set_time_limit(5m)
+  with_samples(team => {
+    (seen, colleague) = (best_selection(team.engineer), hire("ed", :engineer))
+    expect approve_best(team.engineer).status() == 201
+    (replacement, withdrawal) = simulate(
+      only: [],
+      () => tasks.all(
+        () => replace_approval(team.engineer, 1, seen),
+        () => colleague.delete("/orders/1/approval?seen=1"),
+      ),
+    )
+
+    in_force = team.sales.get("/orders/1/approval")
+    if replacement.status() == 201 {
+      expect withdrawal.text_at("code") == "approval_changed" and in_force.body == replacement.body
+    } else {
+      expect replacement.text_at("code") == "not_approved"
+      expect withdrawal.status() == 204 and in_force.status() == 404
+    }
+  })
+}
+
 test "a completion isn't refused for a replacement that overlaps it, and is then final" {
   set_time_limit(5m)
   with_samples(team => {

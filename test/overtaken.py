@@ -162,6 +162,7 @@ def approve_new_order(brake):
     order = "/orders/{id}".format(**call(sales, "POST", "/orders", {"reference": brake, "duty": DUTY}))
     seen = call(approver, "GET", f"{order}/check?motor=M1&gearbox=G1&brake={brake}")["selection"]
     call(approver, "POST", f"{order}/approval", seen)
+    return order
 
 
 with running_server():
@@ -251,3 +252,11 @@ with running_server():
 
     ends = collide("part", ("POST", with_seen("/parts/B2/revisions"), part("B1")), ("DELETE", with_seen("/parts/B2")))
     assert (*ends, send(sales, "GET", "/parts/B2")[0]) in [(201, "stale_revision", 200), (404, 204, 404)], ends
+
+    order = approve_new_order("B1")
+    approval = f"{order}/approval"
+    seen = call(sales, "GET", approval)["id"]
+    best = call(sales, "GET", f"{order}/options")["options"][0]["selection"]
+    withdrawal = ("DELETE", f"{approval}?seen={seen}")
+    ends = collide("approval", ("POST", f"{approval}/replacement", {"replaces": seen, "selection": best}), withdrawal)
+    assert (*ends, send(sales, "GET", approval)[0]) in [(201, "approval_changed", 200), ("not_approved", 204, 404)], ends
