@@ -139,3 +139,58 @@ test "a late withdrawal doesn't take away a new approval" {
     expect conflict_of(ed.delete("/orders/1/approval?seen=1")) == "order_closed"
   })
 }
+
+// ## The order of refusals
+
+// Sends each of the six requests that take a `seen`, and returns their statuses.
+fn send_each(by: TestClient, query: Str) -> List<Int> {
+  coefficients = json.encode(samples.coefficients)
+  [
+    by.post("/parts/B2/revisions/preview{query}", brake_body(100)),
+    by.post("/parts/B2/revisions{query}", brake_body(100)),
+    by.delete("/parts/B2{query}"),
+    by.post("/coefficients/revisions/preview{query}", coefficients),
+    by.post("/coefficients/revisions{query}", coefficients),
+    by.delete("/orders/1/approval{query}"),
+  ].map(reply => reply.status())
+}
+
+test "`seen` has to be an integer, any wrong one gets 409, and a refusal changes nothing" {
+  with_mall_approved(team => {
+    paths = ["/parts", "/coefficients", "/orders/1/approvals"]
+    before = paths.map(path => team.sales.get(path).body)
+    for query in ["", "?seen=", "?seen=x", "?seen=1.5", "?seen=1&seen=2"] {
+      expect send_each(team.engineer, query) == [400; 6]
+    }
+
+    for seen in ["7", "0", "-1", "18446744073709551617"] {
+      expect send_each(team.engineer, "?seen={seen}") == [409; 6]
+    }
+
+    for query in ["?seen=7", ""] {
+      expect send_each(team.sales, query) == [403; 6]
+      expect send_each(scenarios.anonymous(), query) == [401; 6]
+    }
+
+    expect paths.map(path => team.sales.get(path).body) == before
+  })
+}
+
+test "a stale revision or removal is refused after a 400 or a 404, and before any other 409" {
+  with_mall_approved(team => {
+    (eve, motors) = (team.engineer, revision_body("B1", :motor(motor)))
+    for route in ["revisions", "revisions/preview"] {
+      expect conflict_of(eve.post("/parts/B1/{route}?seen=7", motors)) == "stale_revision"
+      expect conflict_of(eve.post("/parts/B1/{route}?seen=1", motors)) == "wrong_kind"
+      expect eve.post("/parts/B9/{route}?seen=7", motors).status() == 404
+      for name in ["", `\u0000`] {
+        expect eve.post("/parts/B1/{route}?seen=7", motors.replace("Revised B1", name)).status()
+          == 400
+      }
+    }
+
+    expect conflict_of(eve.delete("/parts/B1?seen=7")) == "stale_revision"
+    expect conflict_of(eve.delete("/parts/B1?seen=1")) == "part_approved"
+    expect eve.delete("/parts/B9?seen=7").status() == 404
+  })
+}
