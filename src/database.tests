@@ -191,9 +191,6 @@ test "a removed part's number never has one of its revisions again" {
   })
 }
 
-// How many migrations there were before parts could be removed.
-const steps_before_removal = 21
-
 const old_parts: Sql = """
   with added as (insert into part values ('B1', 1), ('B2', 1) returning number)
   insert into part_revision (number, revision, name, price, rating, made_by)
@@ -204,7 +201,7 @@ const old_parts: Sql = """
 test "a part that an older build entered can be removed" {
   test_db.run(
     main.main,
-    database.Migrations.steps[..steps_before_removal],
+    database.Migrations.steps[..scenes.steps_before_removal],
     settings: ["ADMIN_TOKEN={scenes.admin_token}"],
     inserts: [old_parts],
     () => {

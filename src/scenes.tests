@@ -14,6 +14,9 @@ import ./samples
 
 pub const admin_token: Str = "the-admin-token-for-tests"
 
+// How many migrations there were before parts could be removed.
+pub const steps_before_removal = 21
+
 pub fn with_server(scene: fn()) {
   test_db.run(main.main, database.Migrations.steps, settings: ["ADMIN_TOKEN={admin_token}"], scene)
 }
