@@ -23,6 +23,7 @@
 14. Once a removal has been answered, no new request lists, offers or suggests the removed part, and a part that takes its number shows none of its revisions.
 15. Removing a part changes no other part.
 16. A revision, a removal or a withdrawal is saved only if what its sender saw is still current, even in a race. Of several that name the same revision or approval, at most one is saved.
+17. A repeated write never shows a removed part, and is never carried out twice while its key lasts.
 
 ## Other rules
 

@@ -107,11 +107,9 @@ Parts is tables.Shared {
   fixed = ["number"]
 }
 
-pub Parts is row_ids.Table {
-  fn column() -> row_ids.Column { Parts.whole().ids_in("number") }
-}
-
-// The same rows, by a key that a later part can't take.
+// A kept reply knows a part by its id, since a later part can take its number. Don't give `Parts`
+// itself a line like this one. Older builds kept numbers under that name, and their replies are
+// only withheld while it's unknown.
 pub type PartsById {}
 
 pub PartsById is row_ids.Table {

@@ -10,7 +10,7 @@ import server/owned
 import server/row
 import server/row_ids { Id }
 import server/verbs { Verbs }
-import ./access { Engineer, EngineerOrPurchasing, Parts, PartsById }
+import ./access { Engineer, EngineerOrPurchasing, PartsById }
 import ./inputs { Kind, Price, Rating }
 import ./search { Catalog, Listed }
 import ./staleness { Seen }
@@ -41,7 +41,7 @@ type Name = Text where 1 <= it.char_count() <= 200
 // A part as it was at one revision. Only `is_discontinued` is as it is now.
 pub data Part is Row {
   id: Id<PartsById>?,  // Every part has one, but a field that JSON skips has to be optional.
-  number: Id<Parts>,
+  number: Text,
   revision: Int,
   name: Text,
   price: Price,
@@ -54,7 +54,13 @@ pub data Part is Row {
 // The id is only there so that a repeated write doesn't show a removed part, even once another has
 // its number.
 pub Part is Json { skip id }
-Part is row_ids.Searchable { skip rating }
+
+// The id covers these, though the library doesn't count one that's optional.
+Part is row_ids.Searchable {
+  skip number
+  skip name
+  skip rating
+}
 
 fn at_every_revision() -> sql.Rows<Part> {
   """
@@ -242,7 +248,7 @@ fn catalog_of(take parts: List<Part>) -> Catalog {
   // The number is the table's key.
   claim if have_distinct_numbers(old parts) { result.is_in_order() }
 
-  parts.sort_by(part => part.number.value[..])
+  parts.sort_by(part => part.number[..])
   var found = Catalog {}
   for at, part in parts {
     invariant has_exactly(found, parts[..at])
@@ -292,17 +298,17 @@ spec fn Part.is_in(self, catalog: Catalog) -> Bool {
 }
 
 pub spec fn Part.is_listed_as<R>(self, listed: Listed<R>) -> Bool {
-  listed.number == @number.value and listed.revision == @revision and listed.price == @price
+  listed.number == @number and listed.revision == @revision and listed.price == @price
 }
 
 spec fn have_distinct_numbers(parts: [Part]) -> Bool {
   every j in 0..parts.size {
-    every i in 0..j { parts[i].number.value != parts[j].number.value }
+    every i in 0..j { parts[i].number != parts[j].number }
   }
 }
 
 pub fn Part.listed<R>(self, take rating: R) -> Listed<R> {
-  Listed { number: @number.value, revision: @revision, price: @price, rating }
+  Listed { number: @number, revision: @revision, price: @price, rating }
 }
 
 // ## The inventory
@@ -326,7 +332,7 @@ fn still_made(by_number: Map<Text, Part>) -> List<Part> {
 // Whether a part is in production, and that's its latest revision.
 pub spec fn Inventory.can_supply(self, number: Str, revision: Int) -> Bool {
   any part in @by_number.values() {
-    not part.is_discontinued and part.number.value == number and part.revision == revision
+    not part.is_discontinued and part.number == number and part.revision == revision
   }
 }
 
@@ -341,14 +347,12 @@ const batch_size = 2_000
 // There's no limit on discontinued parts, so it only reads those that have one of these numbers.
 pub fn inventory(edit tx: Tx, numbers: [Text]) -> Inventory {
   var by_number =
-    Map.of(tx.all<Part>("select * from {in_production()}"), part => (part.number.value, part))
+    Map.of(tx.all<Part>("select * from {in_production()}"), part => (part.number, part))
   others = Set.of(numbers.filter(number => not by_number.has(number))).keys()
   for batch in others.chunks(batch_size) {
     // With `= any`, Postgres may compare every part with the whole batch.
     rows = at_latest_revision().where("number in (select unnest({batch}::text[]))")
-    for part in take tx.all<Part>("select * from {rows}") {
-      by_number.put(copy part.number.value, part)
-    }
+    for part in take tx.all<Part>("select * from {rows}") { by_number.put(copy part.number, part) }
   }
 
   Inventory.of(by_number)
