@@ -164,6 +164,13 @@ fn grounds_for(basis: Basis, chosen: Combination, seen: Selection) -> Grounds {
 }
 
 fn withdraw_approval(engineer: Engineer, edit tx: Tx, id: Int, seen: Seen) {
+  claim before withdraw(_, _, order) {
+    order == id
+      and last in_force(_, asked) returned some(current)
+      and asked == id
+      and seen.names(current.id.value)
+  }
+
   _ = orders.get_open(edit tx, id)
   approval = error.found(in_force(edit tx, id))
   if not seen.names(approval.id.value) { fail approval_changed() }

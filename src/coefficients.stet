@@ -43,11 +43,18 @@ fn list_revisions(_: SignedIn<Text>, paging: owned.Wanted<100>) -> Page<Revision
 }
 
 fn revise(engineer: Engineer, edit tx: Tx, seen: Seen, new: Coefficients) -> Created<Revision> {
+  claim before access.coefficient_revisions_for(_) { are_as_seen(seen) }
+
   revision = check_revision(edit tx, seen) + 1
   Created(row.required(tx.execute_one<Revision>("""
     insert into {access.coefficient_revisions_for(engineer)} (revision, coefficients, made_by)
     values ({revision}, {json.AsText(new)}, {engineer.account}) returning *
     """)))
+}
+
+// Whether the coefficients have been read, and were at the revision that the sender saw.
+pub spec fn are_as_seen(seen: Seen) -> Bool {
+  last latest(_) returned found and seen.names(found?.revision else 0)
 }
 
 // Refuses a stale revision or its preview, and returns the revision in force, or 0 if there's none.

@@ -24,6 +24,11 @@ import ./reports
 // The claims on `approve` would say nothing of another route that wrote an approval.
 claim never uses access.approvals_for except [approvals.approve, approvals.withdraw]
 
+// Nor would those that a write follows what its sender saw.
+claim never uses approvals.withdraw except [approvals.withdraw_approval, approvals.replace_approval]
+claim never uses access.parts_for except [parts.add_part, parts.revise, parts.remove]
+claim never uses access.coefficient_revisions_for except [coefficients.revise]
+
 // The database only lets a revision be deleted once its part's removal is on record.
 claim never uses access.removed_parts_for except [parts.remove]
 

@@ -136,11 +136,19 @@ fn revise(
   seen: Seen,
   new: NewRevision,
 ) -> Created<Part> {
+  claim before access.parts_for(_) { is_as_seen(number, seen) }
+  claim before add_revision(_, _, revised, _, _) { revised == number and is_as_seen(number, seen) }
+
   revision = check_revision(edit tx, number, seen, new).revision + 1
   tx.must_change(
     "update {access.parts_for(engineer)} set revision = {revision} where number = {number}"
   )
   Created(add_revision(engineer, edit tx, number, revision, new))
+}
+
+// Whether the part has been read, and was at the revision that the sender saw.
+pub spec fn is_as_seen(number: Str, seen: Seen) -> Bool {
+  last find(_, asked) returned some(part) and asked == number and seen.names(part.revision)
 }
 
 // Makes every refusal of a revision and of its preview, and returns the part as it is now.
@@ -186,6 +194,8 @@ fn reinstate(caller: EngineerOrPurchasing, edit tx: Tx, number: Number) -> Part 
 }
 
 fn remove(engineer: Engineer, edit tx: Tx, request: http.Request, number: Number, seen: Seen) {
+  claim before access.removed_parts_for(_) { is_as_seen(number, seen) }
+
   require_only_seen(request)
   part = error.found(find(edit tx, number))
   seen.require_revision(part.revision)

@@ -45,6 +45,8 @@ fn preview_part(
       and revised.inventory.is_rerated(read.inventory, number, new.rating)
   }
 
+  claim before facts.read_for(_, _) { parts.is_as_seen(number, seen) }
+
   (orders, now) = db.snapshot(tx => {
     _ = parts.check_revision(edit tx, number, seen, new)
     open = reports.open_orders_after(edit tx, start.after)
@@ -76,6 +78,8 @@ fn preview_coefficients(
       and revised.coefficients == new
       and revised.inventory == read.inventory
   }
+
+  claim before facts.read_for(_, _) { coefficients.are_as_seen(seen) }
 
   (orders, now) = db.snapshot(tx => {
     _ = coefficients.check_revision(edit tx, seen)

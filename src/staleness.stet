@@ -7,9 +7,15 @@ import server/http
 // An integer that's too long for an Int is stale like any other, and isn't malformed.
 pub data Seen is http.Query { seen: big.Integer }
 
-pub fn Seen.names(self, current: Int) -> Bool { @seen.to_int() == current }
+pub fn Seen.names(self, current: Int) -> Bool {
+  claim result == (@seen.value() == current)
+
+  @seen.to_int() == current
+}
 
 pub fn Seen.require_revision(self, latest: Int) {
+  claim succeeds == @names(latest)
+
   if not @names(latest) {
     fail error.conflict("That isn't the latest revision.", code: "stale_revision")
   }
