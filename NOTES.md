@@ -4,6 +4,7 @@
 
 - **Should a part that an approval has be removable?** The ticket for removal makes no exception, but deleting that part's revisions would break rule 5, and leave rules 9, 10 and 12 with nothing to judge. So it's refused with 409 `part_approved`, even if the approval was withdrawn or its order is closed. Such a part can only be discontinued, and its number stays taken.
 - **May a part under a reused number start above revision 1?** The ticket has a freed number behave as one that was never entered. But a selection names a part by number and revision, so starting again at 1 would let one that was seen for the removed part approve the new one, against rule 6. So the new part's revisions go on from the last that was removed under exactly that spelling.
+- **Should a removal refuse the rest of its query?** The ticket refuses `DELETE /parts/B3?revision=2` for having no `seen`. With `seen` added it would still take the whole part, which is the same fault. So a removal gets 400 if its query has any other name. Other routes ignore such names.
 
 ## Rules that must always hold
 

@@ -68,31 +68,42 @@ Every route but `/healthz` takes a bearer token. A route with no role beside it 
 | `GET`, `POST /accounts` | admin | Lists accounts, or adds one and shows its token once |
 | `POST`, `DELETE /accounts/:id/token` | admin | Replaces or revokes a token. For account 1, change `ADMIN_TOKEN` and restart instead |
 | `GET /coefficients`, `/coefficients/revisions` | | The coefficients in force, or all that there have been |
-| `POST /coefficients/revisions` | engineer | Puts new coefficients in force |
-| `POST /coefficients/revisions/preview` | engineer | Open orders that those coefficients would affect. It saves nothing |
+| `POST /coefficients/revisions?seen=` | engineer | Puts new coefficients in force |
+| `POST /coefficients/revisions/preview?seen=` | engineer | Open orders that those coefficients would affect. It saves nothing |
 | `GET /parts?kind=`, `/parts/:number`, `/parts/:number/revisions` | | Parts at their latest revision, or one's history |
 | `POST /parts` | engineer | Adds a part |
-| `DELETE /parts/:number` | engineer | Removes a part that no approval has, with all its revisions. It can't be undone |
-| `POST /parts/:number/revisions` | engineer | Gives it a new `name`, `price` and `rating` |
-| `POST /parts/:number/revisions/preview` | engineer | Open orders that this revision would affect. It saves nothing |
+| `DELETE /parts/:number?seen=` | engineer | Removes a part that no approval has, with all its revisions. It can't be undone |
+| `POST /parts/:number/revisions?seen=` | engineer | Gives it a new `name`, `price` and `rating` |
+| `POST /parts/:number/revisions/preview?seen=` | engineer | Open orders that this revision would affect. It saves nothing |
 | `POST /parts/:number/discontinue`, `/reinstate` | engineer, purchasing | Takes it out of production, or puts it back |
 | `GET /orders?status=&reference=`, `/orders/:id` | | Orders |
 | `POST /orders`, `PUT /orders/:id/duty` | sales | Enters an order, or changes its escalator |
 | `POST /orders/:id/complete`, `/cancel` | sales | Closes it. Completing needs an approval whose parts still pass |
 | `GET /orders/:id/options?limit=` | | The combinations that pass, cheapest first: 20, or up to 1,000. `has_more` says if others do |
 | `GET /orders/:id/check?motor=&gearbox=&brake=` | | One combination's figures and `faults` |
-| `POST`, `DELETE /orders/:id/approval` | engineer | Approves the `selection` of one of that order's options, or withdraws the approval |
+| `POST /orders/:id/approval` | engineer | Approves the `selection` of one of that order's options |
+| `DELETE /orders/:id/approval?seen=` | engineer | Withdraws the approval |
 | `POST /orders/:id/approval/replacement` | engineer | Withdraws the approval whose id is `replaces` and approves the `selection`, in one step |
 | `GET /orders/:id/approval`, `/approvals` | | The approval in force, or all that there have been |
 | `GET /reports/sole-parts` | | Open orders that can't do without some part, or have no option at all |
 | `GET /reports/discontinuation?part=` | | Open orders that would be affected if that part went |
 | `GET /reports/failing-approvals` | | Open orders whose completion would get `approval_fails`, each with a replacement |
 
+**A revision, a removal or a withdrawal says what its sender saw,** by `seen` in the query, so that a late one can't undo a colleague's work.
+
+| Request | `seen` is | Any other integer gets 409 |
+|-|-|-|
+| Revising a part, previewing that, or removing it | Its latest `revision` | `stale_revision` |
+| Revising the coefficients, or previewing that | The `revision` in force, or 0 if there's none | `stale_revision` |
+| Withdrawing an approval | The `id` of the order's approval in force | `approval_changed` |
+
+A `seen` that's missing, empty or not an integer gets 400. The 409 comes after 401, 403, a malformed request's 400, 404 and `order_closed`, and before the route's other 409s. A refusal changes nothing, so read what's there now, and decide again. Older builds ignore `seen`, so stop them when you upgrade.
+
 **Completing judges the approved parts again,** as `check` does, at their latest revisions and under the coefficients in force. A discontinued part is judged like any other. If they have any fault, the answer is 409 `approval_fails`, its `error` names each fault, and nothing changes. An engineer can then replace the approval, or sales can cancel.
 
 **The report of failing approvals** gives each order's `order_id`, `reference` and `approval_id`, and the `faults` and `figures` of its approved parts as they're judged now. Its `replacement` is the option that keeps the most of those three parts, however far down it ranks, and a tie goes as in the ranking. `price_change` is its price less the one that the approval recorded. Both are null if the order has no option.
 
-**A preview** takes the revision's own body, and refuses what the revision would. A discontinued part stays discontinued in it. It lists each open order that would have any of these `effects`, in this order, with the `faults` that its approved parts would then have, if it has any:
+**A preview** takes the revision's own body and `seen`, and refuses what the revision would. A discontinued part stays discontinued in it. It lists each open order that would have any of these `effects`, in this order, with the `faults` that its approved parts would then have, if it has any:
 
 | Effect | Now | After the revision |
 |-|-|-|
@@ -105,13 +116,15 @@ A revision is accepted however many approvals it breaks, and withdraws none.
 
 **Any approval in force can be replaced,** failing or not, by any of the order's options. The answer is 201 with the new approval, and the old one stays in the history, withdrawn by that engineer. It's refused with 409 `order_closed`, then `not_approved`, then `approval_changed` if `replaces` isn't the order's approval in force, and then as approving that selection would be. A refusal changes nothing.
 
-**Removing a part** is for one that was entered by mistake, whether it's in production or discontinued. The answer is 204, and every route then treats its number as one that was never entered. A part that any approval has, even a withdrawn one or a closed order's, gets 409 `part_approved`, and can only be discontinued. A new part can take a removed one's number. If it's spelled exactly the same, its first `revision` is one more than the removed part's last, so a selection that was seen for the removed part can't approve it.
+**Removing a part** is for one that was entered by mistake, whether it's in production or discontinued. The answer is 204, and every route then treats its number as one that was never entered. One revision can't be removed by itself, so a query that has anything but `seen` gets 400. A part that any approval has, even a withdrawn one or a closed order's, gets 409 `part_approved`, and can only be discontinued. A new part can take a removed one's number. If it's spelled exactly the same, its first `revision` is one more than the removed part's last, so a selection that was seen for the removed part can't approve it.
 
-An `effect` in the discontinuation report is `loses_last_option`, `already_without_option`, or `needs_new_approval` if the order has other options but was approved with that part.
+An `effect` in the discontinuation report is `loses_last_option`, `already_without_option`, or `needs_new_approval` if the order has other options but was approved with that part. That last one is advice. The order can still be completed on the discontinued part, so purchasing may still have to supply it.
 
-**Lists, reports and previews come in pages.** While a reply has a `next` that isn't null, pass it as `after` in the query for the rest, with the same body for a preview. Reports and previews go by order id, and get 409 `no_coefficients` until there are some. Their pages end after 10,000 orders or 3 seconds, so one can be empty and still have a `next`.
+**Lists, reports and previews come in pages.** While a reply has a `next` that isn't null, pass it as `after` in the query for the rest, with the same body and `seen` for a preview. Reports and previews go by order id, and get 409 `no_coefficients` until there are some. Their pages end after 10,000 orders or 3 seconds, so one can be empty and still have a `next`.
 
-A refusal is `{"error": …}`, often with a `code` or a `field`. A write can be repeated safely under an `Idempotency-Key` header, and gets 409 if its reply had a part that has since been removed. src/inputs.stet has each number's range and decimal places.
+**A write can be repeated safely** for a day, under an `Idempotency-Key` header. The repeat gets the first reply, though its `seen` is old by then. It gets 409 `already_done` instead if that reply had a part that has since been removed. So does any reply with a part that was kept by a build from before `seen`, even if the part remains.
+
+A refusal is `{"error": …}`, often with a `code` or a `field`. src/inputs.stet has each number's range and decimal places.
 
 ## The calculation
 
@@ -153,6 +166,9 @@ These take π as 355/113. A stop is worked out from the exact speed, but the tol
 - A request to complete an order only goes on to close it if its approved parts pass, by the ratings and coefficients that it loaded in the same transaction.
 - An open order is only refused completion if it has no approval, its approved parts fail, or a read fails.
 
+**Proved about late requests,** up to the point of saving:
+- A revision, a removal or a withdrawal only goes on to be saved if `seen` is the revision or the approval that it loaded. A preview only goes on to judge orders if `seen` is the revision that it loaded.
+
 **No proof covers loading, saving or writing a reply as JSON.** That goes for the code around the SQL too. A slip that left a part or an order out of what's loaded, or saved the wrong status, would break no proof.
 
 **Checked by the database** at every write, even one that goes around the service:
@@ -173,7 +189,9 @@ The database doesn't stop a write that goes around the service from setting a pa
 - That a preview refuses what the revision would, and agrees with what saving it then does. The model previews each revision before it saves it.
 - That an option or a suggested replacement is accepted for approval, which code a refusal has, and that a refused replacement leaves the old approval in force.
 - That only its own route removes a part, that it's then gone from every route, that no other part changes, and that its number is free again.
+- That a request whose `seen` is current is accepted, and the order of its refusals. The model also sends late requests.
+- That a repeated write isn't done again and shows no removed part. src/upgrade.tests repeats replies that an older build kept.
 - Who may do what, and that a replaced or revoked token stops working.
-- Requests that race. src/races.tests and test/overtaken.py race an approval, a replacement and a completion against the changes that each rests on, two replacements against each other, and a removal against an approval, a revision and a new part under its number.
+- Requests that race. src/races.tests and test/overtaken.py race an approval, a replacement and a completion against the changes that each rests on, a replacement against another or a withdrawal, eight revisions against each other, and a removal against an approval, a revision and a new part under its number.
 
 With the most parts allowed, and all 8,000,000 combinations passing, a ranking takes a second or two. A replacement that keeps two parts is found in about a millisecond. The slowest orders are those for which every motor suits every gearbox and few or no brakes will do. Each can take a few seconds in a report or a preview. Removing a part that has 10,000 revisions takes a second or two.
