@@ -2,8 +2,6 @@
 
 ## Open questions about the spec
 
-- **Should a part that an approval has be removable?** The ticket for removal makes no exception, but deleting that part's revisions would break rule 5, and leave rules 9, 10 and 12 with nothing to judge. So it's refused with 409 `part_approved`, even if the approval was withdrawn or its order is closed. Such a part can only be discontinued, and its number stays taken.
-- **May a part under a reused number start above revision 1?** The ticket has a freed number behave as one that was never entered. But a selection names a part by number and revision, so starting again at 1 would let one that was seen for the removed part approve the new one, against rule 6. So the new part's revisions go on from the last that was removed under exactly that spelling.
 - **Should a removal refuse the rest of its query?** The ticket refuses `DELETE /parts/B3?revision=2` for having no `seen`. With `seen` added it would still take the whole part, which is the same fault. So a removal gets 400 if its query has any other name. Other routes ignore such names.
 
 ## Rules that must always hold
@@ -28,7 +26,7 @@
 
 ## Other rules
 
-- A fully loaded escalator runs up for the turning force, and down for the stopping distance. Its stop going up is shorter than an empty one's, and isn't judged.
+- A fully loaded escalator runs up for the turning force, and down for the stopping distance. A loaded stop is judged going down only, though one going up is shorter than an empty one's.
 - The speed's tolerance applies to the speed that's shown, so 0.5254 m/s passes as 0.525 for an order of 0.5 m/s ± 5%.
 - Combinations are ranked by total price. A tie goes by the motor's, the gearbox's and then the brake's part number.
 - There are no built-in coefficients. Until an engineer enters some, options and reports get 409.
@@ -46,9 +44,10 @@
 - Each page of a report or a preview is as of its own moment, so a change between two pages only shows in the later one.
 - Any engineer may approve, or replace another's approval. An approved order stays open until it's completed or canceled, since it still needs its parts.
 - An approved order's duty can't change until an engineer withdraws the approval. Only an approved order can be completed. A completed or canceled order, and its approval, are final.
+- A completion keeps no figures of its own. Only the approval's are on record, even if the completion was judged by later revisions.
 - An order's reference is unique, and never changes.
-- The admin manages accounts and can read everything, but can't do another role's job. An account's role never changes.
-- A write that's under way when its token is replaced or revoked can still be saved, up to a few seconds later.
+- The admin manages accounts and can read everything, but their own token can't do another role's job. The admin is trusted, and by replacing a token can act in anyone's name. An account's role never changes.
+- A write that's under way when its token is replaced or revoked can still be saved, until that request's time limit of 30 seconds.
 - A write that keeps colliding with others gets 503, saves nothing and can be sent again. That includes a completion, but it takes hundreds of revisions a second.
 - A read that's under way when a part is removed is as of the moment that it began, so it can still show the part.
 - Nothing is ever deleted but a removed part and its revisions. Only its number and the number of its last revision are kept, and no route shows them.

@@ -46,3 +46,7 @@ The five questions above still stand. These start from the same example.
 8. **The admin can approve in an engineer's name.** `POST /accounts/2/token` hands the admin Eve's new token, and an approval that's made with it has `approved_by: 2` for good. Eve only sees that her old token has stopped working. NOTES.md says that the admin can't do another role's job. Is the admin trusted that far?
 9. **A revoked token's write can land well after "a few seconds".** With another session holding a lock on the parts for 25 s, an engineer sent a removal, and the admin revoked their token. The removal got 204, 24 s after the revocation's. Rule 8 holds, since it wasn't a new request. Should the write be refused, or NOTES.md give the request's limit of 30 s?
 10. **A completion doesn't record what it was judged by.** Revise B1 to 95 N·m and 4500.00. Mall is completed on a loaded stop of 0.771 m, with parts that now cost 8900.00. Its only record is the approval, with 0.593 m and 4850.00, and no route shows when it was completed or by whom. Rules 5 and 10 allow that. Should a completion keep its own revisions and figures?
+
+## What the owner decided
+
+All ten questions are closed. Questions 2, 3, 6 and 7 were faults, and are fixed, as is the bug above. The other six stand as built, and NOTES.md or README.md says each.
