@@ -34,6 +34,7 @@
 - The ends of an allowed range are allowed. Needed torque and the loaded stop are rounded up, delivered torque and the empty stop are rounded down, and the verdict goes by those figures. So a motor with less than 0.1 N·m to spare can be refused.
 - A stopping distance is null if the escalator never stops, or is still moving after a kilometer.
 - A number with more decimal places than its field has is refused, not rounded.
+- A `seen` that's sent twice, or has over 5,000 digits, gets 400.
 - Mounting codes are compared as they were typed, so case and spaces count.
 - A part's number has up to 40 letters, digits, hyphens or underscores, and can't differ from another only by case. A part keeps its number and its kind until it's removed.
 - Up to 200 parts of each kind can be in production at once. Discontinued ones don't count.

@@ -24,7 +24,7 @@ import ./reports
 // The claims on `approve` would say nothing of another route that wrote an approval.
 claim never uses access.approvals_for except [approvals.approve, approvals.withdraw]
 
-// Nor would those that a write follows what its sender saw.
+// No other route can withdraw, revise or remove, and so skip the test of what its sender saw.
 claim never uses approvals.withdraw except [approvals.withdraw_approval, approvals.replace_approval]
 claim never uses access.parts_for except [parts.add_part, parts.revise, parts.remove]
 claim never uses access.coefficient_revisions_for except [coefficients.revise]
