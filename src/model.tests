@@ -1,4 +1,4 @@
-// Takes random steps on the server and on a plain model of rules 1 to 6 and 9 to 16, and compares
+// Takes random steps on the server and on a plain model of NOTES.md's rules 1 to 11, and compares
 // the two after each step. The model has no formulas. It knows by heart which of its few ratings
 // suit an order.
 import json

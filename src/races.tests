@@ -1,6 +1,6 @@
-// Rules 6, 9, 10 and 13, for an approval, a replacement or a completion that overlaps a change to
-// something that it rests on. These try many orders of the server's tasks, and test/overtaken.py
-// forces the worst one.
+// NOTES.md's rules 5 to 7 and 11, for an approval, a replacement or a completion that overlaps a
+// change to something that it rests on. These try many orders of the server's tasks, and
+// test/overtaken.py forces the worst one.
 import tasks
 import server/scenarios { Reply, TestClient }
 import ./inputs { Brake, Coefficients, Gearbox, Motor }
@@ -167,7 +167,7 @@ test "a completion isn't refused for a replacement that overlaps it, and is then
   })
 }
 
-// ## Removing a part (rules 5, 6, 14 and 16)
+// ## Removing a part (rules 4, 5, 10 and 11)
 
 test "of an approval and the removal of one of its parts, just one is taken" {
   set_time_limit(5m)
