@@ -4,7 +4,9 @@ import server/test_db
 import ./database
 import ./main
 import ./samples
-import ./scenes { admin, database_refuses, hire, revise_coefficients, with_server, with_token }
+import ./scenes {
+  admin, database_refuses, hire, revise_coefficients, with_mall_approved, with_server, with_token,
+}
 
 with scenarios
 
@@ -39,6 +41,20 @@ test "a token stops working once it's replaced or revoked" {
     expect admin().delete("/accounts/2/token").status() == 204
     expect renewed.get("/accounts").status() == 401
     expect admin().delete("/accounts/9/token").status() == 404
+  })
+}
+
+test "an account and its approvals outlast its token, and it can be given another" {
+  with_mall_approved(team => {
+    expect admin().delete("/accounts/2/token").status() == 204
+    expect admin().get("/accounts").json_at("items.1") == `{"id":2,"name":"eve","role":"engineer"}`
+    expect team.sales.get("/orders/1/approval").int_at("approved_by") == 2
+
+    issued = admin().post("/accounts/2/token", "")
+    expect issued.status() == 201 and team.engineer.get("/orders").status() == 401
+    renewed = with_token("eve", issued.text_at("token"))
+    expect renewed.delete("/orders/1/approval?seen=1").status() == 204
+    expect team.sales.get("/orders/1/approvals").int_at("items.0.withdrawn_by") == 2
   })
 }
 

@@ -79,6 +79,23 @@ test "a selection isn't approved if anything has changed since it was seen" {
   })
 }
 
+test "a selection stays stale if the duty changes back, but is good again once its part is reinstated" {
+  with_mall_approved(team => {
+    (eve, sam) = (team.engineer, team.sales)
+    expect add_order(sam, "Station").int_at("id") == 2
+    kept = best_selection(eve, 2)
+    expect sam.put("/orders/2/duty", taller).status() == 200
+    expect sam.put("/orders/2/duty", json.encode(samples.duty)).int_at("revision") == 3
+    refused = eve.post("/orders/2/approval", kept)
+    expect refused.status() == 409 and refused.text_at("code") == "stale_selection"
+
+    fresh = best_selection(eve, 2)
+    expect eve.post("/parts/B1/discontinue", "").status() == 200
+    expect eve.post("/parts/B1/reinstate", "").status() == 200
+    expect eve.post("/orders/2/approval", fresh).status() == 201
+  })
+}
+
 test "one order's selection doesn't approve another, even if it would pass there" {
   with_samples(team => {
     expect add_order(team.sales, "Station", Duty { ..samples.duty, height_m: 3 }).int_at("id") == 2

@@ -1,7 +1,8 @@
 import server/scenarios { Reply }
 import ./samples { brake, motor }
 import ./scenes {
-  add_order, add_part, hire, revise_coefficients, revise_part, with_samples, with_server,
+  Team, add_order, add_part, hire, revise_coefficients, revise_part, with_mall_approved,
+  with_samples, with_server,
 }
 
 with scenarios
@@ -40,6 +41,24 @@ test "options are ranked by price and then by number, and those that fail are le
     first = team.sales.get("/orders/1/options?limit=1")
     expect summary(first) == ["M0 G1 B2 299.99"] and first.json_at("has_more") == "true"
     expect team.sales.get("/orders/1/options?limit=0").status() == 400
+  })
+}
+
+test "a tie goes by the part numbers' ASCII order" {
+  with_mall_approved(team => {
+    for number in ["a1", "B9", "_1", "B10", "B-1"] {
+      expect add_part(team.engineer, number, :brake(brake), 450).status() == 201
+    }
+
+    expect summary(team.sales.get("/orders/1/options"))
+      == ["B-1", "B1", "B10", "B9", "_1", "a1"].map(number => "M1 G1 {number} 4850.00")
+  })
+}
+
+test "a canceled order still has its options" {
+  with_mall_approved(team => {
+    expect team.sales.post("/orders/1/cancel", "").status() == 200
+    expect summary(team.sales.get("/orders/1/options")) == ["M1 G1 B1 4850.00"]
   })
 }
 
@@ -88,5 +107,49 @@ test "a check says why a combination fails" {
 
     _ = team.purchasing.post("/parts/B1/discontinue", "")
     expect team.sales.get("{path}B1").text_at("code") == "part_discontinued"
+  })
+}
+
+// Checks M1, G1 and B1 for an order.
+fn check_samples(team: Team, order: Int) -> Reply {
+  team.sales.get("/orders/{order}/check?motor=M1&gearbox=G1&brake=B1")
+}
+
+fn speed_and_stops(check: Reply) -> Text {
+  figures = ["running_speed_m_s", "empty_stop_m", "loaded_stop_m"]
+  figures.map(figure => check.json_at("figures.{figure}")).join(" ")
+}
+
+test "the speed's tolerance applies to the speed that's shown" {
+  with_mall_approved(team => {
+    // This runs at 0.52517 m/s, and Mall allows up to 0.525.
+    _ = revise_part(team.engineer, "M1", :motor(Motor { ..motor, speed_rpm: 1_003 }))
+    near = check_samples(team, 1)
+    expect speed_and_stops(near) == "0.525 0.244 0.647" and near.json_at("faults") == "[]"
+    expect team.sales.get("/reports/failing-approvals").int_at("items.size") == 0
+
+    _ = revise_part(team.engineer, "M1", :motor(Motor { ..motor, speed_rpm: 1_004 }))
+    fast = check_samples(team, 1)
+    expect speed_and_stops(fast) == "0.526 0.244 0.648"
+    expect fast.json_at("faults") == `["wrong_speed"]`
+    expect team.sales.get("/reports/failing-approvals").text_at("items.0.reference") == "Mall"
+  })
+}
+
+test "an order that's faster than the last stop range is accepted, and has no option" {
+  with_mall_approved(team => {
+    fast = inputs.Duty { ..samples.duty, speed_m_s: 0.751 }
+    expect add_order(team.sales, "Metro", fast).status() == 201
+    expect team.sales.get("/orders/2/options").body
+      == `{"needed_torque_nm":5933.1,"options":[],"has_more":false}`
+
+    check = check_samples(team, 2)
+    expect check.json_at("faults") == `["wrong_speed","no_stop_range"]`
+    expect speed_and_stops(check) == "0.503 0.223 0.593"
+    for limit in ["min_stop_m", "max_stop_m"] { expect check.json_at("figures.{limit}") == "null" }
+
+    expect team.purchasing.get("/reports/sole-parts").json_at("items")
+      == `[{"order_id":1,"reference":"Mall","has_option":true,"sole_parts":["M1","G1","B1"]},`
+        + `{"order_id":2,"reference":"Metro","has_option":false,"sole_parts":[]}]`
   })
 }

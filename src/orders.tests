@@ -65,6 +65,22 @@ test "a canceled order is final" {
   })
 }
 
+test "sending an order the duty that it has changes nothing, and is only refused once it's closed" {
+  with_mall_approved(team => {
+    (sam, own) = (team.sales, json.encode(samples.duty))
+    approval = sam.get("/orders/1/approval").body
+    unchanged = sam.put("/orders/1/duty", own)
+    expect unchanged.status() == 200 and unchanged.int_at("revision") == 1
+    changed = sam.put("/orders/1/duty", json.encode(Duty { ..samples.duty, height_m: 4.501 }))
+    expect changed.status() == 409 and changed.text_at("code") == "order_approved"
+
+    expect sam.post("/orders/1/cancel", "").status() == 200
+    late = sam.put("/orders/1/duty", own)
+    expect late.status() == 409 and late.text_at("code") == "order_closed"
+    expect sam.get("/orders/1/approval").body == approval
+  })
+}
+
 test "a retry doesn't enter an order twice, even if a reply is lost" {
   with_server(() => {
     sam = hire("sam", :sales).with_header("idempotency-key", "k")

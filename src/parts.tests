@@ -1,8 +1,10 @@
 import tasks
 import server/scenarios
-import ./inputs { Motor }
+import ./inputs { Brake, Motor }
 import ./samples { brake, gearbox, motor }
-import ./scenes { admin, database_refuses, hire, only_fresh_one, revise_part, with_server }
+import ./scenes {
+  admin, database_refuses, hire, only_fresh_one, revise_part, with_mall_approved, with_server,
+}
 
 with scenarios
 
@@ -108,6 +110,25 @@ test "purchasing or an engineer discontinues a part, and can bring it back" {
     expect admin().post("/parts/M1/reinstate", "").status() == 403
     expect eve.post("/parts/M1/reinstate", "").status() == 200
     expect sam.get("/parts/M1").json_at("is_discontinued") == "false"
+  })
+}
+
+test "a discontinued part can be discontinued again or revised, and stays discontinued" {
+  with_mall_approved(team => {
+    for _ in 0..2 {
+      expect team.purchasing.post("/parts/B2/discontinue", "").status() == 200
+    }
+
+    lighter = Brake { ..brake, torque_nm: 100 }
+    expect revise_part(team.engineer, "B2", :brake(lighter), seen: 1).status() == 201
+
+    history = team.sales.get("/parts/B2/revisions")
+    expect history.int_at("items.size") == 2
+    for i in 0..2 {
+      expect history.json_at("items.{i}.is_discontinued") == "true"
+    }
+
+    expect team.sales.get("/orders/1/options").int_at("options.size") == 1
   })
 }
 

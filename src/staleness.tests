@@ -78,6 +78,16 @@ test "a repeat of a saved revision gets its first reply, though what it saw is o
   })
 }
 
+test "a stale revision doesn't use up its key, but a saved one does" {
+  with_mall_approved(team => {
+    (keyed, body) = (team.engineer.with_header("idempotency-key", "k"), brake_body(100))
+    expect conflict_of(keyed.post("/parts/B2/revisions?seen=7", body)) == "stale_revision"
+    expect keyed.post("/parts/B2/revisions?seen=1", body).status() == 201
+    expect conflict_of(keyed.post("/parts/B2/revisions?seen=2", body)) == "key_reused"
+    expect team.sales.get("/parts/B2/revisions").int_at("items.size") == 2
+  })
+}
+
 // ## Removals
 
 test "a late removal doesn't delete the corrected part" {
@@ -137,6 +147,16 @@ test "a late withdrawal doesn't take away a new approval" {
     expect approve_best(eve).status() == 201
     expect team.sales.post("/orders/1/complete", "").status() == 200
     expect conflict_of(ed.delete("/orders/1/approval?seen=1")) == "order_closed"
+  })
+}
+
+test "a repeated withdrawal doesn't take away a new approval" {
+  with_mall_approved(team => {
+    keyed = team.engineer.with_header("idempotency-key", "w")
+    expect keyed.delete("/orders/1/approval?seen=1").status() == 204
+    expect approve_best(team.engineer).int_at("id") == 2
+    expect keyed.delete("/orders/1/approval?seen=1").status() == 204
+    expect team.sales.get("/orders/1/approval").int_at("id") == 2
   })
 }
 
