@@ -2,9 +2,9 @@
 import server/db { Tx }
 import ./coefficients
 import ./inputs { Coefficients }
+import ./open_orders { OpenOrder }
 import ./options { Basis, Combination, Verdict }
 import ./parts { Inventory, Part }
-import ./reports { OpenOrder }
 import ./search
 import ./sizing { Demand, Fault }
 

@@ -5,8 +5,8 @@ import server/http { SignedIn }
 import server/verbs { Verbs }
 import ./facts { Facts }
 import ./inputs { Hundredths }
+import ./open_orders { OpenOrder, Report, Start }
 import ./options { Selection, Verdict }
-import ./reports { OpenOrder, Report, Start }
 import ./search
 import ./sizing { Fault, Figures }
 
@@ -28,21 +28,21 @@ Failing is Json { writes_null = true }
 
 fn report(_: SignedIn<Text>, request: http.Request, start: Start) -> Report<Failing> {
   claim if succeeds {
-    last reports.open_orders_after(_, after) returned loaded
+    last open_orders.read_after(_, after) returned loaded
       and after == start.after
       and last facts.read_for(_, _) returned read
       and any count in 0..=loaded.size {
-        reports.ends_page_after(loaded, count, result.next)
+        open_orders.ends_page_after(loaded, count, result.next)
           and result.items == loaded[..count].filter_map(order => failure_of(order, read))
       }
   }
 
   (orders, now) = db.snapshot(tx => {
-    open = reports.open_orders_after(edit tx, start.after)
+    open = open_orders.read_after(edit tx, start.after)
     (open, facts.read_for(edit tx, open))
   })
 
-  reports.report_on(orders, request, order => failure_of(order, now))
+  open_orders.report_on(orders, request, order => failure_of(order, now))
 }
 
 fn failure_of(order: OpenOrder, now: Facts) -> Failing? {

@@ -8,9 +8,9 @@ import ./access { Engineer }
 import ./coefficients
 import ./facts { Facts }
 import ./inputs { Coefficients }
+import ./open_orders { OpenOrder, Report, Start }
 import ./options
 import ./parts { NewRevision }
-import ./reports { OpenOrder, Report, Start }
 import ./search
 import ./sizing { Fault }
 import ./staleness { Seen }
@@ -36,7 +36,7 @@ fn preview_part(
   start: Start,
 ) -> Report<Affected> {
   claim if succeeds {
-    last reports.open_orders_after(_, after) returned loaded
+    last open_orders.read_after(_, after) returned loaded
       and after == start.after
       and last facts.read_for(_, _) returned read
       and last compare(compared, before, revised, _) returned page
@@ -49,7 +49,7 @@ fn preview_part(
 
   (orders, now) = db.snapshot(tx => {
     _ = parts.check_revision(edit tx, number, seen, new)
-    open = reports.open_orders_after(edit tx, start.after)
+    open = open_orders.read_after(edit tx, start.after)
     (open, facts.read_for(edit tx, open))
   })
 
@@ -70,7 +70,7 @@ fn preview_coefficients(
   start: Start,
 ) -> Report<Affected> {
   claim if succeeds {
-    last reports.open_orders_after(_, after) returned loaded
+    last open_orders.read_after(_, after) returned loaded
       and after == start.after
       and last facts.read_for(_, _) returned read
       and last compare(compared, before, revised, _) returned page
@@ -83,7 +83,7 @@ fn preview_coefficients(
 
   (orders, now) = db.snapshot(tx => {
     _ = coefficients.check_revision(edit tx, seen)
-    open = reports.open_orders_after(edit tx, start.after)
+    open = open_orders.read_after(edit tx, start.after)
     (open, facts.read_for(edit tx, open))
   })
 
@@ -104,12 +104,12 @@ fn compare(
 ) -> Report<Affected> {
   claim if succeeds {
     any count in 0..=orders.size {
-      reports.ends_page_after(orders, count, result.next)
+      open_orders.ends_page_after(orders, count, result.next)
         and result.items == orders[..count].filter_map(order => effects_on(order, now, then))
     }
   }
 
-  reports.report_on(orders, request, order => effects_on(order, now, then))
+  open_orders.report_on(orders, request, order => effects_on(order, now, then))
 }
 
 fn effects_on(order: OpenOrder, now: Facts, then: Facts) -> Affected? {
