@@ -1,4 +1,4 @@
-// What open orders and their approvals are judged by, read once for a whole page of them.
+// What every report and preview judges open orders by. It's read once for a whole page of them.
 import server/db { Tx }
 import ./coefficients
 import ./inputs { Coefficients }
@@ -10,22 +10,43 @@ import ./sizing { Demand, Fault }
 
 pub data Facts { coefficients_revision: Int, coefficients: Coefficients, inventory: Inventory }
 
-// Reads all that's needed to judge those orders.
-pub fn read_for(edit tx: Tx, orders: [OpenOrder]) -> Facts {
+// Which parts to read. The catalog is enough to search for options. To judge an approval, its parts
+// have to be read even if they're discontinued, and a page's approvals can have 30,000 of those.
+pub type Scope = catalog_only | with_approved_parts
+
+// Reads the open orders after that id, and the facts to judge them by.
+pub fn read_page(edit tx: Tx, after: Int, scope: Scope) -> (List<OpenOrder>, Facts) {
   claim if succeeds {
+    (page, found) = result
     last coefficients.in_force(_) returned current
-      and (result.coefficients_revision, result.coefficients)
+      and (found.coefficients_revision, found.coefficients)
         == (current.revision, current.coefficients.value)
-      and last parts.inventory(_, _) returned inventory
-      and result.inventory == inventory
+      and last open_orders.read_after(_, asked) returned loaded
+      and (asked, loaded) == (after, page)
+      and last parts.inventory(_, _) returned stock
+      and found.inventory == stock
   }
 
+  claim before parts.inventory(_, others) { scope is :with_approved_parts or others.is_empty() }
+
   in_force = coefficients.in_force(edit tx)
-  Facts {
+  orders = open_orders.read_after(edit tx, after)
+  numbers: List<Text> = match scope {
+    :catalog_only => []
+    :with_approved_parts => orders.flat_map(order => order.approved_parts())
+  }
+
+  facts = Facts {
     coefficients_revision: in_force.revision,
     coefficients: in_force.coefficients.value,
-    inventory: parts.inventory(edit tx, orders.flat_map(order => order.approved_parts())),
+    inventory: parts.inventory(edit tx, numbers),
   }
+
+  (orders, facts)
+}
+
+pub fn Facts.demand_of(self, order: OpenOrder) -> Demand {
+  Demand { duty: order.duty, coefficients: @coefficients }
 }
 
 pub fn Facts.basis_of(self, order: OpenOrder) -> Basis {
@@ -38,15 +59,16 @@ pub fn Facts.basis_of(self, order: OpenOrder) -> Basis {
     order_id: order.id,
     order_revision: order.revision,
     coefficients_revision: @coefficients_revision,
-    demand: Demand { duty: order.duty, coefficients: @coefficients },
+    demand: @demand_of(order),
   }
 }
 
 pub fn Facts.has_option(self, order: OpenOrder) -> Bool {
-  search.find_option(@basis_of(order).demand, @inventory.catalog, none) is not none
+  search.find_option(@demand_of(order), @inventory.catalog, none) is not none
 }
 
 // Judges the approved parts as completing the order does. It's none if the order has no approval.
+// The facts have to have been read `:with_approved_parts`.
 pub fn Facts.verdict_on_approval(self, order: OpenOrder) -> Verdict? {
   claim (result is none) == (order.approval is none)
   claim @has_approval_that(order, passes: true)

@@ -28,20 +28,15 @@ Failing is Json { writes_null = true }
 
 fn report(_: SignedIn<Text>, request: http.Request, start: Start) -> Report<Failing> {
   claim if succeeds {
-    last open_orders.read_after(_, after) returned loaded
+    last facts.read_page(_, after, _) returned (loaded, read)
       and after == start.after
-      and last facts.read_for(_, _) returned read
       and any count in 0..=loaded.size {
         open_orders.ends_page_after(loaded, count, result.next)
           and result.items == loaded[..count].filter_map(order => failure_of(order, read))
       }
   }
 
-  (orders, now) = db.snapshot(tx => {
-    open = open_orders.read_after(edit tx, start.after)
-    (open, facts.read_for(edit tx, open))
-  })
-
+  (orders, now) = db.snapshot(tx => facts.read_page(edit tx, start.after, :with_approved_parts))
   open_orders.report_on(orders, request, order => failure_of(order, now))
 }
 

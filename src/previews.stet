@@ -36,21 +36,19 @@ fn preview_part(
   start: Start,
 ) -> Report<Affected> {
   claim if succeeds {
-    last open_orders.read_after(_, after) returned loaded
+    last facts.read_page(_, after, _) returned (loaded, read)
       and after == start.after
-      and last facts.read_for(_, _) returned read
       and last compare(compared, before, revised, _) returned page
       and (compared, before, page) == (loaded, read, result)
       and revised.coefficients == read.coefficients
       and revised.inventory.is_rerated(read.inventory, number, new.rating)
   }
 
-  claim before facts.read_for(_, _) { parts.is_as_seen(number, seen) }
+  claim before facts.read_page(_, _, _) { parts.is_as_seen(number, seen) }
 
   (orders, now) = db.snapshot(tx => {
     _ = parts.check_revision(edit tx, number, seen, new)
-    open = open_orders.read_after(edit tx, start.after)
-    (open, facts.read_for(edit tx, open))
+    facts.read_page(edit tx, start.after, :with_approved_parts)
   })
 
   then = Facts {
@@ -70,21 +68,19 @@ fn preview_coefficients(
   start: Start,
 ) -> Report<Affected> {
   claim if succeeds {
-    last open_orders.read_after(_, after) returned loaded
+    last facts.read_page(_, after, _) returned (loaded, read)
       and after == start.after
-      and last facts.read_for(_, _) returned read
       and last compare(compared, before, revised, _) returned page
       and (compared, before, page) == (loaded, read, result)
       and revised.coefficients == new
       and revised.inventory == read.inventory
   }
 
-  claim before facts.read_for(_, _) { coefficients.are_as_seen(seen) }
+  claim before facts.read_page(_, _, _) { coefficients.are_as_seen(seen) }
 
   (orders, now) = db.snapshot(tx => {
     _ = coefficients.check_revision(edit tx, seen)
-    open = open_orders.read_after(edit tx, start.after)
-    (open, facts.read_for(edit tx, open))
+    facts.read_page(edit tx, start.after, :with_approved_parts)
   })
 
   then = Facts {
