@@ -11,10 +11,10 @@ import server/verbs { Verbs }
 import ./access { Approvals, Engineer }
 import ./coefficients
 import ./inputs { Duty, Hundredths }
-import ./options { Basis, Combination, Numbers, Selection }
+import ./options { Basis, Combination, Numbers, Selection, Verdict }
 import ./orders { Order }
 import ./parts { Part }
-import ./sizing { Demand, Fault, Figures }
+import ./sizing { Demand, Figures }
 import ./staleness { Seen }
 
 pub fn add_routes(edit router: http.Router<Text>) {
@@ -52,11 +52,14 @@ data Approval is Json, Row {
 
 Approval is row_ids.Searchable { skip grounds }
 
+// An approval is in force until it's withdrawn. The database lets an order have only one of those.
+pub fn all_in_force() -> sql.Rows<Approvals> { access.approvals().where("withdrawn_at is null") }
+
 fn in_force(edit tx: Tx, order_id: Int) -> Approval? {
-  tx.one<Approval>(
-    "select * from {access.approvals()} where order_id = {order_id} and withdrawn_at is null"
-  )
+  tx.one<Approval>("select * from {all_in_force()} where order_id = {order_id}")
 }
+
+pub fn is_approved(edit tx: Tx, order_id: Int) -> Bool { in_force(edit tx, order_id) is not none }
 
 fn show_in_force(_: SignedIn<Text>, edit tx: Tx, id: Int) -> Approval {
   error.found(in_force(edit tx, id))
@@ -74,14 +77,14 @@ fn list_history(
 
 // The engineer sends back the selection that they saw. The verdict is reached again here, in the
 // transaction that saves it.
-fn approve(engineer: Engineer, edit tx: Tx, id: Int, seen: Selection) -> Created<Approval> {
+fn approve(engineer: Engineer, edit tx: Tx, id: Int, selection: Selection) -> Created<Approval> {
   // What's saved is the selection that was seen, judged by what this transaction read.
   claim before save(_, _, saved) {
     last orders.get_open(_, asked) returned order
       and asked == id
       and last coefficients.in_force(_) returned current
       and last options.combination_of(_, _) returned chosen
-      and seen.names(Basis.of(order, current), chosen)
+      and selection.names(Basis.of(order, current), chosen)
       and saved.order_id == id
       and saved.records_a_pass(Basis.of(order, current), chosen)
   }
@@ -89,22 +92,22 @@ fn approve(engineer: Engineer, edit tx: Tx, id: Int, seen: Selection) -> Created
   claim if succeeds { save returned _ }
 
   order = orders.get_open(edit tx, id)
-  if seen.order_id != id {
+  if selection.order_id != id {
     fail error.conflict("That selection is for another order.", code: "wrong_order")
   }
 
-  if orders.is_approved(edit tx, id) {
+  if is_approved(edit tx, id) {
     fail error.conflict("The order is approved already.", code: "order_approved")
   }
 
   basis = options.basis_of(edit tx, order)
   numbers = Numbers {
-    motor: seen.motor.number,
-    gearbox: seen.gearbox.number,
-    brake: seen.brake.number,
+    motor: selection.motor.number,
+    gearbox: selection.gearbox.number,
+    brake: selection.brake.number,
   }
 
-  save(engineer, edit tx, grounds_for(basis, options.combination_of(edit tx, numbers), seen))
+  save(engineer, edit tx, grounds_for(basis, options.combination_of(edit tx, numbers), selection))
   Created(in_force(edit tx, id) else panic("the approval was just written"))
 }
 
@@ -129,14 +132,14 @@ spec fn Grounds.records_a_pass(self, basis: Basis, chosen: Combination) -> Bool 
 }
 
 // Fails with 409 unless the combination passes, and is just as the engineer saw it.
-fn grounds_for(basis: Basis, chosen: Combination, seen: Selection) -> Grounds {
+fn grounds_for(basis: Basis, chosen: Combination, selection: Selection) -> Grounds {
   claim succeeds
-    == (seen.names(basis, chosen)
+    == (selection.names(basis, chosen)
       and basis.demand.passes(chosen.motor.rating, chosen.gearbox.rating, chosen.brake.rating))
   claim if succeeds { result.records_a_pass(basis, chosen) }
 
   verdict = basis.verdict_on(chosen)
-  if verdict.selection != seen {
+  if verdict.selection != selection {
     fail error.conflict(
       "The order, the coefficients or a part has been revised since.",
       code: "stale_selection",
@@ -148,15 +151,15 @@ fn grounds_for(basis: Basis, chosen: Combination, seen: Selection) -> Grounds {
   }
 
   Grounds {
-    order_id: seen.order_id,
-    order_revision: seen.order_revision,
-    coefficients_revision: seen.coefficients_revision,
-    motor_number: seen.motor.number,
-    motor_revision: seen.motor.revision,
-    gearbox_number: seen.gearbox.number,
-    gearbox_revision: seen.gearbox.revision,
-    brake_number: seen.brake.number,
-    brake_revision: seen.brake.revision,
+    order_id: selection.order_id,
+    order_revision: selection.order_revision,
+    coefficients_revision: selection.coefficients_revision,
+    motor_number: selection.motor.number,
+    motor_revision: selection.motor.revision,
+    gearbox_number: selection.gearbox.number,
+    gearbox_revision: selection.gearbox.revision,
+    brake_number: selection.brake.number,
+    brake_revision: selection.brake.revision,
     duty: basis.demand.duty,
     price: verdict.price,
     figures: verdict.figures,
@@ -173,12 +176,15 @@ fn withdraw_approval(engineer: Engineer, edit tx: Tx, id: Int, seen: Seen) {
 
   _ = orders.get_open(edit tx, id)
   approval = error.found(in_force(edit tx, id))
-  if not seen.names(approval.id.value) { fail approval_changed() }
+  approval.require_id(seen.to_int())
   withdraw(engineer, edit tx, id)
 }
 
-fn approval_changed() -> error.Error {
-  error.conflict("That isn't the order's approval in force.", code: "approval_changed")
+// Fails with 409 unless this is the approval that the engineer named.
+fn Approval.require_id(self, named: Int?) {
+  if named != @id.value {
+    fail error.conflict("That isn't the order's approval in force.", code: "approval_changed")
+  }
 }
 
 fn withdraw(engineer: Engineer, edit tx: Tx, id: Int) {
@@ -208,14 +214,14 @@ fn replace_approval(
 
   // A withdrawal is only kept along with an approval of the selection.
   claim if succeeds {
-    last approve(_, _, order, seen) returned reply
-      and (order, seen, reply) == (id, wanted.selection, result)
+    last approve(_, _, order, selection) returned reply
+      and (order, selection, reply) == (id, wanted.selection, result)
   }
 
   _ = orders.get_open(edit tx, id)
   replaced = in_force(edit tx, id)
     else fail error.conflict("The order has no approval to replace.", code: "not_approved")
-  if replaced.id != wanted.replaces { fail approval_changed() }
+  replaced.require_id(wanted.replaces.value)
 
   withdraw(engineer, edit tx, id)
   approve(engineer, edit tx, id, wanted.selection)
@@ -223,19 +229,33 @@ fn replace_approval(
 
 // ## Whether an approval still passes
 
-// Judges the approved parts by their latest ratings and the coefficients in force. It's none if the
-// order has no approval.
-pub fn faults_now(edit tx: Tx, order: Order) -> List<Fault>? {
-  approval = try in_force(edit tx, order.id.value)
-  motor = approved_part(edit tx, approval.grounds.motor_number)
-  gearbox = approved_part(edit tx, approval.grounds.gearbox_number)
-  brake = approved_part(edit tx, approval.grounds.brake_number)
-  options.basis_of(edit tx, order).verdict_on(Combination.of(motor, gearbox, brake)).faults
+// As much of an approval in force as is needed to judge it again, or to report on it.
+pub data Approved {
+  id: Int,
+  price: Hundredths,
+  motor_number: Text,
+  gearbox_number: Text,
+  brake_number: Text,
 }
 
-// It may have been discontinued, and still be on the shelf.
-fn approved_part(edit tx: Tx, number: Str) -> Part {
-  parts.find(edit tx, number) else panic("a part that an approval has is never deleted")
+// Completing, the report of failing approvals and the previews all judge an approval here, so they
+// agree. `find` gives a part at its latest revision, even if it's discontinued, since it may still
+// be on the shelf.
+pub fn Approved.verdict<E>(self, basis: Basis, find: fn(Str) -> Part? fails E) -> Verdict {
+  match (find(@motor_number), find(@gearbox_number), find(@brake_number)) {
+    (some(motor), some(gearbox), some(brake)) =>
+      basis.verdict_on(Combination.of(motor, gearbox, brake))
+    else => panic("an approval's parts are never deleted, and are read before it's judged")
+  }
+}
+
+// Judges an order's approval by what this transaction reads. It's none if there's no approval.
+pub fn verdict_now(edit tx: Tx, order: Order) -> Verdict? {
+  approval = try in_force(edit tx, order.id.value)
+  Grounds { price, motor_number, gearbox_number, brake_number, .. } = approval.grounds
+  approved = Approved { id: approval.id.value, price, motor_number, gearbox_number, brake_number }
+  basis = options.basis_of(edit tx, order)
+  approved.verdict(basis, number => parts.find(edit tx, number))
 }
 
 // Whether the order's approval, its three parts and the coefficients have all been read, and the

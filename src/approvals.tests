@@ -63,7 +63,7 @@ test "a selection isn't approved if anything has changed since it was seen" {
   with_samples(team => {
     eve = team.engineer
     for change in 0..6 {
-      seen = best_selection(eve)
+      selection = best_selection(eve)
       _ = match change {
         0 => revise_part(eve, "M1", :motor(motor))
         1 => revise_part(eve, "G1", :gearbox(gearbox))
@@ -73,7 +73,7 @@ test "a selection isn't approved if anything has changed since it was seen" {
         else => team.purchasing.post("/parts/G1/discontinue", "")
       }
 
-      code = eve.post("/orders/1/approval", seen).text_at("code")
+      code = eve.post("/orders/1/approval", selection).text_at("code")
       expect code == if change == 5 { "part_discontinued" } else { "stale_selection" }
     }
   })
@@ -172,10 +172,10 @@ test "the database itself refuses a second approval, or one whose figures fail" 
 
 test "of two approvals and a change of duty that arrive together, just one is taken" {
   with_samples(team => {
-    seen = best_selection(team.engineer)
+    selection = best_selection(team.engineer)
     statuses = simulate(only: [], () => tasks.map_index(3, i => {
       if i == 0 { return team.sales.put("/orders/1/duty", taller).status() }
-      team.engineer.post("/orders/1/approval", seen).status()
+      team.engineer.post("/orders/1/approval", selection).status()
     }))
 
     expect statuses.count(status => status == 409) == 2

@@ -4,7 +4,7 @@ import ./coefficients
 import ./inputs { Coefficients }
 import ./open_orders { OpenOrder }
 import ./options { Basis, Combination, Verdict }
-import ./parts { Inventory, Part }
+import ./parts { Inventory }
 import ./search
 import ./sizing { Demand, Fault }
 
@@ -77,22 +77,12 @@ pub fn Facts.verdict_on_approval(self, order: OpenOrder) -> Verdict? {
     == (result is some(verdict) and not verdict.faults.is_empty())
 
   approved = try order.approval
-  @basis_of(order).verdict_on(
-    Combination.of(
-      @approved_part(approved.motor_number),
-      @approved_part(approved.gearbox_number),
-      @approved_part(approved.brake_number),
-    )
-  )
+  approved.verdict(@basis_of(order), number => @inventory.by_number.get(number))
 }
 
 // An order that has no approval has no faults.
 pub fn Facts.faults_of(self, order: OpenOrder) -> List<Fault> {
   @verdict_on_approval(order)?.faults else []
-}
-
-fn Facts.approved_part(self, number: Str) -> Part {
-  @inventory.by_number.get(number) else panic("each of the orders' approved parts was read")
 }
 
 // Whether the order is approved, and its three parts pass by these ratings, or don't.

@@ -42,8 +42,8 @@ fn Part.rating(self) -> Rating {
   }
 }
 
-// What an engineer saw for an order, with the server's own figures.
-data Seen {
+// A combination as an engineer checked it for an order, with the server's own figures.
+data Checked {
   parts: List<Part>,
   order_id: Int,
   order_revision: Int,
@@ -57,7 +57,7 @@ data Order {
   revision: Int = 1,
   is_heavy: Bool = false,
   is_open: Bool = true,
-  seen: Seen? = none,
+  checked: Checked? = none,
   approved_parts: List<Text> = [],  // Empty unless an approval is in force.
   approved_price: Int = 0,
   ever_approved_parts: List<Text> = [],
@@ -113,17 +113,17 @@ fn Model.replacement_for(self, order: Order) -> List<Part>? {
 }
 
 // The codes that an approval may be refused with. It has to be saved if there are none.
-fn Model.objections(self, order: Order, seen: Seen) -> List<Str> {
+fn Model.objections(self, order: Order, checked: Checked) -> List<Str> {
   from constants
 
-  now = @parts.filter(part => seen.parts.any(it => it.number == part.number))
-  is_stale = order.revision != seen.order_revision
-    or @coefficients_revision != seen.coefficients_revision
-    or now.map(part => part.revision) != seen.parts.map(part => part.revision)
-    or now.map(part => part.predecessors) != seen.parts.map(part => part.predecessors)
+  now = @parts.filter(part => checked.parts.any(it => it.number == part.number))
+  is_stale = order.revision != checked.order_revision
+    or @coefficients_revision != checked.coefficients_revision
+    or now.map(part => part.revision) != checked.parts.map(part => part.revision)
+    or now.map(part => part.predecessors) != checked.parts.map(part => part.predecessors)
 
   var codes = List<Str>()
-  if order.id != seen.order_id { codes.push("wrong_order") }
+  if order.id != checked.order_id { codes.push("wrong_order") }
   if not order.is_open { codes.push("order_closed") }
   if order.is_approved() { codes.push("order_approved") }
   if now.any(part => part.is_discontinued) { codes.push("part_discontinued") }
@@ -134,13 +134,13 @@ fn Model.objections(self, order: Order, seen: Seen) -> List<Str> {
 }
 
 // The same for putting it in the place of the approval that has that id.
-fn Model.objections_to_replacing(self, order: Order, replaces: Int, seen: Seen) -> List<Str> {
+fn Model.objections_to_replacing(self, order: Order, replaces: Int, checked: Checked) -> List<Str> {
   from constants
 
   if not order.is_open { return ["order_closed"] }
   if not order.is_approved() { return ["not_approved"] }
   if order.approval_ids.last() != replaces { return ["approval_changed"] }
-  @objections(order, seen).filter(code => code != "order_approved")
+  @objections(order, checked).filter(code => code != "order_approved")
 }
 
 // The code that closing an order has to be refused with, if any.
@@ -322,7 +322,7 @@ fn Model.look(edit self, team: Team, at: Int, edit rng: Rng) {
   parts = rng.choice(combinations) else return
   verdict = check(team, @orders[at], parts)
   expect (verdict.int_at("faults.size") == 0) == parts.all(part => @suits(@orders[at], part))
-  @orders[at].seen = Seen {
+  @orders[at].checked = Checked {
     parts,
     order_id: @orders[at].id,
     order_revision: @orders[at].revision,
@@ -337,41 +337,41 @@ fn check(team: Team, order: Order, parts: [Part]) -> Reply {
   team.engineer.get("/orders/{order.id}/check?{query}")
 }
 
-// Sends one order the selection that was last seen for `seen_at`, which may be another.
-fn Model.approve(edit self, team: Team, at: Int, seen_at: Int) {
-  seen = copy @orders[seen_at].seen else return
-  objections = @objections(@orders[at], seen)
-  reply = team.engineer.post("/orders/{@orders[at].id}/approval", seen.selection)
-  @orders[at].expect_approved_unless(objections, seen, reply)
+// Sends one order the selection that was last checked for `checked_at`, which may be another.
+fn Model.approve(edit self, team: Team, at: Int, checked_at: Int) {
+  checked = copy @orders[checked_at].checked else return
+  objections = @objections(@orders[at], checked)
+  reply = team.engineer.post("/orders/{@orders[at].id}/approval", checked.selection)
+  @orders[at].expect_approved_unless(objections, checked, reply)
 }
 
 // It mostly names the order's latest approval, and otherwise the one that was made before that.
 fn Model.replace(edit self, team: Team, at: Int, edit rng: Rng) {
-  seen = copy @orders[at].seen else return
+  checked = copy @orders[at].checked else return
   replaces = (@orders[at].approval_ids.last() else 1) - if rng.below(5) == 0 { 1 } else { 0 }
-  objections = @objections_to_replacing(@orders[at], replaces, seen)
-  reply = replace_approval(team.engineer, replaces, seen.selection, @orders[at].id)
-  @orders[at].expect_approved_unless(objections, seen, reply)
+  objections = @objections_to_replacing(@orders[at], replaces, checked)
+  reply = replace_approval(team.engineer, replaces, checked.selection, @orders[at].id)
+  @orders[at].expect_approved_unless(objections, checked, reply)
 }
 
-fn Order.expect_approved_unless(edit self, objections: [Str], seen: Seen, reply: Reply) {
+fn Order.expect_approved_unless(edit self, objections: [Str], checked: Checked, reply: Reply) {
   if not objections.is_empty() {
     code = reply.text_at("code")
     expect objections.has(code) and reply.status() == if code == "unknown_part" { 400 } else { 409 }
     return
   }
 
-  expect reply.status() == 201 and reply.json_at("grounds.figures") == seen.figures
-  expect reply.json_at("grounds.price") == "{price_of(seen.parts)}.00"
+  expect reply.status() == 201 and reply.json_at("grounds.figures") == checked.figures
+  expect reply.json_at("grounds.price") == "{price_of(checked.parts)}.00"
   expect reply.int_at("grounds.order_revision") == @revision
-  for part in seen.parts {
+  for part in checked.parts {
     expect reply.text_at("grounds.{part.kind}_number") == part.number
     expect reply.int_at("grounds.{part.kind}_revision") == part.revision
   }
 
-  @approved_parts = seen.parts.map(part => part.number)
+  @approved_parts = checked.parts.map(part => part.number)
   @ever_approved_parts.extend(@approved_parts)
-  @approved_price = price_of(seen.parts)
+  @approved_price = price_of(checked.parts)
   @approval_ids.push(reply.int_at("id"))
   @history.push(reply.json_at("grounds"))
 }

@@ -5,18 +5,10 @@ import sql { Row }
 import server/db { Tx }
 import server/http
 import ./access
+import ./approvals { Approved }
 import ./inputs { Duty, Hundredths }
 
 pub data OpenOrder { id: Int, reference: Text, revision: Int, duty: Duty, approval: Approved? }
-
-// The approval that's in force.
-pub data Approved {
-  id: Int,
-  price: Hundredths,
-  motor_number: Text,
-  gearbox_number: Text,
-  brake_number: Text,
-}
 
 pub fn OpenOrder.approved_parts(self) -> List<Text> {
   claim every number: Text {
@@ -34,7 +26,7 @@ pub fn read_after(edit tx: Tx, after: Int) -> List<OpenOrder> {
   rows = tx.all<OrderRow>("""
     select sales_order.*, approval.id as approval_id, price, motor_number, gearbox_number, brake_number
     from {access.orders()}
-    left join {access.approvals()} on order_id = sales_order.id and withdrawn_at is null
+    left join {approvals.all_in_force()} on order_id = sales_order.id
     where status = 'open' and sales_order.id > {after}
     order by sales_order.id limit {usual_budget.orders + 1}
     """)

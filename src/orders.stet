@@ -47,11 +47,6 @@ pub fn get_open(edit tx: Tx, id: Int) -> Order {
   order
 }
 
-pub fn is_approved(edit tx: Tx, id: Int) -> Bool {
-  tx.one<Int>("select id from {access.approvals()} where order_id = {id} and withdrawn_at is null")
-    is not none
-}
-
 data Filter is http.Query { status: Status? = none, reference: Text? = none }
 
 fn list_orders(_: SignedIn<Text>, filter: Filter, paging: owned.Wanted<100>) -> Page<Order> {
@@ -81,7 +76,7 @@ fn add_order(sales: Sales, edit tx: Tx, new: NewOrder) -> Created<Order> {
 fn change_duty(sales: Sales, edit tx: Tx, id: Int, duty: Duty) -> Order {
   order = get_open(edit tx, id)
   if duty == order.duty { return order }
-  if is_approved(edit tx, id) {
+  if approvals.is_approved(edit tx, id) {
     fail error.conflict("An engineer has to withdraw the approval first.", code: "order_approved")
   }
 
@@ -107,11 +102,11 @@ fn complete(sales: Sales, edit tx: Tx, id: Int) -> Order {
   }
 
   order = get_open(edit tx, id)
-  faults = approvals.faults_now(edit tx, order)
+  verdict = approvals.verdict_now(edit tx, order)
     else fail error.conflict("An engineer has to approve a selection first.", code: "not_approved")
-  if faults.first() is some(first) {
+  if verdict.faults.first() is some(first) {
     var named: error.Sentence = "{first}"
-    for fault in faults[1..] { named = "{named}, {fault}" }
+    for fault in verdict.faults[1..] { named = "{named}, {fault}" }
     fail error.conflict("The approved parts now fail, with {named}.", code: "approval_fails")
   }
 

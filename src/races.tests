@@ -45,11 +45,11 @@ test "an approval is either there when a change is answered, or refused" {
   set_time_limit(5m)
   change = each(Change.all)
   with_samples(team => {
-    (seen, colleague) = (best_selection(team.engineer), hire("ed", :engineer))
+    (selection, colleague) = (best_selection(team.engineer), hire("ed", :engineer))
     (approval, was_there) = simulate(
       only: [],
       () => tasks.all(
-        () => team.engineer.post("/orders/1/approval", seen),
+        () => team.engineer.post("/orders/1/approval", selection),
         () => {
           _ = tasks.sleep(50ms)
           expect change.make(team, colleague).status() < 300
@@ -102,13 +102,13 @@ test "an order that's still open when a change is answered is only completed if 
 test "of two engineers who replace the same approval one succeeds, and it's never seen unapproved" {
   set_time_limit(5m)
   with_samples(team => {
-    (seen, colleague) = (best_selection(team.engineer), hire("ed", :engineer))
+    (selection, colleague) = (best_selection(team.engineer), hire("ed", :engineer))
     expect approve_best(team.engineer).status() == 201
     (eves, eds, looks) = simulate(
       only: [],
       () => tasks.all(
-        () => replace_approval(team.engineer, 1, seen),
-        () => replace_approval(colleague, 1, seen),
+        () => replace_approval(team.engineer, 1, selection),
+        () => replace_approval(colleague, 1, selection),
         () => List.filled_by(3, _ => team.sales.get("/orders/1/approval").status()),
       ),
     )
@@ -126,12 +126,12 @@ test "of two engineers who replace the same approval one succeeds, and it's neve
 test "of a withdrawal and a replacement of the same approval, just one is saved" {
   set_time_limit(5m)
   with_samples(team => {
-    (seen, colleague) = (best_selection(team.engineer), hire("ed", :engineer))
+    (selection, colleague) = (best_selection(team.engineer), hire("ed", :engineer))
     expect approve_best(team.engineer).status() == 201
     (replacement, withdrawal) = simulate(
       only: [],
       () => tasks.all(
-        () => replace_approval(team.engineer, 1, seen),
+        () => replace_approval(team.engineer, 1, selection),
         () => colleague.delete("/orders/1/approval?seen=1"),
       ),
     )
@@ -149,12 +149,12 @@ test "of a withdrawal and a replacement of the same approval, just one is saved"
 test "a completion isn't refused for a replacement that overlaps it, and is then final" {
   set_time_limit(5m)
   with_samples(team => {
-    seen = best_selection(team.engineer)
+    selection = best_selection(team.engineer)
     expect approve_best(team.engineer).status() == 201
     (replacement, completed_on) = simulate(
       only: [],
       () => tasks.all(
-        () => replace_approval(team.engineer, 1, seen),
+        () => replace_approval(team.engineer, 1, selection),
         () => {
           expect team.sales.post("/orders/1/complete", "").status() == 200
           team.sales.get("/orders/1/approval").body
@@ -172,11 +172,11 @@ test "a completion isn't refused for a replacement that overlaps it, and is then
 test "of an approval and the removal of one of its parts, just one is taken" {
   set_time_limit(5m)
   with_samples(team => {
-    (seen, colleague) = (best_selection(team.engineer), hire("ed", :engineer))
+    (selection, colleague) = (best_selection(team.engineer), hire("ed", :engineer))
     (approval, removal) = simulate(
       only: [],
       () => tasks.all(
-        () => team.engineer.post("/orders/1/approval", seen),
+        () => team.engineer.post("/orders/1/approval", selection),
         () => colleague.delete("/parts/B1?seen=1"),
       ),
     )

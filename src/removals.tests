@@ -189,15 +189,15 @@ test "a selection that was seen for a removed part never approves one that takes
     _ = add_order(team.sales, "Station")
 
     // Each of these is the cheapest of its kind, and would pass.
-    var seen = List<(Text, Text)>()
+    var selections = List<(Text, Text)>()
     for price in 1..=3 {
       expect add_part(eve, number, rating, Price(price)).status() == 201
-      for (malls, stations) in seen {
+      for (malls, stations) in selections {
         expect replace_approval(eve, 1, malls).text_at("code") == "stale_selection"
         expect eve.post("/orders/2/approval", stations).text_at("code") == "stale_selection"
       }
 
-      seen.push((best_selection(eve, 1), best_selection(eve, 2)))
+      selections.push((best_selection(eve, 1), best_selection(eve, 2)))
       expect remove(team, number).status() == 204
     }
 

@@ -7,10 +7,13 @@ import server/http
 // An integer that's too long for an Int is stale like any other, and isn't malformed.
 pub data Seen is http.Query { seen: big.Integer }
 
+// It's none if it's too long for an Int.
+pub fn Seen.to_int(self) -> Int? { @seen.to_int() }
+
 pub fn Seen.names(self, current: Int) -> Bool {
   claim result == (@seen.value() == current)
 
-  @seen.to_int() == current
+  @to_int() == current
 }
 
 pub fn Seen.require_revision(self, latest: Int) {
