@@ -2,9 +2,9 @@
 import server/db { Tx }
 import ./coefficients
 import ./inputs { Coefficients }
+import ./inventories { Inventory }
 import ./open_orders { OpenOrder }
 import ./options { Basis, Combination, Verdict }
-import ./parts { Inventory }
 import ./search
 import ./sizing { Demand, Fault }
 
@@ -23,11 +23,11 @@ pub fn read_page(edit tx: Tx, after: Int, scope: Scope) -> (List<OpenOrder>, Fac
         == (current.revision, current.coefficients.value)
       and last open_orders.read_after(_, asked) returned loaded
       and (asked, loaded) == (after, page)
-      and last parts.inventory(_, _) returned stock
+      and last inventories.load(_, _) returned stock
       and found.inventory == stock
   }
 
-  claim before parts.inventory(_, others) { scope is :with_approved_parts or others.is_empty() }
+  claim before inventories.load(_, others) { scope is :with_approved_parts or others.is_empty() }
 
   in_force = coefficients.in_force(edit tx)
   orders = open_orders.read_after(edit tx, after)
@@ -39,7 +39,7 @@ pub fn read_page(edit tx: Tx, after: Int, scope: Scope) -> (List<OpenOrder>, Fac
   facts = Facts {
     coefficients_revision: in_force.revision,
     coefficients: in_force.coefficients.value,
-    inventory: parts.inventory(edit tx, numbers),
+    inventory: inventories.load(edit tx, numbers),
   }
 
   (orders, facts)

@@ -19,6 +19,7 @@ import ./options
 import ./orders
 import ./parts
 import ./previews
+import ./removals
 import ./reports
 
 // The claims on `approve` would say nothing of another route that wrote an approval.
@@ -26,11 +27,11 @@ claim never uses access.approvals_for except [approvals.approve, approvals.withd
 
 // No other route can withdraw, revise or remove, and so skip the test of what its sender saw.
 claim never uses approvals.withdraw except [approvals.withdraw_approval, approvals.replace_approval]
-claim never uses access.parts_for except [parts.add_part, parts.revise, parts.remove]
+claim never uses access.parts_for except [parts.add_part, parts.revise, removals.remove]
 claim never uses access.coefficient_revisions_for except [coefficients.revise]
 
 // The database only lets a revision be deleted once its part's removal is on record.
-claim never uses access.removed_parts_for except [parts.remove]
+claim never uses access.removed_parts_for except [removals.remove]
 
 // Whichever route completes an order has found that its approved parts pass, in that transaction.
 claim never uses access.orders_for except [orders.add_order, orders.change_duty, orders.close]
@@ -43,6 +44,7 @@ fn add_routes(edit router: http.Router<Text>) {
   accounts.add_routes(edit router)
   coefficients.add_routes(edit router)
   parts.add_routes(edit router)
+  removals.add_routes(edit router)
   orders.add_routes(edit router)
   options.add_routes(edit router)
   approvals.add_routes(edit router)

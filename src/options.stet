@@ -7,6 +7,7 @@ import json { Json }
 import server/db { Tx }
 import server/http { SignedIn }
 import server/verbs { Verbs }
+import ./catalogs
 import ./coefficients
 import ./inputs { Brake, Gearbox, Hundredths, Motor, NewtonMeters }
 import ./orders { Order }
@@ -122,7 +123,7 @@ fn list_options(_: SignedIn<Text>, request: http.Request, id: Int, wanted: Wante
     last orders.get(_, asked) returned order
       and asked == id
       and last coefficients.in_force(_) returned in_force
-      and last parts.catalog(_) returned loaded
+      and last catalogs.load(_) returned loaded
       and any ranking(judged, searched, limit) returned reply {
         (judged, searched, limit, reply)
           == (Basis.of(order, in_force), loaded, wanted.limit, result)
@@ -130,7 +131,7 @@ fn list_options(_: SignedIn<Text>, request: http.Request, id: Int, wanted: Wante
   }
 
   (basis, catalog) =
-    db.snapshot(tx => (basis_of(edit tx, orders.get(edit tx, id)), parts.catalog(edit tx)))
+    db.snapshot(tx => (basis_of(edit tx, orders.get(edit tx, id)), catalogs.load(edit tx)))
   request.compute(() => ranking(basis, catalog, wanted.limit))
 }
 

@@ -3,8 +3,8 @@ import server/scenarios { Reply, TestClient, anonymous }
 import ./inputs { Brake, Price, Rating }
 import ./samples { brake, gearbox, motor }
 import ./scenes {
-  Team, add_order, add_part, admin, best_selection, replace_approval, rerate_brake, revise_part,
-  revision_body, with_mall_approved,
+  Team, add_order, add_part, admin, best_selection, remove_part, replace_approval, rerate_brake,
+  revise_part, revision_body, with_mall_approved,
 }
 
 with scenarios
@@ -23,8 +23,6 @@ fn with_b3(scene: fn(Team)) {
   })
 }
 
-fn remove(team: Team, number: Str) -> Reply { scenes.remove_part(team.engineer, number) }
-
 // The parts and the price of the verdict at that place in a reply.
 fn summary(reply: Reply, at: Str) -> Text {
   numbers = ["motor", "gearbox", "brake"].map(kind => reply.text_at("{at}.selection.{kind}.number"))
@@ -42,7 +40,7 @@ test "a removed part is neither offered nor listed, and the others are as they w
     _ = add_brake(team, "B3")
     expect malls_options(team) == ["M1 G1 B3 4445.00", "M1 G1 B1 4850.00"]
 
-    expect remove(team, "B3").status() == 204
+    expect remove_part(team.engineer, "B3").status() == 204
     expect malls_options(team) == ["M1 G1 B1 4850.00"]
     expect team.sales.get("/parts").body == before
 
@@ -61,7 +59,7 @@ test "every route answers for a removed part as for a number that was never ente
     _ = add_order(team.sales, "Station")
     rerate_brake(team, "B3", 100, 480)
     (malls, stations) = (best_selection(eve, 1), best_selection(eve, 2))
-    expect remove(team, "B3").status() == 204
+    expect remove_part(team.engineer, "B3").status() == 204
 
     for number in ["B3", "B9"] {
       revision = revision_body(number, lighter_brake)
@@ -73,7 +71,7 @@ test "every route answers for a removed part as for a number that was never ente
         eve.post("/parts/{number}/discontinue", ""),
         eve.post("/parts/{number}/reinstate", ""),
         eve.get("/reports/discontinuation?part={number}"),
-        remove(team, number),
+        remove_part(team.engineer, number),
       ] {
         expect reply.status() == 404
       }
@@ -96,7 +94,7 @@ test "only an engineer removes a part, and only by its exact number" {
     }
 
     expect anonymous().delete("/parts/B3?seen=1").status() == 401
-    for number in ["b3", "B9"] { expect remove(team, number).status() == 404 }
+    for number in ["b3", "B9"] { expect remove_part(team.engineer, number).status() == 404 }
     expect malls_options(team)[0] == "M1 G1 B3 4445.00"
   })
 }
@@ -108,7 +106,7 @@ test "a removed part's number is free for a new part of any kind, in any case" {
     expect add_part(eve, "B3", :motor(motor)).status() == 201
     expect revise_part(eve, "B3", :motor(motor), 200).status() == 201
     expect eve.post("/parts/B3/discontinue", "").status() == 200
-    expect remove(team, "B3").status() == 204
+    expect remove_part(team.engineer, "B3").status() == 204
 
     added = add_brake(team, number, 480)
     expect added.status() == 201 and added.json_at("is_discontinued") == "false"
@@ -125,7 +123,7 @@ test "the reports and previews go by the parts that are left" {
     expect summary(suggested, "items.0.replacement") == "M1 G1 B3 4445.00"
     expect suggested.json_at("items.0.price_change") == "-405.00"
 
-    expect remove(team, "B3").status() == 204
+    expect remove_part(team.engineer, "B3").status() == 204
     failing = team.sales.get("/reports/failing-approvals")
     expect failing.text_at("items.0.reference") == "Mall"
     expect failing.json_at("items.0.replacement") == "null"
@@ -145,7 +143,7 @@ test "a removed part doesn't count toward the 200 of its kind" {
     refused = add_brake(team, "Y")
     expect refused.status() == 409 and refused.text_at("code") == "catalog_full"
 
-    expect remove(team, "B3").status() == 204
+    expect remove_part(team.engineer, "B3").status() == 204
     expect add_brake(team, "Y").status() == 201
   })
 }
@@ -171,12 +169,12 @@ test "a part that an approval has isn't removed, whatever has happened since" {
     approvals = eve.get("/orders/1/approvals").body
     for number in ["M1", "G1", "B1"] {
       history = eve.get("/parts/{number}/revisions").body
-      refused = remove(team, number)
+      refused = remove_part(team.engineer, number)
       expect refused.status() == 409 and refused.text_at("code") == "part_approved"
       expect eve.get("/parts/{number}/revisions").body == history
     }
 
-    expect remove(team, "B2").status() == 204
+    expect remove_part(team.engineer, "B2").status() == 204
     expect eve.get("/orders/1/approvals").body == approvals
   })
 }
@@ -198,13 +196,13 @@ test "a selection that was seen for a removed part never approves one that takes
       }
 
       selections.push((best_selection(eve, 1), best_selection(eve, 2)))
-      expect remove(team, number).status() == 204
+      expect remove_part(team.engineer, number).status() == 204
     }
 
     expect add_part(eve, number, rating, 4).status() == 201
     approved = scenes.approve_best(eve, 2)
     expect approved.text_at("grounds.{rating.kind()}_number") == number
-    expect remove(team, number).text_at("code") == "part_approved"
+    expect remove_part(team.engineer, number).text_at("code") == "part_approved"
   })
 }
 
