@@ -5,7 +5,8 @@ import ./database
 import ./main
 import ./samples
 import ./scenes {
-  admin, database_refuses, hire, revise_coefficients, with_mall_approved, with_server, with_token,
+  admin, conflict_of, database_refuses, hire, revise_coefficients, with_mall_approved, with_server,
+  with_token,
 }
 
 with scenarios
@@ -99,7 +100,7 @@ test "the database itself keeps the first admin from having a second token" {
 test "the first admin's token is a setting, so no route replaces or revokes it" {
   with_server(() => {
     for refused in [admin().delete("/accounts/1/token"), admin().post("/accounts/1/token", "")] {
-      expect refused.status() == 409 and refused.text_at("code") == "token_is_a_setting"
+      expect conflict_of(refused) == "token_is_a_setting"
     }
   })
 }

@@ -1,15 +1,13 @@
 import tasks
 import server/scenarios { kill, start }
 import ./inputs { Brake, Coefficients }
-import ./samples { brake, gearbox, motor }
+import ./samples { brake, gearbox, motor, taller }
 import ./scenes {
-  Team, add_order, add_part, admin, approve_best, best_selection, database_refuses, hire,
-  rerate_brake, revise_coefficients, revise_part, with_mall_approved, with_samples,
+  Team, add_order, add_part, admin, approve_best, best_selection, conflict_of, database_refuses,
+  hire, rerate_brake, revise_coefficients, revise_part, with_mall_approved, with_samples,
 }
 
 with scenarios
-
-const taller: Text = json.encode(Duty { ..samples.duty, height_m: 4.6 })
 
 test "an approval keeps its revisions and figures, whatever changes later" {
   with_samples(team => {
@@ -54,7 +52,7 @@ test "a combination that fails isn't approved" {
     _ = add_part(team.engineer, "B2", :brake(Brake { ..brake, torque_nm: 160 }))
     refused =
       team.engineer.post("/orders/1/approval", best_selection(team.engineer).replace("B1", "B2"))
-    expect refused.text_at("code") == "combination_fails" and refused.contains("brake_too_strong")
+    expect conflict_of(refused) == "combination_fails" and refused.contains("brake_too_strong")
     expect team.engineer.get("/orders/1/approval").status() == 404
   })
 }
@@ -73,7 +71,7 @@ test "a selection isn't approved if anything has changed since it was seen" {
         else => team.purchasing.post("/parts/G1/discontinue", "")
       }
 
-      code = eve.post("/orders/1/approval", selection).text_at("code")
+      code = conflict_of(eve.post("/orders/1/approval", selection))
       expect code == if change == 5 { "part_discontinued" } else { "stale_selection" }
     }
   })
@@ -87,7 +85,7 @@ test "a selection stays stale if the duty changes back, but is good again once i
     expect sam.put("/orders/2/duty", taller).status() == 200
     expect sam.put("/orders/2/duty", json.encode(samples.duty)).int_at("revision") == 3
     refused = eve.post("/orders/2/approval", kept)
-    expect refused.status() == 409 and refused.text_at("code") == "stale_selection"
+    expect conflict_of(refused) == "stale_selection"
 
     fresh = best_selection(eve, 2)
     expect eve.post("/parts/B1/discontinue", "").status() == 200
@@ -100,7 +98,7 @@ test "one order's selection doesn't approve another, even if it would pass there
   with_samples(team => {
     expect add_order(team.sales, "Station", Duty { ..samples.duty, height_m: 3 }).int_at("id") == 2
     refused = team.engineer.post("/orders/2/approval", best_selection(team.engineer, 1))
-    expect refused.status() == 409 and refused.text_at("code") == "wrong_order"
+    expect conflict_of(refused) == "wrong_order"
     expect team.engineer.get("/orders/1/approval").status() == 404
     expect team.engineer.get("/orders/2/approval").status() == 404
     expect approve_best(team.engineer, 2).status() == 201
@@ -110,8 +108,8 @@ test "one order's selection doesn't approve another, even if it would pass there
 test "an approved order can't change until the approval is withdrawn, and that stays on record" {
   with_samples(team => {
     first = approve_best(team.engineer)
-    expect approve_best(team.engineer).text_at("code") == "order_approved"
-    expect team.sales.put("/orders/1/duty", taller).text_at("code") == "order_approved"
+    expect conflict_of(approve_best(team.engineer)) == "order_approved"
+    expect conflict_of(team.sales.put("/orders/1/duty", taller)) == "order_approved"
 
     expect team.engineer.delete("/orders/1/approval?seen=1").status() == 204
     expect team.engineer.delete("/orders/1/approval?seen=1").status() == 404
@@ -127,7 +125,7 @@ test "an approved order can't change until the approval is withdrawn, and that s
 test "a canceled order can't be approved" {
   with_samples(team => {
     _ = team.sales.post("/orders/1/cancel", "")
-    expect approve_best(team.engineer).text_at("code") == "order_closed"
+    expect conflict_of(approve_best(team.engineer)) == "order_closed"
   })
 }
 
@@ -190,8 +188,8 @@ test "of two approvals and a change of duty that arrive together, just one is ta
 fn refusal_of(team: Team, replaces: Int, selection: Str) -> Text {
   history = team.sales.get("/orders/1/approvals").body
   refused = scenes.replace_approval(team.engineer, replaces, selection)
-  expect refused.status() == 409 and team.sales.get("/orders/1/approvals").body == history
-  refused.text_at("code")
+  expect team.sales.get("/orders/1/approvals").body == history
+  conflict_of(refused)
 }
 
 test "a replaced approval stays on record, withdrawn by whoever replaced it" {

@@ -7,7 +7,7 @@ import server/test_db
 import ./database
 import ./inputs { Brake, Gearbox }
 import ./main
-import ./samples { brake, gearbox, motor }
+import ./samples { brake, gearbox, motor, taller }
 import ./scenes {
   Team, add_part, approve_best, database_refusal, revise_coefficients, revise_part, with_samples,
 }
@@ -89,7 +89,6 @@ test "a new approval has to have the latest revisions" {
     }
 
     expect revise_coefficients(eve, samples.coefficients).status() == 201
-    taller = json.encode(inputs.Duty { ..samples.duty, height_m: 4.6 })
     expect team.sales.put("/orders/1/duty", taller).status() == 200
 
     latest = `{"motor_revision": 2, "gearbox_revision": 2, "brake_revision": 2, `

@@ -2,8 +2,8 @@ import server/scenarios { Reply, anonymous }
 import ./inputs { Coefficients }
 import ./samples { motor }
 import ./scenes {
-  Team, add_order, add_part, admin, approve_best, replace_approval, rerate_brake,
-  revise_coefficients, with_mall_approved, with_server,
+  Team, add_order, add_part, admin, approve_best, conflict_of, option_at, replace_approval,
+  rerate_brake, revise_coefficients, with_mall_approved, with_server,
 }
 
 with scenarios
@@ -14,11 +14,7 @@ const nothing: Str = `{"items":[],"next":null}`
 // The first item's replacement, with its price and the change in that.
 fn suggestion(team: Team) -> Text {
   reply = team.sales.get(path)
-  numbers = ["motor", "gearbox", "brake"].map(
-    kind => reply.text_at("items.0.replacement.selection.{kind}.number")
-  )
-  prices = ["replacement.price", "price_change"].map(field => reply.json_at("items.0.{field}"))
-  (numbers + prices).join(" ")
+  "{option_at(reply, "items.0.replacement")} {reply.json_at("items.0.price_change")}"
 }
 
 fn order_ids(reply: Reply) -> List<Int> {
@@ -110,6 +106,6 @@ test "the report goes by order id, and leaves out an order that has no approval 
 test "there's no report until there are coefficients" {
   with_server(() => {
     refused = admin().get(path)
-    expect refused.status() == 409 and refused.text_at("code") == "no_coefficients"
+    expect conflict_of(refused) == "no_coefficients"
   })
 }

@@ -6,7 +6,9 @@ import random { Rng }
 import server/scenarios { Reply }
 import ./inputs { Brake, Coefficients, Duty, Gearbox, Kind, Motor, Rating, TrafficFactors }
 import ./samples { brake, gearbox, motor }
-import ./scenes { Team, add_order, add_part, replace_approval, revision_body, with_samples }
+import ./scenes {
+  Team, add_order, add_part, conflict_of, replace_approval, revision_body, with_samples,
+}
 
 with scenarios
 
@@ -388,7 +390,7 @@ fn Model.withdraw(edit self, team: Team, at: Int) {
 fn Model.close(edit self, team: Team, at: Int, verb: Str) {
   reply = team.sales.post("/orders/{@orders[at].id}/{verb}", "")
   if @objection_to_closing(@orders[at], verb) is some(code) {
-    expect reply.status() == 409 and reply.text_at("code") == code
+    expect conflict_of(reply) == code
     return
   }
 
@@ -418,12 +420,8 @@ fn other_than(current: Int, edit rng: Rng) -> Int {
   if drawn == current { current + 1 } else { drawn }
 }
 
-fn is_conflict(reply: Reply, code: Str) -> Bool {
-  reply.status() == 409 and reply.text_at("code") == code
-}
-
 fn Part.expect_too_late(self, reply: Reply) {
-  expect if @is_removed { reply.status() == 404 } else { is_conflict(reply, "stale_revision") }
+  expect if @is_removed { reply.status() == 404 } else { conflict_of(reply) == "stale_revision" }
 }
 
 fn revise_late(team: Team, part: Part, seen: Int) {
@@ -441,9 +439,9 @@ fn remove_late(team: Team, part: Part, seen: Int) {
 fn withdraw_late(team: Team, order: Order, seen: Int) {
   reply = team.engineer.delete("/orders/{order.id}/approval?seen={seen}")
   expect match (order.is_open, order.is_approved()) {
-    (false, _) => is_conflict(reply, "order_closed")
+    (false, _) => conflict_of(reply) == "order_closed"
     (true, false) => reply.status() == 404
-    (true, true) => is_conflict(reply, "approval_changed")
+    (true, true) => conflict_of(reply) == "approval_changed"
   }
 }
 
@@ -451,7 +449,7 @@ fn change_coefficients_late(team: Team, seen: Int) {
   body = json.encode(samples.coefficients)
   for path in ["revisions", "revisions/preview"] {
     reply = team.engineer.post("/coefficients/{path}?seen={seen}", body)
-    expect is_conflict(reply, "stale_revision")
+    expect conflict_of(reply) == "stale_revision"
   }
 }
 

@@ -1,17 +1,11 @@
 import server/scenarios { Reply }
 import ./samples { brake, motor }
 import ./scenes {
-  Team, add_order, add_part, hire, revise_coefficients, revise_part, with_mall_approved,
-  with_samples, with_server,
+  Team, add_order, add_part, conflict_of, hire, malls_options, options_in, revise_coefficients,
+  revise_part, with_mall_approved, with_samples, with_server,
 }
 
 with scenarios
-
-fn summary(reply: Reply) -> List<Text> {
-  json.decode<Ranking>(reply.body).options.map(it => {
-    "{it.selection.motor.number} {it.selection.gearbox.number} {it.selection.brake.number} {it.price}"
-  })
-}
 
 test "an option shows its revisions and figures" {
   with_samples(team => {
@@ -34,12 +28,12 @@ test "options are ranked by price and then by number, and those that fail are le
     _ = add_part(team.engineer, "B-odd", :brake(Brake { ..brake, motor_mount: "b20" }), 1)
 
     all = team.sales.get("/orders/1/options")
-    expect summary(all)
+    expect options_in(all)
       == ["M0 G1 B2 299.99", "M1 G1 B2 299.99", "M0 G1 B1 300.00", "M1 G1 B1 300.00"]
     expect all.json_at("has_more") == "false"
 
     first = team.sales.get("/orders/1/options?limit=1")
-    expect summary(first) == ["M0 G1 B2 299.99"] and first.json_at("has_more") == "true"
+    expect options_in(first) == ["M0 G1 B2 299.99"] and first.json_at("has_more") == "true"
     expect team.sales.get("/orders/1/options?limit=0").status() == 400
   })
 }
@@ -50,7 +44,7 @@ test "a tie goes by the part numbers' ASCII order" {
       expect add_part(team.engineer, number, :brake(brake), 450).status() == 201
     }
 
-    expect summary(team.sales.get("/orders/1/options"))
+    expect malls_options(team)
       == ["B-1", "B1", "B10", "B9", "_1", "a1"].map(number => "M1 G1 {number} 4850.00")
   })
 }
@@ -58,7 +52,7 @@ test "a tie goes by the part numbers' ASCII order" {
 test "a canceled order still has its options" {
   with_mall_approved(team => {
     expect team.sales.post("/orders/1/cancel", "").status() == 200
-    expect summary(team.sales.get("/orders/1/options")) == ["M1 G1 B1 4850.00"]
+    expect malls_options(team) == ["M1 G1 B1 4850.00"]
   })
 }
 
@@ -78,7 +72,7 @@ test "options follow today's parts, coefficients and duty" {
       }))
     }
 
-    expect summary(team.sales.get("/orders/1/options")).is_empty()
+    expect malls_options(team).is_empty()
   })
 }
 
@@ -86,7 +80,7 @@ test "there are no options until the coefficients have been entered" {
   with_server(() => {
     sam = hire("sam", :sales)
     _ = add_order(sam, "Mall")
-    expect sam.get("/orders/1/options").text_at("code") == "no_coefficients"
+    expect conflict_of(sam.get("/orders/1/options")) == "no_coefficients"
     expect sam.get("/orders/2/options").status() == 404
   })
 }
@@ -106,7 +100,7 @@ test "a check says why a combination fails" {
     expect team.sales.get("{path}M1").text_at("code") == "unknown_part"
 
     _ = team.purchasing.post("/parts/B1/discontinue", "")
-    expect team.sales.get("{path}B1").text_at("code") == "part_discontinued"
+    expect conflict_of(team.sales.get("{path}B1")) == "part_discontinued"
   })
 }
 

@@ -1,22 +1,20 @@
 import tasks
 import server/scenarios
 import ./inputs { Brake, Coefficients, Gearbox, Motor, StopRange }
-import ./samples { brake, gearbox, motor }
+import ./samples { brake, gearbox, motor, taller }
 import ./scenes {
-  Team, admin, approve_best, database_refuses, hire, rerate_brake, revise_coefficients, revise_part,
-  with_mall_approved, with_samples, with_server,
+  Team, admin, approve_best, conflict_of, database_refuses, hire, rerate_brake, revise_coefficients,
+  revise_part, with_mall_approved, with_samples, with_server,
 }
 import ./sizing { Fault }
 
 with scenarios
 
-const taller: Text = json.encode(Duty { ..samples.duty, height_m: 6 })
-
 test "sales staff enter an order, and its revision counts changes to its duty" {
   with_server(() => {
     (sam, pat) = (hire("sam", :sales), hire("pat", :purchasing))
     expect scenes.add_order(sam, "Mall").int_at("revision") == 1
-    expect scenes.add_order(sam, "Mall").text_at("code") == "reference_taken"
+    expect conflict_of(scenes.add_order(sam, "Mall")) == "reference_taken"
     expect pat.get("/orders/1").json_at("duty") == json.encode(samples.duty)
 
     expect sam.put("/orders/1/duty", taller).int_at("revision") == 2
@@ -43,8 +41,8 @@ test "a duty that's out of range is refused, as when it's in the wrong unit" {
     sam = hire("sam", :sales)
     _ = scenes.add_order(sam, "Mall")
     for (good, bad) in [
-      ("6.000", "6000"),
-      ("6.000", "0"),
+      ("4.600", "4600"),
+      ("4.600", "0"),
       ("1.000", "-1"),
       ("0.500", "30"),
       ("medium", "busy"),
@@ -59,7 +57,7 @@ test "a canceled order is final" {
     sam = hire("sam", :sales)
     for reference in ["Mall", "Station"] { _ = scenes.add_order(sam, reference) }
     expect sam.post("/orders/1/cancel", "").text_at("status") == "canceled"
-    expect sam.put("/orders/1/duty", taller).text_at("code") == "order_closed"
+    expect conflict_of(sam.put("/orders/1/duty", taller)) == "order_closed"
     expect sam.get("/orders?status=open").text_at("items.0.reference") == "Station"
     expect database_refuses("update sales_order set status = 'open' where id = 1")
   })
@@ -72,11 +70,11 @@ test "sending an order the duty that it has changes nothing, and is only refused
     unchanged = sam.put("/orders/1/duty", own)
     expect unchanged.status() == 200 and unchanged.int_at("revision") == 1
     changed = sam.put("/orders/1/duty", json.encode(Duty { ..samples.duty, height_m: 4.501 }))
-    expect changed.status() == 409 and changed.text_at("code") == "order_approved"
+    expect conflict_of(changed) == "order_approved"
 
     expect sam.post("/orders/1/cancel", "").status() == 200
     late = sam.put("/orders/1/duty", own)
-    expect late.status() == 409 and late.text_at("code") == "order_closed"
+    expect conflict_of(late) == "order_closed"
     expect sam.get("/orders/1/approval").body == approval
   })
 }
@@ -92,11 +90,11 @@ test "a retry doesn't enter an order twice, even if a reply is lost" {
 
 test "only an approved order is completed, and its approval is then final" {
   with_samples(team => {
-    expect team.sales.post("/orders/1/complete", "").text_at("code") == "not_approved"
+    expect conflict_of(team.sales.post("/orders/1/complete", "")) == "not_approved"
     _ = approve_best(team.engineer)
     expect team.sales.post("/orders/1/complete", "").text_at("status") == "completed"
-    expect team.sales.post("/orders/1/cancel", "").text_at("code") == "order_closed"
-    expect team.engineer.delete("/orders/1/approval?seen=1").text_at("code") == "order_closed"
+    expect conflict_of(team.sales.post("/orders/1/cancel", "")) == "order_closed"
+    expect conflict_of(team.engineer.delete("/orders/1/approval?seen=1")) == "order_closed"
     expect database_refuses("update approval set withdrawn_at = now()")
   })
 }
@@ -120,7 +118,7 @@ test "an order isn't completed while its approval is being withdrawn" {
 fn expect_mall_refused(team: Team, faults: [Fault]) {
   before = ["/orders/1", "/orders/1/approval"].map(path => team.sales.get(path).body)
   refused = team.sales.post("/orders/1/complete", "")
-  expect refused.status() == 409 and refused.text_at("code") == "approval_fails"
+  expect conflict_of(refused) == "approval_fails"
   expect Fault.all.filter(fault => refused.text_at("error").contains(fault.name)) == faults
   expect ["/orders/1", "/orders/1/approval"].map(path => team.sales.get(path).body) == before
 }
@@ -232,6 +230,6 @@ test "a completed order stays so when its brake is re-rated" {
     rerate_brake(team, "B1", 80)
     expect team.sales.get("/orders/1").text_at("status") == "completed"
     again = team.sales.post("/orders/1/complete", "")
-    expect again.status() == 409 and again.text_at("code") == "order_closed"
+    expect conflict_of(again) == "order_closed"
   })
 }

@@ -3,7 +3,8 @@ import server/scenarios
 import ./inputs { Brake, Motor }
 import ./samples { brake, gearbox, motor }
 import ./scenes {
-  admin, database_refuses, hire, only_fresh_one, revise_part, with_mall_approved, with_server,
+  admin, conflict_of, database_refuses, hire, only_fresh_one, revise_part, with_mall_approved,
+  with_server,
 }
 
 with scenarios
@@ -41,8 +42,8 @@ test "a part's number is its own, in any case" {
   with_server(() => {
     eve = hire("eve", :engineer)
     _ = scenes.add_part(eve, "M1", :motor(motor))
-    expect scenes.add_part(eve, "M1", :brake(brake)).text_at("code") == "number_taken"
-    expect scenes.add_part(eve, "m1", :motor(motor)).text_at("code") == "number_taken"
+    expect conflict_of(scenes.add_part(eve, "M1", :brake(brake))) == "number_taken"
+    expect conflict_of(scenes.add_part(eve, "m1", :motor(motor))) == "number_taken"
     for bad in ["", "M1 ", "M/1", ".."] {
       expect scenes.add_part(eve, bad, :motor(motor)).status() == 400
     }
@@ -72,7 +73,7 @@ test "a revision leaves the earlier ones as they were" {
     eve = hire("eve", :engineer)
     first = scenes.add_part(eve, "M1", :motor(motor))
     expect revise_part(eve, "M1", :motor(Motor { ..motor, speed_rpm: 970 })).int_at("revision") == 2
-    expect revise_part(eve, "M1", :brake(brake)).text_at("code") == "wrong_kind"
+    expect conflict_of(revise_part(eve, "M1", :brake(brake))) == "wrong_kind"
     expect revise_part(eve, "M2", :motor(motor)).status() == 404
 
     expect eve.get("/parts/M1").int_at("rating.speed_rpm") == 970
@@ -149,6 +150,6 @@ test "only 200 parts of a kind are in production, even if several arrive togethe
 
     _ = eve.post("/parts/B1/discontinue", "")
     expect scenes.add_part(eve, "Y", :brake(brake)).status() == 201
-    expect eve.post("/parts/B1/reinstate", "").text_at("code") == "catalog_full"
+    expect conflict_of(eve.post("/parts/B1/reinstate", "")) == "catalog_full"
   })
 }

@@ -2,8 +2,8 @@ import server/scenarios { Reply, TestClient }
 import ./inputs { Brake, Duty, Rating, Torque }
 import ./samples { brake, motor }
 import ./scenes {
-  Team, add_order, add_part, admin, hire, rerate_brake, revision_body, with_mall_approved,
-  with_server,
+  Team, add_order, add_part, admin, conflict_of, hire, rerate_brake, revision_body,
+  with_mall_approved, with_server,
 }
 
 with scenarios
@@ -130,7 +130,7 @@ test "a preview is refused just as the revision is" {
       expect previewed.body == saved.body
     }
 
-    expect preview(team.engineer, "B1", :motor(motor)).text_at("code") == "wrong_kind"
+    expect conflict_of(preview(team.engineer, "B1", :motor(motor))) == "wrong_kind"
   })
 }
 
@@ -150,7 +150,7 @@ test "there's no preview until there are coefficients" {
       preview(eve, "B1", :brake(brake)),
       eve.post("{coefficients_path}?seen=0", json.encode(samples.coefficients)),
     ] {
-      expect refused.status() == 409 and refused.text_at("code") == "no_coefficients"
+      expect conflict_of(refused) == "no_coefficients"
     }
 
     expect preview(eve, "B9", :brake(brake)).status() == 404

@@ -6,8 +6,8 @@ import server/scenarios { Reply, TestClient }
 import ./inputs { Brake, Coefficients, Gearbox, Motor }
 import ./samples { brake, gearbox, motor }
 import ./scenes {
-  Team, approve_best, best_selection, hire, replace_approval, revise_coefficients, revise_part,
-  with_samples,
+  Team, approve_best, best_selection, conflict_of, hire, replace_approval, revise_coefficients,
+  revise_part, with_samples,
 }
 
 with scenarios
@@ -61,7 +61,7 @@ test "an approval is either there when a change is answered, or refused" {
     if was_there {
       expect approval.status() == 201
     } else {
-      expect approval.status() == 409 and approval.text_at("code") == change.refusal
+      expect conflict_of(approval) == change.refusal
     }
   })
 }
@@ -92,7 +92,7 @@ test "an order that's still open when a change is answered is only completed if 
     )
 
     if not was_completed and change.completion_refusal() is some(code) {
-      expect completion.status() == 409 and completion.text_at("code") == code
+      expect conflict_of(completion) == code
     } else {
       expect completion.status() == 200
     }
@@ -114,7 +114,7 @@ test "of two engineers who replace the same approval one succeeds, and it's neve
     )
 
     (winner, loser) = if eves.status() == 201 { (eves, eds) } else { (eds, eves) }
-    expect winner.status() == 201 and loser.text_at("code") == "approval_changed"
+    expect winner.status() == 201 and conflict_of(loser) == "approval_changed"
     expect looks == [200, 200, 200]
 
     history = team.sales.get("/orders/1/approvals")
@@ -138,9 +138,9 @@ test "of a withdrawal and a replacement of the same approval, just one is saved"
 
     in_force = team.sales.get("/orders/1/approval")
     if replacement.status() == 201 {
-      expect withdrawal.text_at("code") == "approval_changed" and in_force.body == replacement.body
+      expect conflict_of(withdrawal) == "approval_changed" and in_force.body == replacement.body
     } else {
-      expect replacement.text_at("code") == "not_approved"
+      expect conflict_of(replacement) == "not_approved"
       expect withdrawal.status() == 204 and in_force.status() == 404
     }
   })
@@ -163,7 +163,7 @@ test "a completion isn't refused for a replacement that overlaps it, and is then
     )
 
     expect team.sales.get("/orders/1/approval").body == completed_on
-    expect replacement.body == completed_on or replacement.text_at("code") == "order_closed"
+    expect replacement.body == completed_on or conflict_of(replacement) == "order_closed"
   })
 }
 
@@ -185,7 +185,7 @@ test "of an approval and the removal of one of its parts, just one is taken" {
       expect approval.text_at("code") == "unknown_part"
       expect team.sales.get("/orders/1/approvals").int_at("items.size") == 0
     } else {
-      expect approval.status() == 201 and removal.text_at("code") == "part_approved"
+      expect approval.status() == 201 and conflict_of(removal) == "part_approved"
       expect team.sales.post("/orders/1/complete", "").status() == 200
     }
   })
@@ -206,19 +206,19 @@ test "of a revision and a removal just one is saved, and a new part keeps nothin
 
     history = eve.get("/parts/B1/revisions")
     if revision.status() == 201 {
-      expect removal.text_at("code") == "stale_revision"
-      expect addition.text_at("code") == "number_taken"
+      expect conflict_of(removal) == "stale_revision"
+      expect conflict_of(addition) == "number_taken"
       expect history.int_at("items.size") == 2 and history.json_at("items.1") == revision.body
       return
     }
 
     expect removal.status() == 204
-    expect revision.status() == 404 or revision.text_at("code") == "stale_revision"
+    expect revision.status() == 404 or conflict_of(revision) == "stale_revision"
     if addition.status() == 201 {
       expect history.json_at("items") == "[{addition.body}]"
       expect addition.int_at("revision") == 2
     } else {
-      expect addition.text_at("code") == "number_taken" and history.status() == 404
+      expect conflict_of(addition) == "number_taken" and history.status() == 404
     }
   })
 }

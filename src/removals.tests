@@ -3,8 +3,8 @@ import server/scenarios { Reply, TestClient, anonymous }
 import ./inputs { Brake, Price, Rating }
 import ./samples { brake, gearbox, motor }
 import ./scenes {
-  Team, add_order, add_part, admin, best_selection, remove_part, replace_approval, rerate_brake,
-  revise_part, revision_body, with_mall_approved,
+  Team, add_order, add_part, admin, best_selection, conflict_of, malls_options, option_at,
+  remove_part, replace_approval, rerate_brake, revise_part, revision_body, with_mall_approved,
 }
 
 with scenarios
@@ -21,17 +21,6 @@ fn with_b3(scene: fn(Team)) {
     expect add_brake(team, "B3").status() == 201
     scene(team)
   })
-}
-
-// The parts and the price of the verdict at that place in a reply.
-fn summary(reply: Reply, at: Str) -> Text {
-  numbers = ["motor", "gearbox", "brake"].map(kind => reply.text_at("{at}.selection.{kind}.number"))
-  "{numbers.join(" ")} {reply.json_at("{at}.price")}"
-}
-
-fn malls_options(team: Team) -> List<Text> {
-  reply = team.sales.get("/orders/1/options")
-  List.filled_by(reply.int_at("options.size"), i => summary(reply, "options.{i}"))
 }
 
 test "a removed part is neither offered nor listed, and the others are as they were" {
@@ -120,7 +109,7 @@ test "the reports and previews go by the parts that are left" {
   with_b3(team => {
     rerate_brake(team, "B1", 80, 450)
     suggested = team.sales.get("/reports/failing-approvals")
-    expect summary(suggested, "items.0.replacement") == "M1 G1 B3 4445.00"
+    expect option_at(suggested, "items.0.replacement") == "M1 G1 B3 4445.00"
     expect suggested.json_at("items.0.price_change") == "-405.00"
 
     expect remove_part(team.engineer, "B3").status() == 204
@@ -141,7 +130,7 @@ test "a removed part doesn't count toward the 200 of its kind" {
   with_b3(team => {
     for n in 0..197 { expect add_brake(team, "X{n}").status() == 201 }
     refused = add_brake(team, "Y")
-    expect refused.status() == 409 and refused.text_at("code") == "catalog_full"
+    expect conflict_of(refused) == "catalog_full"
 
     expect remove_part(team.engineer, "B3").status() == 204
     expect add_brake(team, "Y").status() == 201
@@ -170,7 +159,7 @@ test "a part that an approval has isn't removed, whatever has happened since" {
     for number in ["M1", "G1", "B1"] {
       history = eve.get("/parts/{number}/revisions").body
       refused = remove_part(team.engineer, number)
-      expect refused.status() == 409 and refused.text_at("code") == "part_approved"
+      expect conflict_of(refused) == "part_approved"
       expect eve.get("/parts/{number}/revisions").body == history
     }
 
@@ -191,8 +180,8 @@ test "a selection that was seen for a removed part never approves one that takes
     for price in 1..=3 {
       expect add_part(eve, number, rating, Price(price)).status() == 201
       for (malls, stations) in selections {
-        expect replace_approval(eve, 1, malls).text_at("code") == "stale_selection"
-        expect eve.post("/orders/2/approval", stations).text_at("code") == "stale_selection"
+        expect conflict_of(replace_approval(eve, 1, malls)) == "stale_selection"
+        expect conflict_of(eve.post("/orders/2/approval", stations)) == "stale_selection"
       }
 
       selections.push((best_selection(eve, 1), best_selection(eve, 2)))
@@ -202,7 +191,7 @@ test "a selection that was seen for a removed part never approves one that takes
     expect add_part(eve, number, rating, 4).status() == 201
     approved = scenes.approve_best(eve, 2)
     expect approved.text_at("grounds.{rating.kind()}_number") == number
-    expect remove_part(team.engineer, number).text_at("code") == "part_approved"
+    expect conflict_of(remove_part(team.engineer, number)) == "part_approved"
   })
 }
 

@@ -1,7 +1,11 @@
 // An escalator and the parts that suit it, for tests to vary. They're README.md's example.
+import json
 import ./inputs { Brake, Coefficients, Duty, Gearbox, Motor, StopRange, TrafficFactors }
 
 pub const duty = Duty { height_m: 4.5, width_m: 1, speed_m_s: 0.5, traffic: :medium }
+
+// The body of a change of duty. The sample parts suit this one too.
+pub const taller: Text = json.encode(Duty { ..duty, height_m: 4.6 })
 
 pub const coefficients = Coefficients {
   sprocket_radius_m: 0.35,

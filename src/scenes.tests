@@ -70,9 +70,9 @@ pub fn add_order(by: TestClient, reference: Str, duty: Duty = samples.duty) -> R
 
 pub data Team { engineer: TestClient, sales: TestClient, purchasing: TestClient }
 
-// Starts a server that has the sample coefficients, the sample parts as M1, G1 and B1 at 100 each,
-// and the sample escalator as order 1.
-pub fn with_samples(scene: fn(Team)) {
+// Starts a server that has a team, the sample coefficients, the sample parts as M1, G1 and B1 at
+// these prices, and the sample escalator as order 1.
+fn with_samples_at(motor: Price, gearbox: Price, brake: Price, scene: fn(Team)) {
   with_server(() => {
     team = Team {
       engineer: hire("eve", :engineer),
@@ -81,10 +81,24 @@ pub fn with_samples(scene: fn(Team)) {
     }
 
     expect revise_coefficients(team.engineer, samples.coefficients).status() == 201
-    expect add_part(team.engineer, "M1", :motor(samples.motor)).status() == 201
-    expect add_part(team.engineer, "G1", :gearbox(samples.gearbox)).status() == 201
-    expect add_part(team.engineer, "B1", :brake(samples.brake)).status() == 201
+    expect add_part(team.engineer, "M1", :motor(samples.motor), motor).status() == 201
+    expect add_part(team.engineer, "G1", :gearbox(samples.gearbox), gearbox).status() == 201
+    expect add_part(team.engineer, "B1", :brake(samples.brake), brake).status() == 201
     expect add_order(team.sales, "Mall").int_at("id") == 1
+    scene(team)
+  })
+}
+
+pub fn with_samples(scene: fn(Team)) { with_samples_at(100, 100, 100, scene) }
+
+// README.md's example, with its prices, and with Mall approved on M1, G1 and B1.
+pub fn with_mall_approved(scene: fn(Team)) {
+  with_samples_at(1_800, 2_600, 450, team => {
+    _ = add_part(team.engineer, "B2", :brake(Brake { ..samples.brake, torque_nm: 160 }), 520)
+    approved = approve_best(team.engineer)
+    expect approved.int_at("grounds.brake_revision") == 1
+    expect approved.json_at("grounds.figures.loaded_stop_m") == "0.593"
+    expect approved.json_at("grounds.price") == "4850.00"
     scene(team)
   })
 }
@@ -98,13 +112,31 @@ pub fn revise_coefficients(
   by.post("{path}/revisions?seen={seen else seen_at(path)}", json.encode(coefficients))
 }
 
+// Expects a 409, and returns its code.
+pub fn conflict_of(reply: Reply) -> Text {
+  expect reply.status() == 409
+  reply.text_at("code")
+}
+
 // Expects all but one of these revisions to have been stale, and returns the one that was saved.
 pub fn only_fresh_one(replies: [Reply]) -> Reply {
   saved = replies.filter(reply => reply.status() == 201)
   expect saved.size == 1
-  expect replies.all(reply => reply.status() == 201 or reply.text_at("code") == "stale_revision")
+  expect replies.all(reply => reply.status() == 201 or conflict_of(reply) == "stale_revision")
   saved[0]
 }
+
+// The parts and the price of the option at that place in a reply, as in "M1 G1 B1 300.00".
+pub fn option_at(reply: Reply, at: Str) -> Text {
+  numbers = ["motor", "gearbox", "brake"].map(kind => reply.text_at("{at}.selection.{kind}.number"))
+  "{numbers.join(" ")} {reply.json_at("{at}.price")}"
+}
+
+pub fn options_in(ranking: Reply) -> List<Text> {
+  List.filled_by(ranking.int_at("options.size"), i => option_at(ranking, "options.{i}"))
+}
+
+pub fn malls_options(team: Team) -> List<Text> { options_in(team.sales.get("/orders/1/options")) }
 
 // Returns the body that approves an order's best option.
 pub fn best_selection(by: TestClient, order: Int = 1) -> Text {
@@ -125,29 +157,6 @@ pub fn replace_approval(by: TestClient, replaces: Int, selection: Str, order: In
     "/orders/{order}/approval/replacement",
     "\{\"replaces\":{replaces},\"selection\":{selection}}",
   )
-}
-
-// README.md's example, with its prices, and with Mall approved on M1, G1 and B1.
-pub fn with_mall_approved(scene: fn(Team)) {
-  with_server(() => {
-    team = Team {
-      engineer: hire("eve", :engineer),
-      sales: hire("sam", :sales),
-      purchasing: hire("pat", :purchasing),
-    }
-
-    _ = revise_coefficients(team.engineer, samples.coefficients)
-    _ = add_part(team.engineer, "M1", :motor(samples.motor), 1_800)
-    _ = add_part(team.engineer, "G1", :gearbox(samples.gearbox), 2_600)
-    _ = add_part(team.engineer, "B1", :brake(samples.brake), 450)
-    _ = add_part(team.engineer, "B2", :brake(Brake { ..samples.brake, torque_nm: 160 }), 520)
-    _ = add_order(team.sales, "Mall")
-    approved = approve_best(team.engineer)
-    expect approved.int_at("grounds.brake_revision") == 1
-    expect approved.json_at("grounds.figures.loaded_stop_m") == "0.593"
-    expect approved.json_at("grounds.price") == "4850.00"
-    scene(team)
-  })
 }
 
 pub fn rerate_brake(team: Team, number: Str, torque_nm: inputs.Torque, price: Price = 100) {

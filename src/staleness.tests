@@ -5,19 +5,14 @@ import server/scenarios { Reply, TestClient }
 import ./inputs { Brake, Coefficients, Price, Torque }
 import ./samples { brake, motor }
 import ./scenes {
-  add_part, approve_best, best_selection, hire, replace_approval, revision_body, with_mall_approved,
-  with_server,
+  add_part, approve_best, best_selection, conflict_of, hire, replace_approval, revision_body,
+  with_mall_approved, with_server,
 }
 
 with scenarios
 
 fn brake_body(torque_nm: Torque, price: Price = 450) -> Text {
   revision_body("brake", :brake(Brake { ..brake, torque_nm }), price)
-}
-
-fn conflict_of(reply: Reply) -> Text {
-  expect reply.status() == 409
-  reply.text_at("code")
 }
 
 // Sends a revision and its preview.

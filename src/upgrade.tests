@@ -7,7 +7,7 @@ import ./database
 import ./inputs { Rating }
 import ./main
 import ./samples { brake, gearbox, motor }
-import ./scenes { add_part, admin, admin_token, remove_part, with_token }
+import ./scenes { add_part, admin, admin_token, conflict_of, remove_part, with_token }
 
 with scenarios
 
@@ -23,17 +23,13 @@ fn repeat(by: TestClient, key: Str, path: Str, body: Str = "") -> Reply {
   by.with_header("idempotency-key", key).post(path, body)
 }
 
-fn is_already_done(reply: Reply) -> Bool {
-  reply.status() == 409 and reply.text_at("code") == "already_done"
-}
-
 test "a repeat from before the upgrade doesn't show a removed part" {
   with_upgraded_server(() => {
     eve = sign_in(2)
     expect remove_part(eve, "B3", seen: 1).status() == 204
     expect add_part(eve, "B3", :brake(brake)).status() == 201
 
-    expect is_already_done(repeat(eve, "k1", "/parts", new_b3))
+    expect conflict_of(repeat(eve, "k1", "/parts", new_b3)) == "already_done"
     b3 = eve.get("/parts/B3")
     expect b3.text_at("rating.kind") == "brake" and b3.int_at("revision") == 2
   })
@@ -54,11 +50,11 @@ test "no write from before the upgrade shows a removed part or is done again, wh
     eve = sign_in(2)
     for rating in [Rating.motor(motor), Rating.gearbox(gearbox), Rating.brake(brake)] {
       for number in ["B3", "M3"] { expect remove_part(eve, number).status() == 204 }
-      expect repeat_each(eve).all(is_already_done)
+      expect repeat_each(eve).all(reply => conflict_of(reply) == "already_done")
 
       for number in ["B3", "M3"] { expect add_part(eve, number, rating).status() == 201 }
       before = eve.get("/parts").body
-      expect repeat_each(eve).all(is_already_done)
+      expect repeat_each(eve).all(reply => conflict_of(reply) == "already_done")
       expect eve.get("/parts").body == before
     }
   })
