@@ -44,7 +44,6 @@ fn add_routes(edit router: http.Router<Text>) {
   accounts.add_routes(edit router)
   coefficients.add_routes(edit router)
   parts.add_routes(edit router)
-  removals.add_routes(edit router)
   orders.add_routes(edit router)
   options.add_routes(edit router)
   approvals.add_routes(edit router)

@@ -6,8 +6,8 @@ import server/scenarios { Reply, TestClient }
 import server/test_db
 import ./samples
 import ./scenes {
-  add_order, add_part, approve_best, best_selection, hire, remove_part, replace_approval,
-  revise_coefficients, revise_part, with_samples, with_server, withdraw_approval,
+  add_order, add_part, approve_best, best_selection, database_refuses, hire, remove_part,
+  replace_approval, revise_coefficients, revise_part, with_samples, with_server, withdraw_approval,
 }
 
 with scenarios
@@ -105,14 +105,10 @@ const admin_only: List<Str> = [
   "DELETE /accounts/:id/token",
 ]
 
-// A search never hits on the id of the approval in force, so it only tries this route's refusals.
-// src/model.tests takes random steps that get replacements saved.
-const replacement: Str = "POST /orders/:id/approval/replacement"
-
 // A search takes most of a minute on Postgres, so this has two seeds and not all of them.
 test "no sequence of requests breaks a rule of the database, or gets a 500" {
   set_time_limit(10m)
-  never_saved = admin_only + ["POST /orders/:id/approval", replacement]
+  never_saved = admin_only + ["POST /orders/:id/approval", "POST /orders/:id/approval/replacement"]
   request_search.run(with_server, each(1, 2), set_up_team, except: never_saved, requests: 400)
 }
 
@@ -133,10 +129,18 @@ fn set_up_approvals(name: Str) -> Customer {
   Customer { people: [engineer, sales] }
 }
 
-fn with_catalog(scene: fn()) { with_samples(_ => scene()) }
+// A search follows an id from a reply to a request by its value. If orders and approvals counted
+// from 1, as revisions do, it would mix them up and never get a withdrawal saved.
+fn with_catalog(scene: fn()) {
+  with_samples(_ => {
+    expect not database_refuses("select setval('sales_order_id_seq', 1000)")
+    expect not database_refuses("select setval('approval_id_seq', 2000)")
+    scene()
+  })
+}
 
 test "no sequence of requests around approvals breaks a rule, or gets a 500" {
   set_time_limit(10m)
-  never_saved = admin_only + ["POST /coefficients/revisions", replacement]
+  never_saved = admin_only + ["POST /coefficients/revisions"]
   request_search.run(with_catalog, each(1, 2), set_up_approvals, except: never_saved, requests: 400)
 }

@@ -19,6 +19,7 @@ pub fn add_routes(edit router: http.Router<Text>) {
   router.read("GET /parts", list_parts)
   router.change("POST /parts", add_part)
   router.query("GET /parts/:number", show_part)
+  router.change("DELETE /parts/:number", removals.remove)
   router.query("GET /parts/:number/revisions", list_revisions)
   router.change("POST /parts/:number/revisions", revise)
   router.change("POST /parts/:number/discontinue", discontinue)

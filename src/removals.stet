@@ -4,14 +4,11 @@ import url
 import server/db { Tx }
 import server/http
 import server/row
-import server/verbs { Verbs }
 import ./access { Engineer }
 import ./parts { Number }
 import ./staleness { Seen }
 
-pub fn add_routes(edit router: http.Router<Text>) { router.change("DELETE /parts/:number", remove) }
-
-fn remove(engineer: Engineer, edit tx: Tx, request: http.Request, number: Number, seen: Seen) {
+pub fn remove(engineer: Engineer, edit tx: Tx, request: http.Request, number: Number, seen: Seen) {
   claim before access.removed_parts_for(_) { parts.is_as_seen(number, seen) }
 
   require_only_seen(request)
