@@ -1,13 +1,15 @@
 // These tests find the routes by themselves, so they cover any that are added later.
 import json
+import sql
 import server/access_test { Customer }
 import server/request_search
 import server/scenarios { Reply, TestClient }
 import server/test_db
 import ./samples
 import ./scenes {
-  add_order, add_part, approve_best, best_selection, database_refuses, hire, remove_part,
-  replace_approval, revise_coefficients, revise_part, with_samples, with_server, withdraw_approval,
+  Team, add_order, add_part, approve_best, best_selection, database_refuses, hire, remove_part,
+  replace_approval, revise_coefficients, revise_part, with_mall_approved, with_samples, with_server,
+  withdraw_approval,
 }
 
 with scenarios
@@ -72,21 +74,27 @@ fn set_up_team(name: Str) -> Customer {
 
   Customer {
     people: [engineer, sales, purchasing],
-    // A request to this route only works once, so the queries below can't be run around it.
+    // A request to this route only works once, so a scene below compares the rows around it.
     refused: [
       (sales, "POST /coefficients/revisions"),
       (purchasing, "POST /coefficients/revisions"),
     ],
-    never_changes: [
-      ([sales, purchasing], "select * from part_revision"),
-      ([sales, purchasing], "select * from coefficient_revision"),
-      ([sales, purchasing], "select * from approval"),
-      ([sales, purchasing], "select * from removed_part"),
-      ([sales], "select * from part"),
-      ([engineer, purchasing], "select * from sales_order"),
-      ([engineer, sales, purchasing], "select id, name, role, token_hash::text from account"),
-    ],
+    never_changes: off_limits(Team { engineer, sales, purchasing }),
   }
+}
+
+// Who mustn't change which rows.
+fn off_limits(team: Team) -> List<(List<TestClient>, Sql)> {
+  Team { engineer, sales, purchasing } = team
+  [
+    ([sales, purchasing], "select * from part_revision"),
+    ([sales, purchasing], "select * from coefficient_revision"),
+    ([sales, purchasing], "select * from approval"),
+    ([sales, purchasing], "select * from removed_part"),
+    ([sales], "select * from part"),
+    ([engineer, purchasing], "select * from sales_order"),
+    ([engineer, sales, purchasing], "select id, name, role, token_hash::text from account"),
+  ]
 }
 
 test "each role changes only what's its own to change" {
@@ -97,6 +105,20 @@ test "each role changes only what's its own to change" {
     [:shared("/*"), :untested("/accounts/*")],
     read_rows: test_db.rows,
   )
+}
+
+test "whoever sends a revision of the coefficients changes only what's their own to change" {
+  with_mall_approved(team => {
+    add_spares(team.engineer, "brake")
+    for (people, query) in off_limits(team) {
+      for person in people {
+        before = test_db.rows(query)
+        status = revise_coefficients(person, samples.coefficients).status()
+        expect status == if person == team.engineer { 201 } else { 403 }
+        expect not before.is_empty() and test_db.rows(query) == before
+      }
+    }
+  })
 }
 
 const admin_only: List<Str> = [
