@@ -1,8 +1,5 @@
 import tasks
 import server/scenarios { anonymous }
-import server/test_db
-import ./database
-import ./main
 import ./samples
 import ./scenes {
   admin, conflict_of, database_refuses, hire, revise_coefficients, with_mall_approved, with_server,
@@ -103,22 +100,4 @@ test "the first admin's token is a setting, so no route replaces or revokes it" 
       expect conflict_of(refused) == "token_is_a_setting"
     }
   })
-}
-
-test "an older database loses the first admin's stored token, and keeps the others" {
-  older = database.Migrations.steps[..20]
-  inserts: List<Sql> = [
-    "update account set token_hash = sha256('second')",
-    "insert into account (name, role, token_hash) values ('ann', 'sales', sha256('anns'))",
-  ]
-  test_db.run(
-    main.main,
-    older,
-    settings: ["ADMIN_TOKEN={scenes.admin_token}"],
-    inserts: inserts,
-    () => {
-      expect with_token("thief", "second").get("/orders").status() == 401
-      expect with_token("ann", "anns").get("/orders").status() == 200
-    },
-  )
 }

@@ -143,31 +143,6 @@ test "the database itself keeps an approval as it was" {
   })
 }
 
-// Copies the order's first approval, but with these figures.
-fn copy_with(delivered_nm: Hundredths, empty_m: Hundredths, loaded_m: Hundredths) -> sql.Statement {
-  """
-    insert into approval
-    select id + 1, order_id, order_revision, coefficients_revision, motor_number, motor_revision,
-      gearbox_number, gearbox_revision, brake_number, brake_revision, height_m, width_m, speed_m_s,
-      traffic, price, needed_torque_nm, {delivered_nm}, running_speed_m_s, {empty_m}, {loaded_m},
-      min_stop_m, max_stop_m, approved_by
-    from approval where id = 1
-    """
-}
-
-test "the database itself refuses a second approval, or one whose figures fail" {
-  with_samples(team => {
-    _ = approve_best(team.engineer)
-    expect database_refuses(copy_with(6_000, 0.2, 1))
-
-    _ = team.engineer.delete("/orders/1/approval?seen=1")
-    expect database_refuses(copy_with(5_000, 0.2, 1))
-    expect database_refuses(copy_with(6_000, 0.19, 1))
-    expect database_refuses(copy_with(6_000, 0.2, 1.01))
-    expect not database_refuses(copy_with(6_000, 0.2, 1))
-  })
-}
-
 test "of two approvals and a change of duty that arrive together, just one is taken" {
   with_samples(team => {
     selection = best_selection(team.engineer)

@@ -1,12 +1,8 @@
 // No route should ever break these rules, so the tests write to the database directly.
 import json
 import sql
-import server/db { Schema }
 import server/scenarios
-import server/test_db
-import ./database
 import ./inputs { Brake, Gearbox }
-import ./main
 import ./samples { brake, gearbox, motor, taller }
 import ./scenes {
   Team, add_part, approve_best, database_refusal, revise_coefficients, revise_part, with_samples,
@@ -23,7 +19,7 @@ fn with_old_approval(scene: fn(Team)) {
   })
 }
 
-// Adds a copy of that approval that's in force, with the columns that a JSON object gives.
+// Adds a copy of approval 1 that's in force, with the columns that a JSON object gives.
 fn refusal_of_copy(changes: Str = `{}`) -> Text? {
   database_refusal("""
     insert into approval
@@ -33,8 +29,23 @@ fn refusal_of_copy(changes: Str = `{}`) -> Text? {
     """)
 }
 
-fn copy_breaks(rule: Str, changes: Str = `{}`) -> Bool {
-  refusal_of_copy(changes) is some(reason) and reason.contains(rule)
+fn is_for(refusal: Text?, cause: Str) -> Bool { refusal is some(reason) and reason.contains(cause) }
+
+fn copy_breaks(rule: Str, changes: Str = `{}`) -> Bool { is_for(refusal_of_copy(changes), rule) }
+
+test "the database itself refuses a second approval, or one whose figures fail" {
+  with_samples(team => {
+    sound = `{"delivered_torque_nm": 6000, "empty_stop_m": 0.20, "loaded_stop_m": 1.00}`
+    _ = approve_best(team.engineer)
+    expect refusal_of_copy(sound) is not none
+
+    _ = team.engineer.delete("/orders/1/approval?seen=1")
+    for (good, bad) in [("6000", "5000"), ("0.20", "0.19"), ("1.00", "1.01")] {
+      expect refusal_of_copy(sound.replace(good, bad)) is not none
+    }
+
+    expect refusal_of_copy(sound) is none
+  })
 }
 
 test "an approval's parts have to bolt together, bear the load and add up to its price" {
@@ -144,8 +155,6 @@ fn refusal_of_removal(number: Str, last_revision: Int) -> Text? {
     """)
 }
 
-fn is_for(refusal: Text?, cause: Str) -> Bool { refusal is some(reason) and reason.contains(cause) }
-
 test "revisions are only deleted with their part, on record, and if no approval has it" {
   with_old_approval(team => {
     _ = add_part(team.engineer, "B2", :brake(brake))
@@ -188,26 +197,4 @@ test "a removed part's number never has one of its revisions again" {
 
     expect refusal_of_new_b1(3) is none
   })
-}
-
-const old_parts: Sql = """
-  with added as (insert into part values ('B1', 1), ('B2', 1) returning number)
-  insert into part_revision (number, revision, name, price, rating, made_by)
-  select number, 1, 'Brake', 1, jsonb_build_object('kind', 'brake', 'torque_nm', 105, 'motor_mount', 'B20'), 1
-  from added
-  """
-
-test "a part that an older build entered can be removed" {
-  test_db.run(
-    main.main,
-    database.Migrations.steps[..scenes.steps_before_removal],
-    settings: ["ADMIN_TOKEN={scenes.admin_token}"],
-    inserts: [old_parts],
-    () => {
-      eve = scenes.hire("eve", :engineer)
-      expect eve.delete("/parts/B1?seen=1").status() == 204
-      expect add_part(eve, "B1", :motor(motor)).int_at("revision") == 2
-      expect eve.get("/parts/B2").text_at("name") == "Brake"
-    },
-  )
 }

@@ -12,14 +12,20 @@ import ./inputs { Brake, Duty, Price, Rating }
 import ./main
 import ./samples
 
-pub const admin_token: Str = "the-admin-token-for-tests"
+const admin_token: Str = "the-admin-token-for-tests"
 
-// How many migrations there were before parts could be removed.
-pub const steps_before_removal = 21
-
-pub fn with_server(scene: fn()) {
-  test_db.run(main.main, database.Migrations.steps, settings: ["ADMIN_TOKEN={admin_token}"], scene)
+// The database starts with those migrations and rows, and the server runs any later migrations.
+pub fn with_server_on(migrations: [db.Step], inserts: [Sql], scene: fn()) {
+  test_db.run(
+    main.main,
+    migrations,
+    settings: ["ADMIN_TOKEN={admin_token}"],
+    inserts: inserts,
+    scene,
+  )
 }
+
+pub fn with_server(scene: fn()) { with_server_on(database.Migrations.steps, [], scene) }
 
 pub fn with_token(name: Str, token: Str) -> TestClient {
   as_user(name).with_header("authorization", "Bearer {token}")

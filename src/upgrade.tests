@@ -1,15 +1,35 @@
-// Repeats of writes that the build at 4f18f6a took, before a part could be removed or had an id.
+// The server on databases that older builds wrote.
 import sql
 import server/db { Schema }
 import server/scenarios { Reply, TestClient }
-import server/test_db
 import ./database
 import ./inputs { Rating }
-import ./main
 import ./samples { brake, gearbox, motor }
-import ./scenes { add_part, admin, admin_token, conflict_of, remove_part, with_token }
+import ./scenes { add_part, admin, conflict_of, remove_part, with_server_on, with_token }
 
 with scenarios
+
+// How many migrations had run while the first admin could have a stored token, and before a part
+// could be removed.
+const steps_before_admin_token_rule = 20
+const steps_before_removal = 21
+
+fn with_older_database(steps: Int, inserts: [Sql], scene: fn()) {
+  with_server_on(database.Migrations.steps[..steps], inserts, scene)
+}
+
+test "an older database loses the first admin's stored token, and keeps the others" {
+  tokens: List<Sql> = [
+    "update account set token_hash = sha256('second')",
+    "insert into account (name, role, token_hash) values ('ann', 'sales', sha256('anns'))",
+  ]
+  with_older_database(steps_before_admin_token_rule, tokens, () => {
+    expect with_token("thief", "second").get("/orders").status() == 401
+    expect with_token("ann", "anns").get("/orders").status() == 200
+  })
+}
+
+// ## After the build at 4f18f6a, in which a part couldn't be removed and had no id
 
 // What that build was sent, byte for byte.
 const motor_fields: Str = `"name":"Motor","price":1,"rating":{"kind":"motor","torque_nm":1,"speed_rpm":1,"inertia_kg_m2":1,"gearbox_mount":"F","brake_mount":"B"}`
@@ -21,6 +41,15 @@ fn sign_in(account: Int) -> TestClient {
 
 fn repeat(by: TestClient, key: Str, path: Str, body: Str = "") -> Reply {
   by.with_header("idempotency-key", key).post(path, body)
+}
+
+test "a part that an older build entered can be removed" {
+  with_upgraded_server(() => {
+    eve = sign_in(2)
+    expect remove_part(eve, "B3", seen: 1).status() == 204
+    expect add_part(eve, "B3", :brake(brake)).int_at("revision") == 2
+    expect eve.get("/parts/M3").text_at("name") == "Motor"
+  })
 }
 
 test "a repeat from before the upgrade doesn't show a removed part" {
@@ -72,11 +101,9 @@ test "a repeat from before the upgrade gets its first reply if that had no part"
 // ## What that build left in the database
 
 fn with_upgraded_server(scene: fn()) {
-  test_db.run(
-    main.main,
-    database.Migrations.steps[..scenes.steps_before_removal],
-    settings: ["ADMIN_TOKEN={admin_token}"],
-    inserts: [old_accounts, old_parts, old_order, old_replies],
+  with_older_database(
+    steps_before_removal,
+    [old_accounts, old_parts, old_order, old_replies],
     scene,
   )
 }
