@@ -1,4 +1,4 @@
-"""Starts the built server for a script, and calls it."""
+"""Starts the built server for a script, and calls it and its database."""
 import contextlib
 import json
 import os
@@ -8,7 +8,10 @@ import time
 import urllib.error
 import urllib.request
 
+from samples import DUTY
+
 ADMIN_TOKEN = secrets.token_hex(16)
+PSQL = ["psql", "--quiet", "--tuples-only", "--no-align", "--set=ON_ERROR_STOP=1", os.environ["DATABASE_URL"]]
 
 
 def send(token, method, path, body=None):
@@ -45,6 +48,39 @@ def revise(token, path, body):
 
 def hire(role):
     return call(ADMIN_TOKEN, "POST", "/accounts", {"name": role, "role": role})["token"]
+
+
+def add_order(token, reference, **changes):
+    """Enters the sample escalator with those changes, and returns the order's id."""
+    return call(token, "POST", "/orders", {"reference": reference, "duty": {**DUTY, **changes}})["id"]
+
+
+def timed(token, method, path, body=None):
+    """Like `call`, and prints how long it took."""
+    started = time.monotonic()
+    reply = call(token, method, path, body)
+    print(f"{time.monotonic() - started:6.2f} s  {method} {path}", flush=True)
+    return reply
+
+
+def page(token, path, revision=None, after=0):
+    """Returns one page of a report, or of a revision's preview."""
+    method, target = ("GET", path) if revision is None else ("POST", with_seen(path))
+    return timed(token, method, f"{target}{'&' if '?' in target else '?'}after={after}", revision)
+
+
+def all_pages(token, path, revision=None, after=0):
+    items = []
+    while after is not None:
+        reply = page(token, path, revision, after)
+        items += reply["items"]
+        after = reply["next"]
+    return items
+
+
+def sql(statements):
+    """Runs them on the server's database, and returns what they print."""
+    return subprocess.check_output([*PSQL, "--command", statements], text=True)
 
 
 @contextlib.contextmanager

@@ -4,32 +4,14 @@ discontinued parts of its own. That's the most parts that a page can read.
 
 With a small catalog every order is listed, which is the longest reply. Then the catalog is filled,
 which makes the longest searches. Last, a part with a long history is removed from among all those."""
-import os
-import subprocess
-import time
-
-from harness import call, hire, revise, running_server, with_seen
+from harness import add_order, all_pages, call, hire, page, revise, running_server, sql, timed
+from samples import largest_coefficients, rating
 
 PARTS = 200
 ORDERS = 10_050
 REVISIONS = 10_000
 REPORT = "/reports/failing-approvals"
 MOUNT = "X" * 40
-RATINGS = {
-    "M": {"kind": "motor", "torque_nm": 110, "speed_rpm": 960, "inertia_kg_m2": 0.9,
-          "gearbox_mount": MOUNT, "brake_mount": MOUNT},
-    "G": {"kind": "gearbox", "ratio": 70, "efficiency": 0.9, "max_output_torque_nm": 9000, "motor_mount": MOUNT},
-    "B": {"kind": "brake", "torque_nm": 105, "motor_mount": MOUNT},
-}
-DUTY = {"height_m": 4.5, "width_m": 1, "speed_m_s": 0.5, "traffic": "light"}
-
-
-def coefficients(max_m):
-    return {
-        "sprocket_radius_m": 0.35, "steps_kg_per_m2": 400, "passengers_kg_per_m2": 600, "friction": 0.02,
-        "traffic_factors": {"light": 1, "medium": 1.2, "heavy": 1.5}, "speed_tolerance": 0.05,
-        "stop_ranges": [{"up_to_speed_m_s": (451 + n) / 1000, "min_m": 0.2, "max_m": max_m} for n in range(50)],
-    }
 
 
 def number(prefix, n):
@@ -37,33 +19,12 @@ def number(prefix, n):
 
 
 def revision(prefix, price, **changes):
-    return {"name": "n" * 200, "price": price, "rating": {**RATINGS[prefix], **changes}}
-
-
-def page(path, body=None, after=0):
-    started, method = time.monotonic(), "GET" if body is None else "POST"
-    target = f"{path}?after={after}" if body is None else f"{with_seen(path)}&after={after}"
-    reply = call(engineer, method, target, body)
-    print(f"{time.monotonic() - started:6.2f} s  {len(reply['items']):5} items  {method} {path}", flush=True)
-    return reply
-
-
-def all_pages(path, body=None, after=0):
-    items = []
-    while after is not None:
-        reply = page(path, body, after)
-        items += reply["items"]
-        after = reply["next"]
-    return items
+    return {"name": "n" * 200, "price": price, "rating": rating(prefix, MOUNT, **changes)}
 
 
 def expect_every_order(items, field, value):
     assert [item["order_id"] for item in items] == list(range(1, ORDERS + 1))
     assert all(item[field] == value for item in items)
-
-
-def sql(statements):
-    subprocess.run(["psql", "--quiet", os.environ["DATABASE_URL"], "--command", statements], check=True)
 
 
 def copy_first_order():
@@ -95,10 +56,10 @@ def produce_only(count):
 
 with running_server():
     engineer, sales = hire("engineer"), hire("sales")
-    revise(engineer, "/coefficients/revisions", coefficients(max_m=1))
+    revise(engineer, "/coefficients/revisions", largest_coefficients(max_m=1))
     for prefix in "MGB":
         call(engineer, "POST", "/parts", {"number": number(prefix, 0), **revision(prefix, 1000)})
-    call(sales, "POST", "/orders", {"reference": "first", "duty": DUTY})
+    add_order(sales, "first", traffic="light")
     call(engineer, "POST", "/orders/1/approval", call(engineer, "GET", "/orders/1/options")["options"][0]["selection"])
     for prefix in "MGB":
         call(engineer, "POST", f"/parts/{number(prefix, 0)}/discontinue")
@@ -109,19 +70,19 @@ with running_server():
             call(engineer, "POST", "/parts", {"number": number(prefix, n), **revision(prefix, 1000 - n, **changes)})
     copy_first_order()
     produce_only(1)
-    assert all_pages(REPORT) == []
+    assert all_pages(engineer, REPORT) == []
 
     # The approved brakes stop in 0.593 m, and those in production are stronger.
-    stricter = coefficients(max_m=0.55)
-    expect_every_order(all_pages("/coefficients/revisions/preview", stricter), "effects", ["approval_breaks"])
+    stricter = largest_coefficients(max_m=0.55)
+    expect_every_order(all_pages(engineer, "/coefficients/revisions/preview", stricter), "effects", ["approval_breaks"])
     revise(engineer, "/coefficients/revisions", stricter)
-    expect_every_order(all_pages(REPORT), "price_change", -3)
+    expect_every_order(all_pages(engineer, REPORT), "price_change", -3)
     preview_brake = f"/parts/{number('B', 1)}/revisions/preview"
-    expect_every_order(all_pages(preview_brake, revision("B", 1)), "effects", ["loses_last_option"])
+    expect_every_order(all_pages(engineer, preview_brake, revision("B", 1)), "effects", ["loses_last_option"])
 
     # All 8,000,000 combinations pass, and none keeps an approved part.
     produce_only(PARTS)
-    failing = page(REPORT)["items"][0]
+    failing = page(engineer, REPORT)["items"][0]
     assert failing["order_id"] == 1 and failing["price_change"] == -3 * PARTS
     body = {"replaces": failing["approval_id"], "selection": failing["replacement"]["selection"]}
     assert call(engineer, "POST", "/orders/1/approval/replacement", body)["grounds"]["price"] == 3 * (1000 - PARTS)
@@ -134,16 +95,16 @@ with running_server():
     }
     call(engineer, "POST", f"/orders/{ORDERS}/approval/replacement", body)
     revise(engineer, f"/parts/{number('B', 1)}/revisions", revision("B", 1))
-    [failing] = all_pages(REPORT, after=ORDERS - 1)
+    [failing] = all_pages(engineer, REPORT, after=ORDERS - 1)
     suggested = [failing["replacement"]["selection"][kind]["number"] for kind in ["motor", "gearbox", "brake"]]
     assert suggested == [number("M", 1), number("G", 1), number("B", PARTS)]
 
     # Now every motor suits every gearbox, and every brake is too weak, before a preview and after.
     last_two = ORDERS - 2
-    revise(engineer, "/coefficients/revisions", coefficients(max_m=0.3))
-    assert all_pages(preview_brake, revision("B", 1), last_two) == []
-    assert all_pages("/coefficients/revisions/preview", coefficients(max_m=0.31), last_two) == []
-    assert [item["replacement"] for item in all_pages(REPORT, after=last_two)] == [None, None]
+    revise(engineer, "/coefficients/revisions", largest_coefficients(max_m=0.3))
+    assert all_pages(engineer, preview_brake, revision("B", 1), last_two) == []
+    assert all_pages(engineer, "/coefficients/revisions/preview", largest_coefficients(max_m=0.31), last_two) == []
+    assert [item["replacement"] for item in all_pages(engineer, REPORT, after=last_two)] == [None, None]
 
     # Each revision that's deleted is checked against the approvals.
     mistake = number("B", 2)
@@ -152,7 +113,5 @@ with running_server():
         select number, n, name, price, rating, made_by
         from part_revision, generate_series(2, {REVISIONS}) n where number = '{mistake}';
         update part set revision = {REVISIONS} where number = '{mistake}'""")
-    started = time.monotonic()
-    call(engineer, "DELETE", f"/parts/{mistake}?seen={REVISIONS}")
-    print(f"{time.monotonic() - started:6.2f} s  to remove {REVISIONS} revisions", flush=True)
+    timed(engineer, "DELETE", f"/parts/{mistake}?seen={REVISIONS}")
     assert call(engineer, "POST", "/parts", {"number": mistake, **revision("B", 1)})["revision"] == REVISIONS + 1
