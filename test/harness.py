@@ -84,6 +84,15 @@ def sql(statements):
 
 
 @contextlib.contextmanager
+def holding(lock):
+    """Runs a statement that takes a lock, and keeps that until the block ends."""
+    with subprocess.Popen(PSQL, stdin=subprocess.PIPE, stdout=subprocess.PIPE, text=True) as psql:
+        print(f"begin; {lock}; select 'held';", file=psql.stdin, flush=True)
+        assert any(line.strip() == "held" for line in psql.stdout), lock
+        yield
+
+
+@contextlib.contextmanager
 def running_server():
     server = subprocess.Popen([os.environ["PROGRAM"]], env={**os.environ, "ADMIN_TOKEN": ADMIN_TOKEN})
     try:
