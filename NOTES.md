@@ -20,7 +20,7 @@
 ## Other rules
 
 Judging a combination:
-- The ends of an allowed range are allowed. Needed torque and the loaded stop are rounded up, and delivered torque and the empty stop are rounded down.
+- The ends of an allowed range are allowed. Needed torque and the loaded stop are rounded up, and delivered torque and the empty stop are rounded down. A combination is judged by those rounded figures.
 - A stopping distance is null if the escalator never stops, or is still moving after a kilometer.
 - An order that's faster than the last stop range is accepted, and has no option.
 - Mounting codes are compared as they were typed, so case and spaces count.

@@ -1,19 +1,35 @@
 # Escalator Drive Combinations
 
-An HTTP service on Postgres that ranks the motor, gearbox and brake combinations for an escalator, records which one an engineer approved, shows which approvals a revision breaks, and tells purchasing which open orders would have no option if a part were discontinued. The ratings and formulas are invented, and are no substitute for a safety standard's calculation. NOTES.md has the rules.
+This HTTP service helps an escalator maker choose the motor, gearbox and brake for each order. Sales staff enter an escalator, the service ranks the combinations that suit it, and an engineer approves one. It also shows engineers which approvals a change of rating breaks, and tells purchasing which orders would be left with no combination if a part were discontinued.
+
+The ratings and formulas are invented, and are no substitute for a safety standard's calculation. NOTES.md has the rules that must always hold, and AGENTS.md has a map of the code.
+
+## Terms
+
+- An order's **duty** is its escalator's height, width, speed and traffic level. The order is **open** until it's completed or canceled.
+- A part's **rating** is its torque, mounting codes and other such data. The **coefficients** are the loads, margins and limits that apply to every escalator.
+- Each change to a part, to the coefficients or to a duty makes a new, numbered **revision**.
+- A combination **passes** if it bolts together, carries the load at the ordered speed, and stops within the allowed distances. Each reason why it doesn't is a **fault**.
+- An **option** is a combination that passes, and whose parts are all in production.
+- A **selection** names an order and three parts, with their revisions and that of the coefficients. Each option has one, and an engineer sends it back to approve exactly what they saw.
+- An approval is **in force** until it's withdrawn or replaced. The coefficients in force are their latest revision.
 
 ## Running it
 
-Build it with `stet build`, which writes tmp/main. It needs Postgres 14 or later, and creates its own tables.
+The service needs Postgres 14 or later, and creates its own tables. These commands build it, start it on a development database at http://127.0.0.1:8080, and wait until it answers.
 
-    export ADMIN_TOKEN=$(openssl rand -hex 16)
-    kit/bin/with-database tmp/main &
+```sh
+stet build
+export ADMIN_TOKEN=$(openssl rand -hex 16)
+kit/bin/with-database tmp/main &
+curl -s --retry 30 --retry-delay 1 --retry-connrefused 127.0.0.1:8080/healthz
+```
 
-That serves http://127.0.0.1:8080, on a development database. For your own database, set `DATABASE_URL` and run tmp/main by itself. `HOST` and `PORT` say where it listens, and `HOSTS` lists the names that it answers to.
+To use your own database, set `DATABASE_URL` and run tmp/main by itself. `HOST` and `PORT` say where it listens, and `HOSTS` lists the names that it answers to.
 
 ## An example
 
-This uses curl and jq.
+Run this in the same shell, on an empty database. It needs curl and jq. The admin adds three accounts, Eve enters the coefficients and four parts, and Sam enters an order called Mall. Eve then approves its only option, and Pat asks what would happen if its brake were discontinued.
 
 ```sh
 api() { token=$1 route=$2; shift 2; curl -s "127.0.0.1:8080$route" -H "Authorization: Bearer $token" "$@"; }
@@ -89,7 +105,11 @@ Every route but `/healthz` takes a bearer token. A route with no role beside it 
 | `GET /reports/discontinuation?part=` | | Open orders that would be affected if that part went |
 | `GET /reports/failing-approvals` | | Open orders whose completion would get `approval_fails`, each with a replacement |
 
-**A revision, a removal or a withdrawal says what its sender saw,** by `seen` in the query, so that a late one can't undo a colleague's work.
+A refusal is `{"error": …}`, often with a `code` or a `field`. src/inputs.stet has each number's range and decimal places.
+
+### Saying what you saw
+
+A revision, a removal or a withdrawal has `seen` in its query, so that a late one can't undo a colleague's work.
 
 | Request | `seen` is | Any other integer gets 409 |
 |-|-|-|
@@ -97,9 +117,19 @@ Every route but `/healthz` takes a bearer token. A route with no role beside it 
 | Revising the coefficients, or previewing that | The `revision` in force, or 0 if there's none | `stale_revision` |
 | Withdrawing an approval | The `id` of the order's approval in force | `approval_changed` |
 
-A `seen` that's missing, empty or not an integer gets 400. The 409 comes after 401, 403, a malformed request's 400, 404 and `order_closed`, and before the route's other 409s. A refusal changes nothing, so read what's there now, and decide again. Older builds ignore `seen`, so stop them when you upgrade.
+A `seen` that's missing, empty or not an integer gets 400. The 409 comes after 401, 403, a malformed request's 400, 404 and `order_closed`, and before the route's other 409s. A refusal changes nothing, so read what's there now, and decide again.
+
+### Completing, replacing and removing
 
 **Completing judges the approved parts again,** as `check` does, at their latest revisions and under the coefficients in force. A discontinued part is judged like any other. If they have any fault, the answer is 409 `approval_fails`, its `error` names each fault, and nothing changes. An engineer can then replace the approval, or sales can cancel.
+
+**Any approval in force can be replaced,** failing or not, by any of the order's options. The answer is 201 with the new approval, and the old one stays in the history, withdrawn by that engineer. It's refused with 409 `order_closed`, then `not_approved`, then `approval_changed` if `replaces` isn't the order's approval in force, and then as approving that selection would be. A refusal changes nothing.
+
+**Removing a part** is for one that was entered by mistake, whether it's in production or discontinued. The answer is 204, and every route then treats its number as one that was never entered. One revision can't be removed by itself, so a query that has anything but `seen` gets 400. A part that any approval has, even a withdrawn one or a closed order's, gets 409 `part_approved`, and can only be discontinued. A new part can take a removed one's number. If it's spelled exactly the same, its first `revision` is one more than the removed part's last, so a selection that was seen for the removed part can't approve it.
+
+### Reports and previews
+
+**The discontinuation report** gives each order an `effect`, which is `loses_last_option`, `already_without_option`, or `needs_new_approval` if the order has other options but was approved with that part. That last one is advice. The order can still be completed on the discontinued part, so purchasing may still have to supply it.
 
 **The report of failing approvals** gives each order's `order_id`, `reference` and `approval_id`, and the `faults` and `figures` of its approved parts as they're judged now. Its `replacement` is the option that keeps the most of those three parts, however far down it ranks, and a tie goes as in the ranking. `price_change` is its price less the one that the approval recorded. Both are null if the order has no option.
 
@@ -114,17 +144,18 @@ A `seen` that's missing, empty or not an integer gets 400. The 409 comes after 4
 
 A revision is accepted however many approvals it breaks, and withdraws none.
 
-**Any approval in force can be replaced,** failing or not, by any of the order's options. The answer is 201 with the new approval, and the old one stays in the history, withdrawn by that engineer. It's refused with 409 `order_closed`, then `not_approved`, then `approval_changed` if `replaces` isn't the order's approval in force, and then as approving that selection would be. A refusal changes nothing.
-
-**Removing a part** is for one that was entered by mistake, whether it's in production or discontinued. The answer is 204, and every route then treats its number as one that was never entered. One revision can't be removed by itself, so a query that has anything but `seen` gets 400. A part that any approval has, even a withdrawn one or a closed order's, gets 409 `part_approved`, and can only be discontinued. A new part can take a removed one's number. If it's spelled exactly the same, its first `revision` is one more than the removed part's last, so a selection that was seen for the removed part can't approve it.
-
-An `effect` in the discontinuation report is `loses_last_option`, `already_without_option`, or `needs_new_approval` if the order has other options but was approved with that part. That last one is advice. The order can still be completed on the discontinued part, so purchasing may still have to supply it.
+### Pages and repeats
 
 **Lists, reports and previews come in pages.** While a reply has a `next` that isn't null, pass it as `after` in the query for the rest, with the same body and `seen` for a preview. Reports and previews go by order id, and get 409 `no_coefficients` until there are some. Their pages end after 10,000 orders or 3 seconds, so one can be empty and still have a `next`.
 
-**A write can be repeated safely** for a day, under an `Idempotency-Key` header. The repeat gets the first reply, though its `seen` is old by then. It gets 409 `already_done` instead if that reply had a part that has since been removed. So does any reply with a part that was kept by a build from before `seen`, even if the part remains.
+**A write can be repeated safely** for a day, under an `Idempotency-Key` header. The repeat gets the first reply, though its `seen` is old by then. It gets 409 `already_done` instead if that reply had a part that has since been removed.
 
-A refusal is `{"error": …}`, often with a `code` or a `field`. src/inputs.stet has each number's range and decimal places.
+## Upgrading
+
+A new build brings the database's tables up to date when it starts. If the old build is from before requests had `seen`, there are two things to know.
+
+- Stop every copy of the old build, since it ignores `seen`.
+- If it took a write whose reply had a part, a repeat of that write gets 409 `already_done`, even if the part remains.
 
 ## The calculation
 
@@ -140,58 +171,29 @@ The incline is 30°, g is 9.81 m/s², and r is the sprocket's radius. The brake 
 
 The motor's `gearbox_mount` and `brake_mount` also have to equal those parts' `motor_mount`.
 
-## What's proved, and what isn't
+The needed torque is for a full escalator going up. A loaded stop is only judged going down, though one going up is shorter than an empty escalator's. A stop is worked out from the exact speed, and π is taken as 355/113.
 
-**Proved about a combination,** for any ratings, coefficients and escalator, by a second statement of the formulas above:
-- One that passes has matching mounting codes, runs at the ordered speed within the tolerance, carries a full load, and stops within the allowed range going down, when it's empty, full or anywhere between. A loaded stop going up isn't judged. Rounding a torque or a distance never lets a bad one through.
-- One that does all of that is never refused, unless its motor has less than 0.1 N·m to spare.
-- Each torque, speed and stop that's shown is its formula's value, rounded by less than its last place. A combination passes exactly when its codes match and those figures are within their limits.
-- The calculation and the searches never overflow or crash. The routes that call them have no such proof.
+## How long it takes
 
-These take π as 355/113. A stop is worked out from the exact speed, but the tolerance is applied to the speed as it's shown.
+With the most parts allowed, and all 8,000,000 combinations passing, a ranking takes a second or two. So does removing a part that has 10,000 revisions. The slowest orders are those for which every motor suits every gearbox and few or no brakes will do. Each of those can take a few seconds in a report or a preview.
 
-**Proved about rankings, reports and previews,** for the orders, parts and coefficients that were loaded:
-- A ranking has only combinations that pass, cheapest first, each with its own revisions, price and figures. One is left out only if the list is full, has none that's dearer and says `has_more`.
-- In a ranking, a tie goes by part number, no option is listed twice, and `has_more` is only true if one was left out. That rests on part numbers being unique, which the database sees to.
-- The sole-parts report lists an order exactly when it has no option or can't do without some part, and names just those parts.
-- The discontinuation report lists an order exactly when it would have no option or its approval has the part, with the right `effect`.
-- The report of failing approvals lists an order exactly when its approved parts don't pass, which is the test that completing makes.
-- There's a `replacement` exactly when the order has an option. It passes, and has only parts that are in production. No option keeps more of the approved parts, and none that keeps as many is cheaper. `price_change` is its price less the approval's.
-- A preview changes just that part's rating, or just the coefficients, so a discontinued part stays out of the options. It lists exactly the orders and effects that the table above says, with `faults` exactly when the approval would fail. The compiler checks that it saves nothing.
-- A page of a report or a preview skips none of the loaded orders. If it stops before their end, `next` is the last one that it looked at.
+## What's proved, and what's only tested
 
-**Proved about approving and completing,** up to the point of saving:
-- A selection is only approved if it passes, has no discontinued part, and names that order and the current revisions. What's sent to be saved has those revisions, and their price and figures.
-- Replacing only withdraws the approval that `replaces` names, and only succeeds if approving the new selection does.
-- A request to complete an order only goes on to close it if its approved parts pass, by the ratings and coefficients that it loaded in the same transaction.
-- An open order is only refused completion if it has no approval, its approved parts fail, or a read fails.
+`stet prove` proves these things about the orders, parts and coefficients that a request has loaded:
 
-**Proved about late requests,** up to the point of saving:
-- A revision, a removal or a withdrawal only goes on to be saved if `seen` is the revision or the approval that it loaded. A preview only goes on to judge orders if `seen` is the revision that it loaded.
+- **A combination that passes is sound by the formulas above.** It bolts together, runs at the ordered speed within the tolerance, carries a full load, and stops in range going down at any load from empty to full. A sound one is only refused if its motor has less than 0.1 N·m to spare. Each figure is right to within its last place.
+- **A ranking has only options, cheapest first.** An option is only left out if the list is full, and has none that's dearer. That ties go by part number, and that nothing is listed twice, rests on the database keeping part numbers unique.
+- **Reports and previews list exactly the orders that they should,** with the right parts and effects, and a page skips no order. A suggested replacement is the cheapest of the options that keep the most approved parts. The compiler checks that a preview saves nothing.
+- **An approval only goes on to be saved** if its selection is current, passes and has no discontinued part.
+- **An open order goes on to be completed** exactly when its approved parts still pass, unless a read fails.
+- **A revision, a removal, a withdrawal or a replacement only goes on to be saved** if it names the current revision or approval.
+- **The calculation and the searches never overflow or crash.** The routes that call them have no such proof.
 
-**No proof covers loading, saving or writing a reply as JSON.** That goes for the code around the SQL too. A slip that left a part or an order out of what's loaded, or saved the wrong status, would break no proof.
+The database checks every write, even one that goes around the service. Revisions and closed orders never change, an approval can only be withdrawn, and its parts are never deleted. A new approval has to be up to date, and to fit its parts and their limits, though its figures aren't worked out again. The database doesn't stop such a write from setting a part back to an older revision, deleting an order that was never approved, or completing one whose approved parts now fail. No route does any of those.
 
-**Checked by the database** at every write, even one that goes around the service:
-- Revisions of parts and coefficients never change. An order's revision goes up when its duty changes, and a closed order never changes.
-- A part's revision is only deleted along with the whole part, with that removal on record, and never if an approval has that part. The record never changes, and that number never has one of those revisions again.
-- A new approval is for an open order, and has the latest revisions of that order, of the coefficients and of three parts that are in production. That also holds if one of those changes while the approval is being saved.
-- Its parts are of the right kinds, their mounting codes match, and their prices add up to its own. Its torques, speed and stops are within the limits that its gearbox and coefficients set. The database doesn't work those figures out again.
-- An approval can only be withdrawn. An order has at most one in force and matches it, and a completed order has one.
+Everything else is only tested, by `stet test --scripts`:
 
-The database doesn't stop a write that goes around the service from setting a part back to an older revision, deleting an order that was never approved, or completing one whose approved parts now fail. No route does any of those.
-
-**Only tested:**
-- That the current parts, coefficients, open orders and approvals are all loaded, that each route saves what it should and nothing else, and the replies' JSON. Besides examples, src/model.tests takes random steps on the server and on a plain model, and compares the two after each.
-- That the formulas agree with a textbook's, in floats.
-- That `check` and the report of failing approvals show the `figures` and `faults` of the parts that they judged.
-- Which `faults` a failing combination is given, and that a refused completion names each.
-- That a tie between replacements goes by part number, and the order of a preview's `effects`.
-- That a preview refuses what the revision would, and agrees with what saving it then does. The model previews each revision before it saves it.
-- That an option or a suggested replacement is accepted for approval, which code a refusal has, and that a refused replacement leaves the old approval in force.
-- That only its own route removes a part, that it's then gone from every route, that no other part changes, and that its number is free again.
-- That a request whose `seen` is current is accepted, and the order of its refusals. The model also sends late requests.
-- That a repeated write isn't done again and shows no removed part. src/upgrade.tests repeats replies that an older build kept.
-- Who may do what, and that a replaced or revoked token stops working.
-- Requests that race. src/races.tests and test/overtaken.py race an approval, a replacement and a completion against the changes that each rests on, a replacement against another or a withdrawal, eight revisions against each other, and a removal against an approval, a revision and a new part under its number.
-
-With the most parts allowed, and all 8,000,000 combinations passing, a ranking takes a second or two. A replacement that keeps two parts is found in about a millisecond. The slowest orders are those for which every motor suits every gearbox and few or no brakes will do. Each can take a few seconds in a report or a preview. Removing a part that has 10,000 revisions takes a second or two.
+- No proof covers loading, saving or a reply's JSON. A slip that left out a part or saved the wrong status would break none, so src/model.tests compares the server with a plain model over random steps.
+- Tests check which faults and figures a check or a report shows, which refusal a request gets, and the order of a preview's effects and of tied replacements.
+- Tests check that a good request is accepted, that a preview agrees with the revision itself, that a refused replacement changes nothing, and that a removed part is gone from every route.
+- Roles, tokens, repeated writes, upgrades and requests that race are only tested too.
