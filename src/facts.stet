@@ -4,7 +4,7 @@ import ./coefficients
 import ./inputs { Coefficients }
 import ./inventories { Inventory }
 import ./open_orders { OpenOrder }
-import ./options { Basis, Combination, Verdict }
+import ./options { Basis, Verdict }
 import ./search
 import ./sizing { Demand, Fault }
 

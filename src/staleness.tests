@@ -1,7 +1,7 @@
 // Revisions, removals and withdrawals that were meant for something that has since changed.
 import json
 import random
-import server/scenarios { Reply, TestClient }
+import server/scenarios { TestClient }
 import ./inputs { Brake, Coefficients, Price, Torque }
 import ./samples { brake, motor }
 import ./scenes {
